@@ -8,6 +8,15 @@ import ./ship { Room }
 pub data Stores { room: Room, booked: Kilograms, margin: Kilograms, actual: Kilograms }
   where booked - margin <= actual <= booked + margin
 
+pub fn Stores.known_weight(self, inspected: Set<Room>) -> Kilograms {
+  if inspected.has(@room) { @actual } else { @booked }
+}
+
+// How far these stores could throw the sum out, in kilogram-meters.
+pub fn Stores.doubt(self, inspected: Set<Room>) -> Int {
+  if inspected.has(@room) { 0 } else { @margin * @room.arm().abs() }
+}
+
 // These are the margins of the compartments that were loaded in a hurry. The rest have 1 kg.
 const wide_margins = [30, 25, 20, 20, 15, 15, 12, 10, 10, 8, 6, 5]
 
