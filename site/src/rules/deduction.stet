@@ -1,0 +1,61 @@
+// What a careful player could work out.
+import ./balance { take_reading }
+import ./clock { Tick, previous, ticks_per_day }
+import ./ship { Room, rooms_in }
+import ./stowaway { within_reach }
+import ./voyage { Voyage }
+
+// Whether the reading is down to one frame. The doubt is the same all day, so one tick will do.
+pub fn is_sharp(voyage: Voyage, inspected: Set<Room>) -> Bool {
+  take_reading(voyage, inspected, 0).frames().size == 1
+}
+
+// How many inspections it takes to get a sharp reading, always taking the greatest doubt first.
+pub fn par(voyage: Voyage) -> Int {
+  var inspected = Set<Room>()
+  for stores in voyage.stores.sorted_by(stores => -stores.doubt(Set())) {
+    if is_sharp(voyage, inspected) { break }
+    inspected.add(stores.room)
+  }
+
+  inspected.size
+}
+
+// For each tick, the rooms that he could be in, going only by his frames so far and by which rooms
+// were empty. It goes round the day twice, so that the morning gains from the night before.
+pub fn suspects_by_tick(voyage: Voyage) -> List<List<Room>> {
+  claim never_lose_him(voyage, result)
+
+  anywhere: List<Room> = Room.all
+  var by_tick = List.filled(ticks_per_day, anywhere)
+  for _ in 0..2 {
+    invariant never_lose_him(voyage, by_tick)
+
+    for tick in 0..ticks_per_day {
+      invariant never_lose_him(voyage, by_tick)
+
+      proof stays_within_reach(voyage, by_tick[previous(tick)], tick)
+      frame = voyage.stowaway.room_at(tick).frame
+      by_tick[tick] =
+        within_reach(voyage.routines, by_tick[previous(tick)], rooms_in(frame), previous(tick))
+    }
+  }
+
+  by_tick
+}
+
+spec fn never_lose_him(voyage: Voyage, by_tick: [List<Room>]) -> Bool {
+  by_tick.size == ticks_per_day
+    and every tick in 0..ticks_per_day { by_tick[tick].has(voyage.stowaway.room_at(tick)) }
+}
+
+proof fn stays_within_reach(voyage: Voyage, suspects: [Room], tick: Tick) {
+  spec room = voyage.stowaway.room_at(tick)
+
+  require suspects.has(voyage.stowaway.room_at(previous(tick)))
+
+  claim within_reach(voyage.routines, suspects, rooms_in(room.frame), previous(tick)).has(room)
+
+  prove voyage.stowaway.goes_unseen(voyage.routines, previous(tick))
+  prove rooms_in(room.frame).has(room)
+}

@@ -1,0 +1,62 @@
+// One player's search of the ship.
+import ./clock { Tick }
+import ./ship { Room }
+import ./voyage { Voyage }
+
+pub const key_count = 3
+
+pub data Opening { room: Room, tick: Tick }
+
+pub type Search {
+  pub readonly inspected: Set<Room> = Set(),
+  pub readonly misses: List<Opening> = [],
+  pub readonly capture: Opening? = none,
+  pub readonly has_had_help: Bool = false,
+}
+  // Each opening uses a key, and there are only so many.
+  claim @misses.size + (if @capture is none { 0 } else { 1 }) <= key_count
+
+pub fn Search.new() -> Search { Search {} }
+
+pub fn Search.keys_left(self) -> Int { key_count - @misses.size }
+
+pub fn Search.is_over(self) -> Bool { @capture is not none or @keys_left() == 0 }
+
+pub fn Search.has_begun(self) -> Bool { @inspected.size > 0 or @misses.size > 0 }
+
+pub fn Search.inspect(edit self, room: Room) {
+  claim if old @is_over() { identical(self, old self) } else { @inspected.has(room) }
+
+  if not @is_over() { @inspected.add(room) }
+}
+
+pub fn Search.take_help(edit self) {
+  if not @is_over() { @has_had_help = true }
+}
+
+// If he happens to be out in that room, he dives for the locker, so that catches him too.
+pub fn Search.open_locker(edit self, voyage: Voyage, opening: Opening) {
+  spec is_allowed = not old @is_over() and not (old @misses).has(opening)
+  spec is_right = voyage.stowaway.room_at(opening.tick) == opening.room
+  claim if not is_allowed { identical(self, old self) }
+  claim if is_allowed and is_right { @capture == some(opening) and @misses == old @misses }
+  claim if is_allowed and not is_right { @capture is none and @misses == old @misses + [opening] }
+
+  // Looking twice at the same moment, as by a double click, costs nothing.
+  if @is_over() or @misses.has(opening) { return }
+  if voyage.stowaway.room_at(opening.tick) == opening.room {
+    @capture = opening
+  } else {
+    @misses.push(opening)
+  }
+}
+
+pub type Medal = within_par | first_key | unaided
+
+pub fn Search.has_earned(self, medal: Medal, par: Int) -> Bool {
+  @capture is not none and match medal {
+    :within_par => @inspected.size <= par
+    :first_key => @misses.is_empty()
+    :unaided => not @has_had_help
+  }
+}
