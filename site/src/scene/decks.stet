@@ -1,0 +1,47 @@
+// The compartments, with their walls, doorways, ladders and lockers.
+import ../rules/ship { Room }
+import ./furnishings { Furnishings, wall_color }
+import ./layout { ladder_x, locker_x, on_floor }
+
+pub view Interior(room: Room) {
+  <g class="interior" transform={on_floor(room).translation()}>
+    <rect y="-106" width="160" height="110" fill={wall_color(room)} stroke="none"/>
+    <Furnishings room={room}/>
+    <g transform="translate({locker_x})">
+      <path
+        class="dark-wood"
+        d="M -11 0 v -4 h 22 v 4 h -4 v -2 h -14 v 2 Z M -14 -54 h 28 v 4 h -28 Z"
+      />
+      <rect class="locker" x="-12" y="-50" width="24" height="46"/>
+      <path class="line" d="M 0 -50 v 46 M -9 -44 h 6 m -6 3 h 6 M 3 -44 h 6 m -6 3 h 6"/>
+      <rect class="brass" x="-2.5" y="-29" width="5" height="6" rx="1"/>
+    </g>
+  </g>
+}
+
+// These are drawn over all the rooms, since each is shared by two.
+pub view Structure() {
+  for room in Room.all {
+    <g transform={on_floor(room).translation()}>
+      <path class="beam" d="M -4 0 h 168 v 8 h -168 Z M -4 -110 h 168 v 8 h -168 Z"/>
+      <Wall x={0} has_door={room.exits().any(exit => exit.frame < room.frame)}/>
+      <Wall x={160} has_door={room.exits().any(exit => exit.frame > room.frame)}/>
+    </g>
+  }
+  for room in Room.all if room.has_ladder_down() {
+    <g class="ladder" transform={on_floor(room, x: ladder_x).translation()}>
+      <path d="M -7 -24 v 134 M 7 -24 v 134"/>
+      for y in -18..110 by 11 { <path d="M -7 {y} h 14"/> }
+    </g>
+  }
+}
+
+view Wall(x: Int, has_door: Bool) {
+  if has_door {
+    <path class="beam" d="M {x - 3} -104 h 6 v 40 h -6 Z"/>
+    <path class="doorway" d="M {x} -64 v 64"/>
+  } else {
+    <path class="bulkhead" d="M {x - 5} -104 h 10 v 106 h -10 Z"/>
+    <path class="rivets" d="M {x} -96 v 94"/>
+  }
+}

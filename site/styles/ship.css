@@ -1,0 +1,62 @@
+/* The picture of the ship. */
+
+.stage { position: relative; overflow: hidden; background: #9fd0e8 }
+.picture { overflow: visible; font-family: var(--font-heading); stroke-linejoin: round; user-select: none }
+
+/* Paints */
+.wood { fill: #a9703f }
+.dark-wood { fill: #6b4228 }
+.pine { fill: #dcae6a }
+.brass { fill: var(--brass) }
+.copper { fill: #cd7442 }
+.iron { fill: #5b646e }
+.linen { fill: #fffaf0 }
+.sacking { fill: #cdb385 }
+.red { fill: #bb4a3a }
+.green { fill: #4c8a5b }
+.blue { fill: #47759f }
+.ink { fill: #2c2630 }
+.glass { fill: #dff1f5 }
+.flame { fill: #ffd257 }
+.window { fill: var(--sky, #bfe2f2) }
+.line { fill: none }
+
+/* The hull */
+.outline { stroke: var(--ink); stroke-width: 3 }
+.fin { fill: #b5432e }
+.rudder { fill: #f1e4c8 }
+.pennant { fill: var(--brass) }
+.seam { fill: none; stroke: #4a341f33; stroke-width: 2.5 }
+.stripe { fill: none; stroke: var(--brass); stroke-width: 6 }
+.hollow { fill: #3b2c28 }
+.cut-edge { fill: none; stroke: #8d3423; stroke-width: 7 }
+.girder { fill: none; stroke: #6d574a; stroke-width: 3 }
+.netting { fill: none; stroke: #6b422855; stroke-width: 2 }
+.ship-name { fill: #8d3423; font-size: 24px; font-weight: bold; text-anchor: middle }
+.propeller { fill: #6b4228; animation: propeller 0.16s linear infinite alternate }
+
+/* The rooms */
+.interior { stroke: var(--ink); stroke-width: 0.8 }
+.wainscot { fill: #5a351c26; stroke: none }
+.truss { fill: none; stroke: #6b422830; stroke-width: 4 }
+.rail { fill: none; stroke: #6f6a62; stroke-width: 2 }
+.rim { fill: none; stroke: #4d3a2c; stroke-width: 3 }
+.anchor { fill: none; stroke: #444c55; stroke-width: 4; stroke-linecap: round }
+.steam { fill: none; stroke: #9c9484; stroke-width: 1.5; stroke-linecap: round }
+.locker { fill: #3f8582 }
+.beam { fill: #4a2f20 }
+.bulkhead { fill: #6c7782; stroke: var(--ink); stroke-width: 1.5 }
+.rivets { stroke: #252b31; stroke-width: 3; stroke-dasharray: 0 11; stroke-linecap: round }
+.doorway { stroke: #4a2f2055; stroke-width: 1.5; stroke-dasharray: 3 3 }
+.ladder { fill: none; stroke: #9a6420; stroke-width: 2.6 }
+.room-name { fill: var(--ink); font-size: 14px; font-weight: bold }
+.turning { animation: turn 5s linear infinite }
+.piston { animation: piston 0.4s ease-in-out infinite alternate }
+
+@keyframes propeller { to { scale: 1 0.15 } }
+@keyframes turn { to { rotate: 360deg } }
+@keyframes piston { to { translate: 0 9px } }
+
+@media (prefers-reduced-motion: reduce) {
+  .stage * { animation: none !important }
+}
