@@ -1,5 +1,6 @@
 @import "stet/look";
 @import "./styles/ship.css";
+@import "./styles/timeline.css";
 
 @palette { color: #b5432e; gray: warm }
 

@@ -1,8 +1,10 @@
+import ./panels/timeline { Timeline }
 import ./scene/stage { Stage }
 
 view Page() {
   <main class="game light">
     <header class="masthead"><h1>"Stowaway on the Airship"</h1></header>
     <Stage/>
+    <Timeline/>
   </main>
 }

@@ -1,4 +1,7 @@
-import test_tabs { css, open_tab }
+import test_tabs { css, open_tab, wait }
+import ./driving { clock_text, open_voyage, position_of, wind_to }
+import ./rules/clock { tick_at }
+import ./rules/voyage { Voyage }
 
 with test_tabs
 
@@ -6,4 +9,58 @@ test "the cutaway shows every compartment, each with a locker" {
   tab = open_tab("/")
   expect tab.count(css(".interior .locker")) == 32
   expect tab.is_visible("Galley") and tab.is_visible("Aft catwalk")
+}
+
+test "the clock runs, stops, hurries, and steps back past six in the morning" {
+  tab = open_tab("/?voyage=1")
+  tab.set_frame_rate(10)
+  wait(5s)
+  expect clock_text(tab) == "06:20"
+  tab.click("Pause")
+  wait(5s)
+  expect clock_text(tab) == "06:20"
+  tab.click("4×")
+  wait(5s)
+  expect clock_text(tab) == "07:40"
+
+  wind_to(tab, 0)
+  tab.click("Five minutes earlier")
+  expect clock_text(tab) == "05:55"
+  tab.click("Five minutes later")
+  expect clock_text(tab) == "06:00"
+}
+
+test "everyone is drawn once, in the room that their routine gives" {
+  tab = open_voyage(1)
+  tick = each(0, 22, 80, 150, 250)
+  wind_to(tab, tick)
+  expect tab.count(css(".figure")) == 21
+  for routine in Voyage(1).routines {
+    room = routine.track.room_at(tick)
+    (x, y) = position_of(tab, ".figure[data-name='{routine.entry.label()}'] > g")
+    expect 0.0 <= x - F64(room.frame - 6) * 160.0 <= 160.0
+    expect -110.0 <= y - F64(room.deck * 110 - 4) <= 0.0
+  }
+}
+
+test "at half past four in the morning, only the cabins, the galley and the bridge are lit" {
+  tab = open_voyage(1)
+  wind_to(tab, tick_at(4, minute: 30))
+  expect tab.texts(css(".lighting:not(.empty-room)")) == [
+    "Crew bunks", "Second class", "Rose cabin", "Blue cabin", "Officers' cabin", "Galley", "Bridge",
+  ]
+}
+
+test "an address that names no real voyage gets a real one" {
+  tab = open_tab(each("/", "/?voyage=0", "/?voyage=1000", "/?voyage=soon"))
+  (_, number) = tab.address().cut('=')
+  expect 1 <= ((number else "").to_int() else 0) <= 999
+}
+
+test "people lie in their bunks while they sleep, and get up again" {
+  tab = open_voyage(1)
+  wind_to(tab, tick_at(4))
+  expect tab.count(css(".snore")) == 15
+  wind_to(tab, tick_at(13))
+  expect tab.count(css(".snore")) == 2
 }

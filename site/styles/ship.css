@@ -1,6 +1,9 @@
 /* The picture of the ship. */
 
-.stage { position: relative; overflow: hidden; background: #9fd0e8 }
+.stage { position: relative; overflow: hidden }
+.sky { position: absolute; inset: 0; width: 100%; height: 100%; max-width: none }
+.cloud { animation: drift 90s linear infinite }
+.ship { transition: rotate 1.2s ease-in-out }
 .picture { overflow: visible; font-family: var(--font-heading); stroke-linejoin: round; user-select: none }
 
 /* Paints */
@@ -18,7 +21,7 @@
 .ink { fill: #2c2630 }
 .glass { fill: #dff1f5 }
 .flame { fill: #ffd257 }
-.window { fill: var(--sky, #bfe2f2) }
+.window { fill: currentColor }
 .line { fill: none }
 
 /* The hull */
@@ -49,14 +52,28 @@
 .rivets { stroke: #252b31; stroke-width: 3; stroke-dasharray: 0 11; stroke-linecap: round }
 .doorway { stroke: #4a2f2055; stroke-width: 1.5; stroke-dasharray: 3 3 }
 .ladder { fill: none; stroke: #9a6420; stroke-width: 2.6 }
-.room-name { fill: var(--ink); font-size: 14px; font-weight: bold }
 .turning { animation: turn 5s linear infinite }
 .piston { animation: piston 0.4s ease-in-out infinite alternate }
 
+/* Lamps and people */
+.lighting rect { fill: #16246e; opacity: 0; transition: opacity 0.25s }
+.empty-room rect { opacity: 0.54 }
+.room-name { fill: var(--ink); font-size: 15px; font-weight: bold }
+.empty-room .room-name { fill: #e9e6f2 }
+.figure { stroke: var(--ink); stroke-width: 0.8; pointer-events: none }
+.scarf { fill: #f0382b }
+.walking .leg { animation: stride 0.26s ease-in-out infinite alternate }
+.walking .leg.other { animation-direction: alternate-reverse }
+.still .leg { animation-play-state: paused }
+.snore { fill: var(--ink); stroke: none; font-size: 10px; animation: snore 2.4s ease-out infinite }
+
+@keyframes drift { from { translate: 1650px } to { translate: -300px } }
+@keyframes stride { from { rotate: -24deg } to { rotate: 24deg } }
+@keyframes snore { to { translate: 6px -8px; opacity: 0 } }
 @keyframes propeller { to { scale: 1 0.15 } }
 @keyframes turn { to { rotate: 360deg } }
 @keyframes piston { to { translate: 0 9px } }
 
 @media (prefers-reduced-motion: reduce) {
-  .stage * { animation: none !important }
+  .stage * { animation-play-state: paused !important }
 }

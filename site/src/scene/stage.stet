@@ -1,25 +1,50 @@
 // The ship in its sky, in a frame that pans and zooms.
 import extra/zoomable { Zoomable }
+import ../rules/balance { tilt }
+import ../rules/routine { is_empty }
 import ../rules/ship { Room }
+import ../state/day
+import ../state/game
+import ./crowd { Crowd }
 import ./decks { Interior, Structure }
 import ./hull { Hull }
 import ./layout { on_floor, picture_height, picture_left, picture_top, picture_width }
+import ./sky { Sky }
 
 pub view Stage() {
-  <section class="stage" aria-label="The airship">
+  live glass = sky.light.horizon
+
+  <section class="stage" class.still={not day.is_running} aria-label="The airship">
+    <Sky/>
     <Zoomable label="Cutaway of the airship" fills={true} wheel_zooms={true} most={7.0}>
-      <svg class="picture" viewBox="{picture_left} {picture_top} {picture_width} {picture_height}">
-        <g class="ship">
+      <svg
+        class="picture"
+        viewBox="{picture_left} {picture_top} {picture_width} {picture_height}"
+        style.color="rgb({@glass.0} {@glass.1} {@glass.2})"
+      >
+        <g class="ship" style.rotate="{F64(tilt(game.ship_balance)) / 100.0}deg">
           <Hull/>
           for room in Room.all { <Interior room={room}/> }
+          for room in Room.all { <Lighting room={room}/> }
           <Structure/>
-          for room in Room.all {
-            <text class="room-name" x="8" y="-88" transform={on_floor(room).translation()}>
-              {room.label}
-            </text>
-          }
+          <Crowd/>
         </g>
       </svg>
     </Zoomable>
   </section>
+}
+
+// The lamps are out in every empty room, which shows at a glance where the stowaway could go.
+view Lighting(room: Room) {
+  <g
+    class="lighting"
+    class.empty-room={is_empty(game.voyage.routines, room, day.tick)}
+    data-room={room.name}
+    transform={on_floor(room).translation()}
+  >
+    <rect y="-106" width="160" height="110"/>
+    <text class="room-name" x={if room.has_ladder() { 29 } else { 9 }} y="-88">
+      {room.label}
+    </text>
+  </g>
 }

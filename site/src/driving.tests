@@ -1,0 +1,21 @@
+// Steps and questions that the page tests share.
+import test_tabs { BrowserTab, css, open_tab, role }
+import ./rules/clock { Tick }
+
+// Opens a voyage, with the clock stopped at six in the morning.
+pub fn open_voyage(number: Int) -> BrowserTab {
+  tab = open_tab("/?voyage={number}")
+  tab.click("Pause")
+  tab
+}
+
+pub fn wind_to(tab: BrowserTab, tick: Tick) { tab.type("Wind the clock", "{tick}") }
+
+pub fn clock_text(tab: BrowserTab) -> Text { tab.texts(role(:timer))[0] }
+
+// The two numbers in an element's "translate(X Y)".
+pub fn position_of(tab: BrowserTab, selector: Str) -> (F64, F64) {
+  transform = tab.attribute(css(selector), "transform") else panic("it has no transform")
+  (x, y) = transform.replace("translate(", "").replace(")", "").cut(' ')
+  (x.to_float() else panic("it has no x"), (y else "").to_float() else panic("it has no y"))
+}
