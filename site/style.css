@@ -1,6 +1,8 @@
 @import "stet/look";
 @import "./styles/ship.css";
+@import "./styles/markers.css";
 @import "./styles/timeline.css";
+@import "./styles/desk.css";
 
 @palette { color: #b5432e; gray: warm }
 

@@ -19,3 +19,20 @@ pub fn position_of(tab: BrowserTab, selector: Str) -> (F64, F64) {
   (x, y) = transform.replace("translate(", "").replace(")", "").cut(' ')
   (x.to_float() else panic("it has no x"), (y else "").to_float() else panic("it has no y"))
 }
+
+pub fn choose(tab: BrowserTab, room: Str) { tab.click(role(:button, room)) }
+
+pub fn inspect(tab: BrowserTab, rooms: [Str]) {
+  for room in rooms {
+    choose(tab, room)
+    tab.click("Inspect")
+  }
+}
+
+// These are the ten rooms of voyage 1 whose doubt is greatest, worst first.
+pub const worst_rooms: List<Str> = [
+  "Promenade", "Engine room", "Crew bunks", "Lookout", "Pigeon loft", "Mooring room",
+  "Second class", "Card room", "Gallery", "Blue cabin",
+]
+
+pub fn verdict(tab: BrowserTab) -> Text { tab.texts(css(".verdict"))[0] }

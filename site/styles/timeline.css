@@ -37,6 +37,7 @@
   appearance: none;
   background: none;
   cursor: ew-resize;
+  --primary: var(--brass);
 }
 
 .day-strip input::-webkit-slider-runnable-track { height: 100%; background: none }
@@ -60,3 +61,5 @@
   border-radius: 4px;
   background: var(--brass);
 }
+
+.shift { position: absolute; top: 0.2rem; width: 2px; height: 1.3rem; margin-left: -1px; background: var(--signal) }

@@ -2,6 +2,7 @@
 import icons { Icon }
 import ../rules/clock { ticks_per_day, ticks_per_hour, time_text }
 import ../state/day { Speed }
+import ../state/game
 
 pub view Timeline() {
   <section class="timeline" aria-label="Time of day">
@@ -27,6 +28,12 @@ pub view Timeline() {
           {time_text(hour * ticks_per_hour)}
         </span>
       }
+      for tick in game.shifts {
+        <span
+          class="shift"
+          style.left="{(F64(tick) + 0.5) * 100.0 / F64(ticks_per_day - 1)}%"
+        ></span>
+      }
       <input
         type="range"
         aria-label="Wind the clock"
@@ -38,6 +45,9 @@ pub view Timeline() {
         on.input={day.stop_at(value)}
       />
     </div>
+    <button class="small" on.click={game.skip_to_shift()}>
+      <Icon name={icons.footprints}/>"His next move"
+    </button>
     <div class="segmented" role="group" aria-label="Speed">
       for speed in Speed.all {
         <button class="small" aria-pressed={day.speed == speed} on.click={day.set_speed(speed)}>

@@ -27,11 +27,12 @@ data Outing { start: Tick, steps: List<Step> }
 pub fn scheme(routines: [Routine], edit rng: Rng) -> Stowaway? {
   home = try rng.choice(hideouts)
   var day: List<Step> = [Step { room: home, pose: :hiding }]
+  var used: List<Room> = [home]
   for hour in outing_hours {
     here = day[day.size - 1].room
-    unused = hideouts.filter(room => not day.has(Step { room, pose: :hiding }))
-    goals = unused.filter(room => room.frame != here.frame)
+    goals = hideouts.filter(room => room.frame != here.frame and is_fresh(room, used))
     add_outing(edit day, try find_outing(routines, here, goals, hour, edit rng))
+    used.push(day[day.size - 1].room)
   }
 
   here = day[day.size - 1].room
@@ -40,6 +41,11 @@ pub fn scheme(routines: [Routine], edit rng: Rng) -> Stowaway? {
 
   track = try Track.of(day.map(step => step.room))
   Stowaway { kilograms: rng.between(55, 85), track, poses: day.map(step => step.pose) }
+}
+
+// Left to himself he'd keep to the quiet catwalks, and guessing them would nearly always win.
+fn is_fresh(room: Room, used: [Room]) -> Bool {
+  not used.has(room) and used.count(other => other.deck == room.deck) < 2
 }
 
 fn add_outing(edit day: List<Step>, outing: Outing) {

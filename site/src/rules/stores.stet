@@ -39,7 +39,10 @@ pub fn load_stores(edit rng: Rng) -> List<Stores> {
   var loaded = List<Stores>()
   for i, room in Room.all {
     booked = usual_weight(room) + 5 * rng.between(-3, 3)
-    actual = booked + rng.between(-margins[i], margins[i])
+
+    // The books are out by at least half the margin, so that an inspection moves the needle.
+    error = rng.between(margins[i] / 2, margins[i])
+    actual = if rng.chance(0.5) { booked + error } else { booked - error }
     loaded.push(Stores { room, booked, margin: margins[i], actual })
   }
 

@@ -9,6 +9,7 @@ import ./crowd { Crowd }
 import ./decks { Interior, Structure }
 import ./hull { Hull }
 import ./layout { on_floor, picture_height, picture_left, picture_top, picture_width }
+import ./markers { Band, Hotspot }
 import ./sky { Sky }
 
 pub view Stage() {
@@ -22,12 +23,14 @@ pub view Stage() {
         viewBox="{picture_left} {picture_top} {picture_width} {picture_height}"
         style.color="rgb({@glass.0} {@glass.1} {@glass.2})"
       >
-        <g class="ship" style.rotate="{F64(tilt(game.ship_balance)) / 100.0}deg">
+        <g class="ship" style.rotate="{F64(tilt(game.reading.balance)) / 100.0}deg">
           <Hull/>
           for room in Room.all { <Interior room={room}/> }
           for room in Room.all { <Lighting room={room}/> }
           <Structure/>
+          <Band/>
           <Crowd/>
+          for room in Room.all { <Hotspot room={room}/> }
         </g>
       </svg>
     </Zoomable>

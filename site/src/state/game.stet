@@ -1,13 +1,37 @@
-// The voyage that's being played.
+// The voyage that's being played, and how the search is going.
 import router
-import ../rules/balance { balance }
+import ../rules/balance { known_loads, take_reading }
+import ../rules/clock { all_ticks, next }
+import ../rules/deduction
+import ../rules/search { Search }
+import ../rules/ship { Room }
 import ../rules/voyage { Voyage, VoyageNumber, voyage_count }
 import ./day
 
 pub var number = number_in_address() else (1 + Random.below(voyage_count))
+pub var search = Search()
+pub var selected: Room? = none
 
 pub live voyage = Voyage(@number)
-pub live ship_balance = balance(@voyage, day.tick)
+pub live par = deduction.par(@voyage)
+pub live loads = known_loads(@voyage, @search.inspected, day.tick)
+pub live reading = take_reading(@voyage, @search.inspected, day.tick)
+pub live frames = @reading.frames()
+pub live is_sharp = deduction.is_sharp(@voyage, @search.inspected)
+
+// The ticks after which the leftover changes, which it does only when he changes frames.
+pub live shifts = all_ticks.filter(
+  tick => @voyage.stowaway.room_at(tick).frame != @voyage.stowaway.room_at(next(tick)).frame
+)
+
+pub fn select(room: Room) { @selected = room }
+
+pub fn inspect(room: Room) { @search.inspect(room) }
+
+// Stops the clock just before the leftover next changes.
+pub fn skip_to_shift() {
+  day.stop_at(@shifts.first_where(tick => tick > day.tick) else @shifts[0])
+}
 
 fn number_in_address() -> VoyageNumber? {
   VoyageNumber.of(try (try router.query("voyage")).to_int())

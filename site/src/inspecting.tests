@@ -1,0 +1,107 @@
+// The figures here were worked out separately, from the stores and routines of voyage 1. At 04:30
+// the books and the manifest come to −19,270 kg·m, the books' errors to +940, and the 60 kg
+// stowaway is in the laundry, 35 m aft.
+import test_tabs { BrowserTab, css, role, wait }
+import ./driving { choose, clock_text, inspect, open_voyage, verdict, wind_to, worst_rooms }
+import ./rules/clock { tick_at }
+import ./rules/ship { Room }
+
+with test_tabs
+
+fn open_at_night() -> BrowserTab {
+  tab = open_voyage(1)
+  wind_to(tab, tick_at(4, minute: 30))
+  tab
+}
+
+fn figures(tab: BrowserTab) -> List<Text> { tab.texts(css(".reckoning dd")) }
+
+fn style_of(tab: BrowserTab, selector: Str) -> Text {
+  tab.attribute(css(selector), "style") else ""
+}
+
+test "before any inspection, he could be anywhere" {
+  tab = open_at_night()
+  expect tab.is_visible("She hangs 1.46° tail down") and style_of(tab, ".ship").contains("-1.46deg")
+  expect figures(tab) == ["−20,430 kg·m", "−19,270 kg·m", "−1,160 kg·m", "19 m aft", "66 m"]
+  expect verdict(tab) == "He's in frames 1 to 10"
+  expect tab.count(css(".weight.inspected")) == 0 and tab.count(css(".tag")) == 12
+}
+
+test "an inspection hangs the true weight on the diagram, and narrows the frames" {
+  tab = open_at_night()
+  expect tab.texts(css(".weight[data-room=promenade]")) == ["205 ±25"]
+  inspect(tab, ["Promenade"])
+  expect tab.texts(css(".weight.inspected")) == ["220 kg"]
+  expect tab.is_disabled("Inspected") and tab.count(css(".tag")) == 11
+
+  // It's 15 kg over, and 35 m fore.
+  expect figures(tab) == ["−20,430 kg·m", "−18,745 kg·m", "−1,685 kg·m", "28 m aft", "52 m"]
+  expect verdict(tab) == "He's in frames 1 to 7"
+  expect tab.texts(css(".frame-number.allowed")) == ["1", "2", "3", "4", "5", "6", "7"]
+  expect tab.count(css(".station.allowed")) == 7
+  expect style_of(tab, ".band").contains("-800px") and style_of(tab, ".band").contains("1120px")
+}
+
+test "with everything inspected, the leftover is exactly his weight times his distance" {
+  set_time_limit(120s)
+  tab = open_at_night()
+  inspect(tab, Room.all.map(room => room.label))
+  expect figures(tab)[2..] == ["−2,100 kg·m", "35 m aft", "0 m"]
+  expect verdict(tab) == "He's in frame 2"
+
+  // The diagram has 6.6 pixels to a meter.
+  expect style_of(tab, ".needle").contains("-231px")
+}
+
+test "the card adds a room's people and cargo to its stores" {
+  tab = open_at_night()
+  choose(tab, "Second class")
+  expect tab.is_visible("Frame 4, 15 m aft") and tab.is_visible("by the books, ±15 kg")
+  expect tab.texts(css(".contents b")) == ["225 kg", "57 kg", "68 kg", "63 kg", "81 kg", "12 kg"]
+  expect tab.texts(css(".moment > *")) == ["506 kg × −15 m", "−7,590 kg·m"]
+
+  tab.click("Inspect")
+  expect tab.is_visible("inspected, booked as 225 kg")
+  expect tab.texts(css(".moment > *")) == ["491 kg × −15 m", "−7,365 kg·m"]
+  expect tab.texts(css(".weight.inspected")) == ["491 kg"]
+}
+
+test "the frame follows him, from each move that's marked to the next" {
+  tab = open_voyage(1)
+  inspect(tab, worst_rooms)
+  tab.click("His next move")
+  expect (clock_text(tab), verdict(tab)) == ("08:00", "He's in frame 2")
+  tab.click("Five minutes later")
+  expect verdict(tab) == "He's in frame 3"
+  tab.click("His next move")
+  expect (clock_text(tab), verdict(tab)) == ("08:30", "He's in frame 3")
+
+  wind_to(tab, tick_at(5))
+  tab.click("His next move")
+  expect clock_text(tab) == "08:00"
+}
+
+test "a room can be chosen by the keyboard, or by its weight in the diagram" {
+  tab = open_voyage(1)
+  tab.press_in(role(:button, "Galley"), "enter")
+  expect tab.texts(css(".compartment h2")) == ["Galley"]
+  tab.click(css(".weight[data-room=bridge]"))
+  expect tab.texts(css(".compartment h2")) == ["Bridge"]
+}
+
+test "dragging the ship pans it, and doesn't choose the room under the pointer" {
+  tab = open_voyage(1)
+  tab.click("Zoom in")
+  wait(1s)
+  before = tab.bounding_box(role(:button, "Gallery"))
+  tab.point_at(role(:button, "Gallery"), 40.0, 40.0)
+  tab.pointer_down()
+  tab.point_at(role(:button, "Gallery"), 140.0, 40.0)
+  tab.pointer_up()
+  expect tab.bounding_box(role(:button, "Gallery")).x > before.x + 50.0
+  expect tab.texts(css(".compartment h2")) == ["Choose a compartment"]
+
+  choose(tab, "Gallery")
+  expect tab.texts(css(".compartment h2")) == ["Gallery"]
+}

@@ -1,0 +1,65 @@
+// The card for the chosen compartment.
+import icons { Icon }
+import ../rules/ship { Room }
+import ../state/day
+import ../state/game
+import ./wording { activity_text, place_text, signed }
+
+pub view Compartment() {
+  <section class="compartment" aria-label="Compartment">
+    if game.selected is some(room) {
+      <header>
+        <h2>{room.label}</h2>
+        <span class="muted">"Frame {room.frame}, {place_text(room.arm())}"</span>
+      </header>
+      <Contents room={room}/>
+      <Actions room={room}/>
+    } else {
+      <div class="prompt">
+        <Icon name={icons.mouse_pointer_click}/>
+        <h2>"Choose a compartment"</h2>
+        <p>
+          "Click a room to see what's in it. Drag the ship to roam, and scroll or pinch to zoom."
+        </p>
+      </div>
+    }
+  </section>
+}
+
+view Contents(room: Room) {
+  live stores = game.voyage.stores_in(room)
+  live load = game.loads[Int(room)]
+
+  <ul class="contents" tabindex="0" aria-label="Contents">
+    <li>
+      if game.search.inspected.has(room) {
+        <span>"Stores " <small>"inspected, booked as {@stores.booked} kg"</small></span>
+        <b>"{@stores.actual} kg"</b>
+      } else {
+        <span>"Stores " <small>"by the books, ±{@stores.margin} kg"</small></span>
+        <b>"{@stores.booked} kg"</b>
+      }
+    </li>
+    for routine in game.voyage.routines if routine.is_in(room, day.tick) key routine.entry.label() {
+      <li>
+        <span>"{routine.entry.label()} " <small>{activity_text(routine, day.tick)}</small></span>
+        <b>"{routine.entry.kilograms()} kg"</b>
+      </li>
+    }
+  </ul>
+  <p class="moment">
+    <span>"{@load.kilograms} kg × {signed(room.arm())} m"</span>
+    <b>"{signed(@load.moment())} kg·m"</b>
+  </p>
+}
+
+view Actions(room: Room) {
+  live is_inspected = game.search.inspected.has(room)
+
+  <footer>
+    <button class="primary" disabled={@is_inspected} on.click={game.inspect(room)}>
+      <Icon name={icons.scale}/>
+      if @is_inspected { "Inspected" } else { "Inspect" }
+    </button>
+  </footer>
+}

@@ -1,0 +1,46 @@
+// How figures are put into words.
+import ../rules/clock { Tick }
+import ../rules/routine { Routine }
+import ../rules/ship { Frame }
+
+pub fn signed(number: Int) -> Text {
+  sign = if number > 0 { "+" } else if number < 0 { "−" } else { "" }
+  "{sign}{number.abs().with_commas()}"
+}
+
+// A whole number of meters from the center of the ship.
+pub fn place_text(meters: Int) -> Text {
+  if meters == 0 { return "amidships" }
+  "{meters.abs()} m {if meters > 0 { "fore" } else { "aft" }}"
+}
+
+pub fn tilt_text(hundredths: Int) -> Text {
+  if hundredths == 0 { return "level" }
+  degrees = "{hundredths.abs() / 100}.{(hundredths.abs() % 100).zero_pad(2)}°"
+  "{degrees} {if hundredths > 0 { "nose" } else { "tail" }} down"
+}
+
+pub fn frames_text(frames: [Frame]) -> Text {
+  if frames.size == 1 {
+    "frame {frames[0]}"
+  } else {
+    "frames {frames[0]} to {frames[frames.size - 1]}"
+  }
+}
+
+pub fn activity_text(routine: Routine, tick: Tick) -> Text {
+  match routine.activity_at(tick) {
+    some(:asleep) => "asleep"
+    some(:busy(doing)) => doing
+    some(:walking_to(room)) => "off to the {room.label.lower_ascii()}"
+    none => "cargo"
+  }
+}
+
+expect [signed(-1250), signed(0), signed(35)] == ["−1,250", "0", "+35"]
+expect [place_text(-15), place_text(0), place_text(5)] == ["15 m aft", "amidships", "5 m fore"]
+
+expect [tilt_text(-105), tilt_text(0), tilt_text(7)]
+  == ["1.05° tail down", "level", "0.07° nose down"]
+
+expect frames_text([4]) == "frame 4" and frames_text([4, 5, 6]) == "frames 4 to 6"

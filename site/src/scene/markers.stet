@@ -1,0 +1,60 @@
+// What the player's search adds to the picture.
+import ../rules/ship { Room, frame_count }
+import ../state/game
+import ./layout { frame_left, on_floor, room_width }
+
+// The frames that the leftover allows, with each frame's number on its gas cell.
+pub view Band() {
+  for frame in 1..=frame_count {
+    x = frame_left(frame) + room_width / 2.0
+    y = if frame == 1 or frame == frame_count { -70 } else { -164 }
+    <g
+      class="frame-number"
+      class.allowed={game.reading.allows(frame)}
+      transform="translate({x} {y})"
+    >
+      <circle r="27"/>
+      <text y="11">"{frame}"</text>
+    </g>
+  }
+  if game.frames.first() is some(first) and game.frames.size < frame_count {
+    <rect
+      class="band"
+      y="-204"
+      height="546"
+      rx="16"
+      style.translate="{frame_left(first)}px"
+      style.width="{F64(game.frames.size) * room_width}px"
+    />
+  }
+}
+
+// The part of a room that takes clicks, with a tag that says how far its booked weight can be
+// trusted.
+pub view Hotspot(room: Room) {
+  live margin = game.voyage.stores_in(room).margin
+
+  <g
+    class="hotspot"
+    role="button"
+    tabindex="0"
+    aria-label={room.label}
+    aria-pressed={game.selected is some(selected) and selected == room}
+    transform={on_floor(room).translation()}
+    on.click={game.select(room)}
+    on.keydown.enter={game.select(room)}
+    on.keydown.space.prevent={game.select(room)}
+  >
+    <rect class="edge" x="2" y="-104" width="156" height="106" rx="5"/>
+    if game.search.inspected.has(room) {
+      <g class="seal" transform="translate(141 -69)">
+        <circle r="12"/><path d="M -6 0 l 4 5 l 8 -10"/>
+      </g>
+    } else if @margin > 1 {
+      <g class="tag" transform="translate(132 -69)">
+        <path d="M -30 0 l 9 -13 h 45 v 26 h -45 Z"/>
+        <text y="7">"±{@margin}"</text>
+      </g>
+    }
+  </g>
+}

@@ -1,0 +1,28 @@
+/* What the search adds to the picture of the ship. */
+
+.frame-number { font-size: 32px; font-weight: bold; text-anchor: middle }
+.frame-number circle { fill: #6b422830; transition: fill 0.3s }
+.frame-number text { fill: #6b4228 }
+.frame-number.allowed circle { fill: var(--signal); stroke: #fff6dc; stroke-width: 3 }
+.frame-number.allowed text { fill: #fff6dc }
+
+.band {
+  fill: none;
+  stroke: #ff5a3c;
+  stroke-width: 7;
+  pointer-events: none;
+  transition: translate 0.35s, width 0.35s;
+}
+
+.hotspot { cursor: pointer; outline: none }
+.hotspot .edge { fill: transparent; stroke-width: 5 }
+.hotspot:hover .edge { stroke: #ffffff90 }
+.hotspot[aria-pressed="true"] .edge { stroke: #ffe066 }
+.hotspot:focus-visible .edge { stroke: white; stroke-dasharray: 10 6 }
+
+.tag path { fill: #fff6dc; stroke: var(--signal); stroke-width: 2 }
+.tag text { fill: #a5301c; font: bold 20px var(--font-sans); text-anchor: middle }
+.seal circle { fill: var(--brass); stroke: var(--ink); stroke-width: 1.5; animation: stamp 0.3s ease-out }
+.seal path { fill: none; stroke: var(--ink); stroke-width: 3; stroke-linecap: round }
+
+@keyframes stamp { from { scale: 3; opacity: 0 } }
