@@ -1,4 +1,5 @@
 @import "stet/look";
+@import "./styles/masthead.css";
 @import "./styles/ship.css";
 @import "./styles/markers.css";
 @import "./styles/timeline.css";
@@ -19,19 +20,8 @@
 
 .game {
   display: grid;
-  grid-template: auto minmax(15rem, 1fr) auto auto / minmax(0, 1fr);
+  grid-template: auto auto minmax(15rem, 1fr) auto auto / minmax(0, 1fr);
   height: 100dvh;
   background: var(--paper);
   color: var(--ink);
 }
-
-.masthead {
-  display: flex;
-  align-items: center;
-  gap: 0.5rem 1rem;
-  padding: 0.4rem 1rem;
-  background: var(--night);
-  color: var(--paper);
-}
-
-.masthead h1 { margin: 0; font-size: 1.4rem; color: inherit; white-space: nowrap }

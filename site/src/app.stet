@@ -1,18 +1,29 @@
+// The page: the ship above, and the player's desk below.
+import widgets/dialog
 import ./panels/compartment { Compartment }
 import ./panels/diagram { Diagram }
+import ./panels/masthead { Advice, Masthead }
+import ./panels/outcome { Outcome }
 import ./panels/reckoning { Reckoning }
 import ./panels/timeline { Timeline }
 import ./scene/stage { Stage }
+import ./state/game
 
 view Page() {
   <main class="game light">
-    <header class="masthead"><h1>"Stowaway on the Airship"</h1></header>
+    <Masthead/>
+    <Advice/>
     <Stage/>
     <Timeline/>
     <div class="desk">
       <Diagram/>
-      <Reckoning/>
-      <Compartment/>
+      if game.search.is_over() {
+        <Outcome/>
+      } else {
+        <Reckoning/>
+        <Compartment/>
+      }
     </div>
+    <dialog.ConfirmDialog/>
   </main>
 }

@@ -36,3 +36,8 @@ pub const worst_rooms: List<Str> = [
 ]
 
 pub fn verdict(tab: BrowserTab) -> Text { tab.texts(css(".verdict"))[0] }
+
+pub fn open_locker(tab: BrowserTab, room: Str) {
+  choose(tab, room)
+  tab.click("Open the locker")
+}

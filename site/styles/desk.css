@@ -66,3 +66,14 @@
 .moment { padding-top: 0.2rem; border-top: 1px solid var(--ink) }
 .prompt { display: grid; justify-items: center; gap: 0.4rem; margin: auto; color: #77654c; text-align: center }
 .prompt svg { width: 2rem; height: 2rem }
+.miss { padding: 0.25rem 0.5rem; border-radius: var(--radius); background: #fbdccf; color: #8d2a17; line-height: 1.25 }
+
+/* The outcome */
+.outcome h2 { color: var(--signal); font-size: 1.5rem }
+.outcome p { line-height: 1.3 }
+.outcome footer { display: flex; gap: 0.5rem }
+.outcome footer button { flex: 1 1 auto }
+.medals { display: grid; flex: 1; align-content: center; margin: 0; padding: 0; list-style: none }
+.medals li { display: flex; align-items: center; gap: 0.4rem; margin: 0; color: #77654c }
+.medals .earned { color: inherit; font-weight: bold }
+.medals .earned svg { fill: var(--brass) }

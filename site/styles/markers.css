@@ -26,3 +26,6 @@
 .seal path { fill: none; stroke: var(--ink); stroke-width: 3; stroke-linecap: round }
 
 @keyframes stamp { from { scale: 3; opacity: 0 } }
+
+.paw { fill: var(--ink) }
+.paw .halo { fill: #fff6dcd0 }

@@ -1,8 +1,11 @@
 // The card for the chosen compartment.
 import icons { Icon }
+import ../rules/clock { all_ticks, time_text }
+import ../rules/search { Opening }
 import ../rules/ship { Room }
 import ../state/day
 import ../state/game
+import ./lore { locker_contents }
 import ./wording { activity_text, place_text, signed }
 
 pub view Compartment() {
@@ -12,6 +15,9 @@ pub view Compartment() {
         <h2>{room.label}</h2>
         <span class="muted">"Frame {room.frame}, {place_text(room.arm())}"</span>
       </header>
+      if game.search.misses.last_where(miss => miss.room == room) is some(miss) {
+        <p class="miss" role="alert">{miss_text(miss)}</p>
+      }
       <Contents room={room}/>
       <Actions room={room}/>
     } else {
@@ -24,6 +30,13 @@ pub view Compartment() {
       </div>
     }
   </section>
+}
+
+fn miss_text(miss: Opening) -> Text {
+  stowaway = game.voyage.stowaway
+  is_a_hideout = all_ticks.any(tick => stowaway.is_hiding(tick) and stowaway.room_at(tick) == miss.room)
+  found = if is_a_hideout { "crumbs and a blanket. He hides here at another hour" } else { locker_contents(miss.room) }
+  "At {time_text(miss.tick)} the locker held only {found}."
 }
 
 view Contents(room: Room) {
@@ -60,6 +73,10 @@ view Actions(room: Room) {
     <button class="primary" disabled={@is_inspected} on.click={game.inspect(room)}>
       <Icon name={icons.scale}/>
       if @is_inspected { "Inspected" } else { "Inspect" }
+    </button>
+    <button disabled={game.search.misses.has(Opening { room, tick: day.tick })} on.click={game.open_locker(room)}>
+      <Icon name={icons.key_round}/>
+      "Open the locker"
     </button>
   </footer>
 }

@@ -48,6 +48,14 @@ pub view Timeline() {
     <button class="small" on.click={game.skip_to_shift()}>
       <Icon name={icons.footprints}/>"His next move"
     </button>
+    <button
+      class="small"
+      title="Once you know his frame, she marks the rooms that he could be in. It costs a star."
+      disabled={not game.is_sharp or game.search.has_had_help or game.search.is_over()}
+      on.click={game.ask_cat()}
+    >
+      <Icon name={icons.cat}/>"Ask the cat"
+    </button>
     <div class="segmented" role="group" aria-label="Speed">
       for speed in Speed.all {
         <button class="small" aria-pressed={day.speed == speed} on.click={day.set_speed(speed)}>

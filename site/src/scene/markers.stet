@@ -1,7 +1,8 @@
 // What the player's search adds to the picture.
 import ../rules/ship { Room, frame_count }
+import ../state/day
 import ../state/game
-import ./layout { frame_left, on_floor, room_width }
+import ./layout { frame_left, locker_x, on_floor, room_width }
 
 // The frames that the leftover allows, with each frame's number on its gas cell.
 pub view Band() {
@@ -57,4 +58,23 @@ pub view Hotspot(room: Room) {
       </g>
     }
   </g>
+}
+
+// Lockers that have just been opened in vain, and the cat's paw prints.
+pub view Clues() {
+  for miss in game.search.misses if miss.tick == day.tick key miss.room {
+    <g class="interior" transform={on_floor(miss.room, x: locker_x).translation()}><OpenLocker/></g>
+  }
+  for room in game.cat_marks {
+    <g class="paw" data-room={room.name} transform={on_floor(room, x: room_width / 2.0).translation()}>
+      <circle class="halo" cy="-44" r="30"/>
+      <path d="M 0 -46 q 7 0 12 12 q 1 8 -12 4 q -13 4 -12 -4 q 5 -12 12 -12 Z"/>
+      for (x, y) in [(-16, -47), (-6, -57), (6, -57), (16, -47)] key x { <ellipse cx={x} cy={y} rx="4.5" ry="6"/> }
+    </g>
+  }
+}
+
+pub view OpenLocker() {
+  <rect class="ink" x="-12" y="-50" width="24" height="46"/>
+  <path class="locker" d="M -12 -50 l -10 -4 v 54 l 10 -4 Z M 12 -50 l 10 -4 v 54 l -10 -4 Z"/>
 }

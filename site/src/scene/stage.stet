@@ -9,7 +9,7 @@ import ./crowd { Crowd }
 import ./decks { Interior, Structure }
 import ./hull { Hull }
 import ./layout { on_floor, picture_height, picture_left, picture_top, picture_width }
-import ./markers { Band, Hotspot }
+import ./markers { Band, Clues, Hotspot }
 import ./sky { Sky }
 
 pub view Stage() {
@@ -28,9 +28,12 @@ pub view Stage() {
           for room in Room.all { <Interior room={room}/> }
           for room in Room.all { <Lighting room={room}/> }
           <Structure/>
-          <Band/>
           <Crowd/>
-          for room in Room.all { <Hotspot room={room}/> }
+          <Clues/>
+          if not game.search.is_over() {
+            <Band/>
+            for room in Room.all { <Hotspot room={room}/> }
+          }
         </g>
       </svg>
     </Zoomable>

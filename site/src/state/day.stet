@@ -50,3 +50,8 @@ pub fn set_speed(chosen: Speed) {
   @speed = chosen
   @is_running = true
 }
+
+pub fn start_over() {
+  @time = 0.5
+  set_speed(:stroll)
+}

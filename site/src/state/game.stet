@@ -3,7 +3,7 @@ import router
 import ../rules/balance { known_loads, take_reading }
 import ../rules/clock { all_ticks, next }
 import ../rules/deduction
-import ../rules/search { Search }
+import ../rules/search { Opening, Search }
 import ../rules/ship { Room }
 import ../rules/voyage { Voyage, VoyageNumber, voyage_count }
 import ./day
@@ -24,9 +24,27 @@ pub live shifts = all_ticks.filter(
   tick => @voyage.stowaway.room_at(tick).frame != @voyage.stowaway.room_at(next(tick)).frame
 )
 
+// The rooms that the cat marks. She only comes out once she's been asked.
+live suspects_by_tick = deduction.suspects_by_tick(@voyage)
+pub live cat_marks: List<Room> = if @search.has_had_help and not @search.is_over() { @suspects_by_tick[day.tick] } else { [] }
+
 pub fn select(room: Room) { @selected = room }
 
 pub fn inspect(room: Room) { @search.inspect(room) }
+
+pub fn ask_cat() { @search.take_help() }
+
+pub fn open_locker(room: Room) {
+  day.stop()
+  @search.open_locker(@voyage, Opening { room, tick: day.tick })
+}
+
+pub fn start_next_voyage() {
+  @number = @number % voyage_count + 1
+  @search = Search()
+  @selected = none
+  day.start_over()
+}
 
 // Stops the clock just before the leftover next changes.
 pub fn skip_to_shift() {

@@ -1,0 +1,83 @@
+// On voyage 1 he hides in the laundry until 08:00, and in the observatory from 08:50 until 13:15.
+import test_tabs { BrowserTab, css, open_tab, role, wait }
+import ./driving { choose, clock_text, inspect, open_locker, open_voyage, wind_to, worst_rooms }
+import ./rules/clock { tick_at }
+
+with test_tabs
+
+fn keys(tab: BrowserTab) -> Text { tab.name_of(css(".keys")) }
+
+fn stars(tab: BrowserTab) -> List<Text> { tab.texts(css(".medals .earned")) }
+
+test "the right locker, after par inspections, earns every star" {
+  tab = open_voyage(1)
+  inspect(tab, worst_rooms)
+  expect tab.is_visible("10 inspected, par 10")
+  wind_to(tab, tick_at(10))
+  open_locker(tab, "Observatory")
+  expect tab.is_visible("Found him!")
+  expect tab.is_visible("Observatory, 10:00. It's Nico Ferrante, who is late for his own wedding.")
+  expect stars(tab)
+    == ["Earned: Within 10 inspections", "Earned: With the first key", "Earned: Without the cat"]
+}
+
+test "a wrong locker costs one key, however often it's clicked, and stops the clock" {
+  tab = open_tab("/?voyage=1")
+  choose(tab, "Card room")
+  tab.double_click("Open the locker")
+  expect tab.texts(role(:alert)) == ["At 06:00 the locker held only five aces."]
+  expect keys(tab) == "2 keys left" and tab.is_disabled("Open the locker")
+  wait(3s)
+  expect clock_text(tab) == "06:00"
+
+  open_locker(tab, "Laundry")
+  expect stars(tab) == ["Earned: Within 10 inspections", "Earned: Without the cat"]
+}
+
+test "the right locker at the wrong hour has crumbs in it, and can be tried again later" {
+  tab = open_voyage(1)
+  open_locker(tab, "Observatory")
+  expect tab.has_text(role(:alert), "He hides here at another hour")
+  wind_to(tab, tick_at(12))
+  tab.click("Open the locker")
+  expect tab.is_visible("Found him!")
+}
+
+test "after three wrong lockers he gets away, and the next voyage starts clean" {
+  tab = open_voyage(1)
+  inspect(tab, ["Promenade"])
+  for room in ["Galley", "Bridge", "Library"] { open_locker(tab, room) }
+  expect tab.is_visible("He got away") and stars(tab).is_empty() and keys(tab) == "0 keys left"
+
+  tab.click("Next voyage")
+  expect tab.address() == "/?voyage=2" and keys(tab) == "3 keys left"
+  expect tab.count(css(".weight.inspected")) == 0 and tab.is_visible("Choose a compartment")
+}
+
+test "the cat waits for a sharp reading, marks where he could be, and costs a star" {
+  tab = open_voyage(1)
+  inspect(tab, worst_rooms[..9])
+  expect tab.is_disabled("Ask the cat") and tab.has_text(css(".advice"), "his 60 kg")
+  inspect(tab, worst_rooms[9..])
+  expect tab.count(css(".paw")) == 0 and tab.has_text(css(".advice"), "which deck?")
+
+  tab.click("Ask the cat")
+  wind_to(tab, tick_at(10))
+  expect tab.attribute(css(".paw"), "data-room") == "observatory"
+  open_locker(tab, "Observatory")
+  expect stars(tab) == ["Earned: Within 10 inspections", "Earned: With the first key"]
+}
+
+test "leaving a search that has begun takes a yes, and the last voyage leads to the first" {
+  tab = open_voyage(998)
+  tab.click("New voyage")
+  expect tab.is_visible("Voyage 999")
+
+  inspect(tab, ["Galley"])
+  tab.click("New voyage")
+  tab.click("Keep looking")
+  expect tab.is_visible("Voyage 999") and tab.count(css(".weight.inspected")) == 1
+  tab.click("New voyage")
+  tab.click("Give up")
+  expect tab.is_visible("Voyage 1") and tab.count(css(".weight.inspected")) == 0
+}

@@ -1,0 +1,48 @@
+// The title, the score so far, and a line that says what to do next.
+import icons { Icon }
+import widgets/dialog
+import ../rules/search { key_count }
+import ../state/game
+
+pub view Masthead() {
+  <header class="masthead">
+    <h1>"Stowaway on the Airship"</h1>
+    <p class="score">
+      <span>"Voyage {game.number}"</span>
+      <span class="inspections">"{game.search.inspected.size} inspected, par {game.par}"</span>
+      <span class="keys" role="img" aria-label="{game.search.keys_left().with_noun("key", "keys")} left">
+        for i in 0..key_count {
+          <span class.spent={i >= game.search.keys_left()}><Icon name={icons.key_round}/></span>
+        }
+      </span>
+    </p>
+    <nav>
+      <button class="ghost" aria-label="New voyage" on.click={await leave_voyage()}>
+        <Icon name={icons.refresh_cw}/><span class="wide-only">"New voyage"</span>
+      </button>
+    </nav>
+  </header>
+}
+
+fn leave_voyage() {
+  if game.search.has_begun() and not game.search.is_over() {
+    is_sure = await dialog.confirm("Give up this search?", detail: "The next voyage has a different stowaway.", accept: "Give up", decline: "Keep looking")
+    if not is_sure { return }
+  }
+
+  game.start_next_voyage()
+}
+
+pub view Advice() {
+  <p class="advice" role="status">
+    if game.search.is_over() {
+      "The search is over."
+    } else if game.is_sharp {
+      <b>"That's his frame, but which deck? "</b>
+      "He moves only through dark, empty rooms. Go to his next move, step the clock, and see which way was clear. Then open his locker."
+    } else {
+      <b>"Someone aboard isn't on the manifest, and his {game.voyage.stowaway.kilograms} kg is tilting the ship. "</b>
+      "Inspect rooms to narrow down where. Big ± tags far from the center matter most."
+    }
+  </p>
+}

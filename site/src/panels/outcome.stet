@@ -1,0 +1,41 @@
+// How the search ended.
+import icons { Icon }
+import ../rules/clock { time_text }
+import ../rules/search { Medal }
+import ../state/game
+import ./lore { motive, stowaway_name }
+
+pub view Outcome() {
+  live name = stowaway_name(game.number)
+
+  <section class="outcome" aria-label="Outcome">
+    if game.search.capture is some(capture) {
+      <h2>"Found him!"</h2>
+      <p>"{capture.room.label}, {time_text(capture.tick)}. It's {@name}, who {motive(game.number)}."</p>
+    } else {
+      <h2>"He got away"</h2>
+      <p>"That was your last key. It was {@name}, who {motive(game.number)}."</p>
+    }
+    <ul class="medals">
+      for medal in Medal.all {
+        is_earned = game.search.has_earned(medal, game.par)
+        <li class.earned={is_earned}>
+          <Icon name={icons.star}/>
+          <span class="sr-only">if is_earned { "Earned: " } else { "Missed: " }</span>
+          {medal_text(medal)}
+        </li>
+      }
+    </ul>
+    <footer>
+      <button class="primary" on.click={game.start_next_voyage()}>"Next voyage"</button>
+    </footer>
+  </section>
+}
+
+fn medal_text(medal: Medal) -> Text {
+  match medal {
+    :within_par => "Within {game.par} inspections"
+    :first_key => "With the first key"
+    :unaided => "Without the cat"
+  }
+}
