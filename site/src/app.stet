@@ -5,6 +5,7 @@ import ./panels/diagram { Diagram }
 import ./panels/masthead { Advice, Masthead }
 import ./panels/outcome { Outcome }
 import ./panels/reckoning { Reckoning }
+import ./panels/secret_day { SecretDay }
 import ./panels/timeline { Timeline }
 import ./scene/stage { Stage }
 import ./state/game
@@ -19,6 +20,7 @@ view Page() {
       <Diagram/>
       if game.search.is_over() {
         <Outcome/>
+        <SecretDay/>
       } else {
         <Reckoning/>
         <Compartment/>

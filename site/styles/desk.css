@@ -8,7 +8,7 @@
 
 .desk > section { display: flex; flex-direction: column; gap: 0.35rem; min-height: 0; padding: 0.6rem 1rem }
 .desk > section + section { border-left: 1px solid #ddceab }
-.desk h2 { margin: 0; font-size: 1.15rem }
+.desk h2 { margin: 0; font: bold 1.2rem var(--font-heading) }
 .desk p { margin: 0 }
 
 /* The balance diagram */
@@ -77,3 +77,12 @@
 .medals li { display: flex; align-items: center; gap: 0.4rem; margin: 0; color: #77654c }
 .medals .earned { color: inherit; font-weight: bold }
 .medals .earned svg { fill: var(--brass) }
+
+/* His secret day */
+.secret-day { background: #fffaf0 }
+.secret-day header { display: flex; align-items: center; justify-content: space-between }
+.secret-day ol { flex: 1; min-height: 0; margin: 0; padding: 0; overflow-y: auto; list-style: none }
+.secret-day li { margin: 0 }
+.secret-day li button { display: flex; align-items: baseline; justify-content: start; gap: 0.6rem; width: 100%; padding: 0.15rem 0.4rem; border-radius: 4px; text-align: start; white-space: normal }
+.secret-day time { color: #77654c }
+.secret-day [aria-current] { background: #fbe6ab }

@@ -29,3 +29,14 @@
 
 .paw { fill: var(--ink) }
 .paw .halo { fill: #fff6dcd0 }
+
+/* The stowaway, once he's revealed */
+.culprit .body { stroke: var(--ink); stroke-width: 0.8; transition: scale 0.2s, translate 0.2s }
+.culprit .crouched { scale: 0.88; translate: 0 -4px }
+.startled .body { animation: startle 0.5s 0.6s ease-out }
+.spotlight { fill: #ffe9a840; stroke: #ffe066; stroke-width: 2.5 }
+.trail { fill: none; stroke: #ffe066; stroke-width: 6; stroke-linecap: round }
+.speech path { fill: white; stroke: var(--ink); stroke-width: 1.5 }
+.speech text { fill: var(--ink); font-size: 17px; font-weight: bold; text-anchor: middle }
+
+@keyframes startle { 40% { translate: 0 -18px; scale: 1.15 } }

@@ -1,10 +1,13 @@
 /* The picture of the ship. */
 
-.stage { position: relative; overflow: hidden }
+.stage { container-type: size; position: relative; overflow: hidden }
 .sky { position: absolute; inset: 0; width: 100%; height: 100%; max-width: none }
 .cloud { animation: drift 90s linear infinite }
 .ship { transition: rotate 1.2s ease-in-out }
-.picture { overflow: visible; font-family: var(--font-heading); stroke-linejoin: round; user-select: none }
+
+/* The zoom frame measures the box round the picture, so that box has to be the picture's own shape. */
+.stage :has(> .picture) { width: min(100cqw, 300cqh); margin-inline: auto }
+.picture { width: 100%; overflow: visible; font-family: var(--font-heading); stroke-linejoin: round; user-select: none }
 
 /* Paints */
 .wood { fill: #a9703f }
@@ -58,7 +61,7 @@
 /* Lamps and people */
 .lighting rect { fill: #16246e; opacity: 0; transition: opacity 0.25s }
 .empty-room rect { opacity: 0.54 }
-.room-name { fill: var(--ink); font-size: 15px; font-weight: bold }
+.room-name { fill: var(--ink); font-size: 17px; font-weight: bold }
 .empty-room .room-name { fill: #e9e6f2 }
 .figure { stroke: var(--ink); stroke-width: 0.8; pointer-events: none }
 .scarf { fill: #f0382b }

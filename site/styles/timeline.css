@@ -37,7 +37,6 @@
   appearance: none;
   background: none;
   cursor: ew-resize;
-  --primary: var(--brass);
 }
 
 .day-strip input::-webkit-slider-runnable-track { height: 100%; background: none }
@@ -51,6 +50,7 @@
   border: 2px solid var(--ink);
   border-radius: 4px;
   background: var(--brass);
+  box-shadow: none;
 }
 
 .day-strip input::-moz-range-thumb {
@@ -60,6 +60,7 @@
   border: 2px solid var(--ink);
   border-radius: 4px;
   background: var(--brass);
+  box-shadow: none;
 }
 
 .shift { position: absolute; top: 0.2rem; width: 2px; height: 1.3rem; margin-left: -1px; background: var(--signal) }

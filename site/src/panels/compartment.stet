@@ -34,8 +34,14 @@ pub view Compartment() {
 
 fn miss_text(miss: Opening) -> Text {
   stowaway = game.voyage.stowaway
-  is_a_hideout = all_ticks.any(tick => stowaway.is_hiding(tick) and stowaway.room_at(tick) == miss.room)
-  found = if is_a_hideout { "crumbs and a blanket. He hides here at another hour" } else { locker_contents(miss.room) }
+  is_a_hideout =
+    all_ticks.any(tick => stowaway.is_hiding(tick) and stowaway.room_at(tick) == miss.room)
+  found = if is_a_hideout {
+    "crumbs and a blanket. He hides here at another hour"
+  } else {
+    locker_contents(miss.room)
+  }
+
   "At {time_text(miss.tick)} the locker held only {found}."
 }
 
@@ -74,7 +80,10 @@ view Actions(room: Room) {
       <Icon name={icons.scale}/>
       if @is_inspected { "Inspected" } else { "Inspect" }
     </button>
-    <button disabled={game.search.misses.has(Opening { room, tick: day.tick })} on.click={game.open_locker(room)}>
+    <button
+      disabled={game.search.misses.has(Opening { room, tick: day.tick })}
+      on.click={game.open_locker(room)}
+    >
       <Icon name={icons.key_round}/>
       "Open the locker"
     </button>

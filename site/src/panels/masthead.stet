@@ -1,8 +1,11 @@
 // The title, the score so far, and a line that says what to do next.
 import icons { Icon }
 import widgets/dialog
+import ../rules/clock { time_text }
 import ../rules/search { key_count }
 import ../state/game
+import ../state/replay
+import ./secret_day
 
 pub view Masthead() {
   <header class="masthead">
@@ -10,7 +13,11 @@ pub view Masthead() {
     <p class="score">
       <span>"Voyage {game.number}"</span>
       <span class="inspections">"{game.search.inspected.size} inspected, par {game.par}"</span>
-      <span class="keys" role="img" aria-label="{game.search.keys_left().with_noun("key", "keys")} left">
+      <span
+        class="keys"
+        role="img"
+        aria-label="{game.search.keys_left().with_noun("key", "keys")} left"
+      >
         for i in 0..key_count {
           <span class.spent={i >= game.search.keys_left()}><Icon name={icons.key_round}/></span>
         }
@@ -26,7 +33,12 @@ pub view Masthead() {
 
 fn leave_voyage() {
   if game.search.has_begun() and not game.search.is_over() {
-    is_sure = await dialog.confirm("Give up this search?", detail: "The next voyage has a different stowaway.", accept: "Give up", decline: "Keep looking")
+    is_sure = await dialog.confirm(
+      "Give up this search?",
+      detail: "The next voyage has a different stowaway.",
+      accept: "Give up",
+      decline: "Keep looking",
+    )
     if not is_sure { return }
   }
 
@@ -36,12 +48,22 @@ fn leave_voyage() {
 pub view Advice() {
   <p class="advice" role="status">
     if game.search.is_over() {
-      "The search is over."
+      if replay.act == :revealing {
+        <b>
+          if game.search.capture is none { "No keys left. " } else { "Got him! " }
+        </b>
+        "Now see how he spent his day."
+      } else {
+        <b>"{time_text(secret_day.current.first)} "</b>
+        {secret_day.chapter_text(secret_day.current)}
+      }
     } else if game.is_sharp {
       <b>"That's his frame, but which deck? "</b>
       "He moves only through dark, empty rooms. Go to his next move, step the clock, and see which way was clear. Then open his locker."
     } else {
-      <b>"Someone aboard isn't on the manifest, and his {game.voyage.stowaway.kilograms} kg is tilting the ship. "</b>
+      <b>
+        "Someone aboard isn't on the manifest, and his {game.voyage.stowaway.kilograms} kg is tilting the ship. "
+      </b>
       "Inspect rooms to narrow down where. Big ± tags far from the center matter most."
     }
   </p>

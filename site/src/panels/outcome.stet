@@ -3,6 +3,7 @@ import icons { Icon }
 import ../rules/clock { time_text }
 import ../rules/search { Medal }
 import ../state/game
+import ../state/replay
 import ./lore { motive, stowaway_name }
 
 pub view Outcome() {
@@ -11,7 +12,9 @@ pub view Outcome() {
   <section class="outcome" aria-label="Outcome">
     if game.search.capture is some(capture) {
       <h2>"Found him!"</h2>
-      <p>"{capture.room.label}, {time_text(capture.tick)}. It's {@name}, who {motive(game.number)}."</p>
+      <p>
+        "{capture.room.label}, {time_text(capture.tick)}. It's {@name}, who {motive(game.number)}."
+      </p>
     } else {
       <h2>"He got away"</h2>
       <p>"That was your last key. It was {@name}, who {motive(game.number)}."</p>
@@ -21,12 +24,15 @@ pub view Outcome() {
         is_earned = game.search.has_earned(medal, game.par)
         <li class.earned={is_earned}>
           <Icon name={icons.star}/>
-          <span class="sr-only">if is_earned { "Earned: " } else { "Missed: " }</span>
+          <span class="sr-only">
+            if is_earned { "Earned: " } else { "Missed: " }
+          </span>
           {medal_text(medal)}
         </li>
       }
     </ul>
     <footer>
+      <button on.click={replay.play_from(0)}>"Replay"</button>
       <button class="primary" on.click={game.start_next_voyage()}>"Next voyage"</button>
     </footer>
   </section>

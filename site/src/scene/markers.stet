@@ -66,10 +66,16 @@ pub view Clues() {
     <g class="interior" transform={on_floor(miss.room, x: locker_x).translation()}><OpenLocker/></g>
   }
   for room in game.cat_marks {
-    <g class="paw" data-room={room.name} transform={on_floor(room, x: room_width / 2.0).translation()}>
+    <g
+      class="paw"
+      data-room={room.name}
+      transform={on_floor(room, x: room_width / 2.0).translation()}
+    >
       <circle class="halo" cy="-44" r="30"/>
       <path d="M 0 -46 q 7 0 12 12 q 1 8 -12 4 q -13 4 -12 -4 q 5 -12 12 -12 Z"/>
-      for (x, y) in [(-16, -47), (-6, -57), (6, -57), (16, -47)] key x { <ellipse cx={x} cy={y} rx="4.5" ry="6"/> }
+      for (x, y) in [(-16, -47), (-6, -57), (6, -57), (16, -47)] key x {
+        <ellipse cx={x} cy={y} rx="4.5" ry="6"/>
+      }
     </g>
   }
 }

@@ -1,11 +1,12 @@
 // The ship in its sky, in a frame that pans and zooms.
-import extra/zoomable { Zoomable }
 import ../rules/balance { tilt }
 import ../rules/routine { is_empty }
 import ../rules/ship { Room }
+import ../state/camera
 import ../state/day
 import ../state/game
 import ./crowd { Crowd }
+import ./culprit { Culprit }
 import ./decks { Interior, Structure }
 import ./hull { Hull }
 import ./layout { on_floor, picture_height, picture_left, picture_top, picture_width }
@@ -17,7 +18,7 @@ pub view Stage() {
 
   <section class="stage" class.still={not day.is_running} aria-label="The airship">
     <Sky/>
-    <Zoomable label="Cutaway of the airship" fills={true} wheel_zooms={true} most={7.0}>
+    <camera.Lens>
       <svg
         class="picture"
         viewBox="{picture_left} {picture_top} {picture_width} {picture_height}"
@@ -30,13 +31,15 @@ pub view Stage() {
           <Structure/>
           <Crowd/>
           <Clues/>
-          if not game.search.is_over() {
+          if game.search.is_over() {
+            <Culprit/>
+          } else {
             <Band/>
             for room in Room.all { <Hotspot room={room}/> }
           }
         </g>
       </svg>
-    </Zoomable>
+    </camera.Lens>
   </section>
 }
 

@@ -1,5 +1,6 @@
 // The ship's clock, which the player can stop, speed up and wind to any time of day.
 import ../rules/clock { Tick, ticks_per_day, wrap }
+import ./frames { frame_after }
 
 pub table Speed | label: Str | ticks_per_second: F64 {
   stroll        | "1×"       | 0.8
@@ -13,25 +14,34 @@ var time = 0.5
 pub var is_running = true
 pub var speed = Speed.stroll
 
+// The replay hurries the clock by this much, on top of the player's speed.
+var haste = 1.0
+
+// How many times the running clock has come round to six in the morning.
+pub var days_run = 0
+
 pub live tick: Tick = wrap(@time.floor().to_int_clamped(0, ticks_per_day))
 pub live phase = @time - @time.floor()
 
 task run_clock {
   run while @is_running
 
-  loop { advance(await frame_seconds() * @speed.ticks_per_second) }
+  var frame = await Window.next_frame(), seconds = 0.0
+  loop {
+    (frame, seconds) = await frame_after(frame)
+    advance(seconds * @speed.ticks_per_second * @haste)
+  }
 }
 
-var last_frame = 0.0
-
-// Waits for the next frame, and returns the time since the last. A long gap, as from a hidden tab
-// or a stopped clock, counts as a short one.
-pub fn frame_seconds() -> F64 {
-  now = await Window.next_frame()
-  min(now - replace(edit @last_frame, now), 100.0) / 1000.0
+fn advance(ticks: F64) {
+  @time += ticks
+  if @time >= F64(ticks_per_day) {
+    @time -= F64(ticks_per_day)
+    @days_run += 1
+  }
 }
 
-pub fn advance(ticks: F64) { @time = (@time + ticks) % F64(ticks_per_day) }
+pub fn set_haste(factor: F64) { @haste = factor }
 
 pub fn stop_at(target: Tick) {
   @is_running = false
@@ -51,7 +61,7 @@ pub fn set_speed(chosen: Speed) {
   @is_running = true
 }
 
-pub fn start_over() {
-  @time = 0.5
+pub fn run_from(start: Tick) {
+  stop_at(start)
   set_speed(:stroll)
 }

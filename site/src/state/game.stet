@@ -7,6 +7,7 @@ import ../rules/search { Opening, Search }
 import ../rules/ship { Room }
 import ../rules/voyage { Voyage, VoyageNumber, voyage_count }
 import ./day
+import ./replay
 
 pub var number = number_in_address() else (1 + Random.below(voyage_count))
 pub var search = Search()
@@ -26,7 +27,12 @@ pub live shifts = all_ticks.filter(
 
 // The rooms that the cat marks. She only comes out once she's been asked.
 live suspects_by_tick = deduction.suspects_by_tick(@voyage)
-pub live cat_marks: List<Room> = if @search.has_had_help and not @search.is_over() { @suspects_by_tick[day.tick] } else { [] }
+
+pub live cat_marks: List<Room> = if @search.has_had_help and not @search.is_over() {
+  @suspects_by_tick[day.tick]
+} else {
+  []
+}
 
 pub fn select(room: Room) { @selected = room }
 
@@ -43,7 +49,8 @@ pub fn start_next_voyage() {
   @number = @number % voyage_count + 1
   @search = Search()
   @selected = none
-  day.start_over()
+  replay.finish()
+  day.run_from(0)
 }
 
 // Stops the clock just before the leftover next changes.

@@ -1,0 +1,61 @@
+// The stowaway's day in words, which keeps pace with the replay.
+import ../rules/clock { time_text }
+import ../rules/diary { Chapter, chapters, closest_call }
+import ../state/day
+import ../state/game
+import ../state/replay
+import ./lore { errand_in }
+
+pub live diary = chapters(game.voyage)
+
+pub live current: Chapter =
+  @diary.first_where(chapter => chapter.includes(day.tick)) else panic("no chapter has this tick")
+
+pub fn chapter_text(chapter: Chapter) -> Text {
+  room = chapter.room.label.lower_ascii()
+  match chapter.pose {
+    :sneaking => "Tiptoes to the {room}."
+    :on_errand => "{errand_in(chapter.room)}."
+    :hiding => match closest_call(game.voyage, chapter) {
+      some(person) => "Hides in the {room} locker, a step away from {person.full_name}."
+      none => "Dozes in the {room} locker."
+    }
+  }
+}
+
+pub view SecretDay() {
+  task keep_pace {
+    restart on @current.first
+
+    await next_draw()
+    Window.reveal_row("diary", "{@current.first}")
+  }
+
+  <section class="secret-day" aria-label="His secret day">
+    <header>
+      <h2>"His secret day"</h2>
+      <label>
+        <input
+          type="checkbox"
+          checked={replay.is_following}
+          on.change={replay.set_following(checked)}
+        />
+        "Follow him"
+      </label>
+    </header>
+    <ol id="diary">
+      for chapter in @diary key chapter.first row_height 24 {
+        <li>
+          <button
+            class="plain"
+            aria-current={if chapter.includes(day.tick) { "step" }}
+            on.click={replay.play_from(chapter.first)}
+          >
+            <time>"{time_text(chapter.first)} "</time>
+            <span>{chapter_text(chapter)}</span>
+          </button>
+        </li>
+      }
+    </ol>
+  </section>
+}

@@ -1,0 +1,70 @@
+// On voyage 1 he leaves the laundry at 08:00, raids the pantry, and climbs to the observatory.
+import test_tabs { BrowserTab, becomes_true, css, role, wait }
+import ./driving { clock_text, open_locker, open_voyage, position_of, wind_to }
+import ./rules/clock { tick_at }
+
+with test_tabs
+
+fn catch_him() -> BrowserTab {
+  tab = open_voyage(1)
+  tab.set_frame_rate(10)
+  wind_to(tab, tick_at(10))
+  expect tab.count(css(".culprit")) == 0 and tab.count(css(".secret-day")) == 0
+  open_locker(tab, "Observatory")
+  tab
+}
+
+fn advice(tab: BrowserTab) -> Text { tab.texts(css(".advice"))[0] }
+
+test "he's revealed in his locker, and then his whole day plays once" {
+  set_time_limit(300s)
+  tab = catch_him()
+
+  // The observatory's floor starts at (0, −4), and its locker is 141 along.
+  expect position_of(tab, ".whereabouts") == (141.0, -4.0) and tab.is_visible("Oh, bother.")
+  wait(3s)
+  expect clock_text(tab) == "10:00"
+
+  expect becomes_true(10s, () => advice(tab) == "08:10 Helps himself to the marmalade.")
+  expect not tab.is_visible("Oh, bother.")
+  tab.click("4×")
+  expect becomes_true(20s, () => advice(tab) == "02:10 Tiptoes to the laundry.")
+  expect becomes_true(20s, () => tab.count(role(:button, "Play")) == 1)
+  expect clock_text(tab) == "06:00"
+}
+
+test "the diary tells his morning, and a line of it can be played" {
+  set_time_limit(120s)
+  tab = catch_him()
+  expect tab.texts(css("#diary button"))[..5] == [
+    "06:00 Dozes in the laundry locker.",
+    "08:00 Tiptoes to the pantry.",
+    "08:10 Helps himself to the marmalade.",
+    "08:20 Tiptoes to the observatory.",
+    "08:50 Hides in the observatory locker, a step away from Lin Wen.",
+  ]
+
+  tab.click("08:10 Helps himself to the marmalade.")
+  tab.click("Pause")
+  expect position_of(tab, ".whereabouts") == (-400.0, 216.0)
+  expect tab.texts(css("#diary [aria-current]")) == ["08:10 Helps himself to the marmalade."]
+
+  // The reveal was cut short, and doesn't restart the replay when its time is up.
+  wait(5s)
+  expect clock_text(tab) == "08:10"
+}
+
+test "he's revealed to a player who runs out of keys too" {
+  tab = open_voyage(1)
+  for room in ["Galley", "Bridge", "Library"] { open_locker(tab, room) }
+  expect tab.is_visible("Missed me!") and position_of(tab, ".whereabouts") == (-499.0, 216.0)
+}
+
+test "leaving during the reveal or the replay gives an ordinary day, with him hidden" {
+  set_time_limit(180s)
+  tab = catch_him()
+  wait(each(1s, 4s))
+  tab.click("Next voyage")
+  wait(5s)
+  expect clock_text(tab) == "06:20" and tab.count(css(".culprit")) == 0
+}

@@ -1,0 +1,72 @@
+// The end of a search: he's revealed, and then his day plays from the start. The replay runs on the
+// ship's own clock, so it can be paused and wound like any other day.
+import ../rules/clock { Tick, wrap }
+import ../scene/layout { Point, middle_of }
+import ./camera
+import ./day
+import ./frames { frame_after }
+import ./game
+
+const reveal_time = 3500ms
+const haste_while_hiding = 22.0
+const haste_while_out = 2.2
+const ticks_of_warning = 3
+
+pub type Act = revealing | playing | finished
+
+pub var act = Act.finished
+pub var is_following = true
+
+pub fn set_following(is_on: Bool) {
+  @is_following = is_on
+  if not is_on { camera.pull_back() }
+}
+
+task reveal_him {
+  run while game.search.is_over()
+
+  @act = :revealing
+  camera.look_at(his_place())
+  await sleep(reveal_time)
+
+  // The player may have started the replay already.
+  if @act == :revealing { play_from(0) }
+}
+
+pub fn play_from(tick: Tick) {
+  @act = :playing
+  day.run_from(tick)
+}
+
+// Returns the clock and the camera to how they are during a search.
+pub fn finish() {
+  @act = :finished
+  day.set_haste(1.0)
+  camera.pull_back()
+}
+
+task direct {
+  run while @act == :playing
+
+  days_at_start = day.days_run
+  var frame = await Window.next_frame(), seconds = 0.0
+  while day.days_run == days_at_start {
+    day.set_haste(if is_dull(day.tick) { haste_while_hiding } else { haste_while_out })
+    if @is_following and day.is_running { camera.follow(his_place(), seconds) }
+    (frame, seconds) = await frame_after(frame)
+  }
+
+  day.stop_at(0)
+  finish()
+}
+
+fn his_place() -> Point { middle_of(game.voyage.stowaway.room_at(day.tick)) }
+
+// Whether he's in his locker, and neither just got in nor is about to come out.
+fn is_dull(tick: Tick) -> Bool {
+  for ahead in -1..=ticks_of_warning {
+    if not game.voyage.stowaway.is_hiding(wrap(tick + ahead)) { return false }
+  }
+
+  true
+}
