@@ -1,9 +1,12 @@
 @import "stet/look";
+@import "./styles/page.css";
 @import "./styles/masthead.css";
 @import "./styles/ship.css";
 @import "./styles/markers.css";
 @import "./styles/timeline.css";
 @import "./styles/desk.css";
+@import "./styles/sheets.css";
+@import "./styles/narrow.css";
 
 @palette { color: #b5432e; gray: warm }
 
@@ -16,12 +19,4 @@
   --ink: #33261f;
   --brass: #e2b04a;
   --signal: #c2412b;
-}
-
-.game {
-  display: grid;
-  grid-template: auto auto minmax(15rem, 1fr) auto auto / minmax(0, 1fr);
-  height: 100dvh;
-  background: var(--paper);
-  color: var(--ink);
 }

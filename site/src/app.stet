@@ -1,7 +1,9 @@
 // The page: the ship above, and the player's desk below.
 import widgets/dialog
+import widgets/shortcuts
 import ./panels/compartment { Compartment }
 import ./panels/diagram { Diagram }
+import ./panels/help
 import ./panels/masthead { Advice, Masthead }
 import ./panels/outcome { Outcome }
 import ./panels/reckoning { Reckoning }
@@ -11,7 +13,9 @@ import ./scene/stage { Stage }
 import ./state/game
 
 view Page() {
-  <main class="game light">
+  var listener = shortcuts.Listener()
+
+  <main class="game light" on.keydown={if @listener.press(event, help.commands) is some(id) { help.run(id) }}>
     <Masthead/>
     <Advice/>
     <Stage/>

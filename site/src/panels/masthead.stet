@@ -3,11 +3,18 @@ import icons { Icon }
 import widgets/dialog
 import ../rules/clock { time_text }
 import ../rules/search { key_count }
+import ../state/day
 import ../state/game
 import ../state/replay
+import ./help { Help }
+import ./manifest_sheet { ManifestSheet }
 import ./secret_day
 
+type Sheet = manifest | help
+
 pub view Masthead() {
+  var open_sheet: Sheet? = none
+
   <header class="masthead">
     <h1>"Stowaway on the Airship"</h1>
     <p class="score">
@@ -24,11 +31,22 @@ pub view Masthead() {
       </span>
     </p>
     <nav>
+      <button class="ghost" aria-label="Manifest" on.click={day.stop(); @open_sheet = :manifest}>
+        <Icon name={icons.scroll_text}/><span class="wide-only">"Manifest"</span>
+      </button>
+      <button class="ghost" aria-label="How to play" on.click={@open_sheet = :help}>
+        <Icon name={icons.book_open}/><span class="wide-only">"How to play"</span>
+      </button>
       <button class="ghost" aria-label="New voyage" on.click={await leave_voyage()}>
         <Icon name={icons.refresh_cw}/><span class="wide-only">"New voyage"</span>
       </button>
     </nav>
   </header>
+  match @open_sheet {
+    some(:manifest) => <ManifestSheet on.close={@open_sheet = none}/>
+    some(:help) => <Help on.close={@open_sheet = none}/>
+    none => {}
+  }
 }
 
 fn leave_voyage() {

@@ -45,16 +45,17 @@ pub view Timeline() {
         on.input={day.stop_at(value)}
       />
     </div>
-    <button class="small" on.click={game.skip_to_shift()}>
-      <Icon name={icons.footprints}/>"His next move"
+    <button class="small" aria-label="His next move" on.click={game.skip_to_shift()}>
+      <Icon name={icons.footprints}/><span class="wide-only">"His next move"</span>
     </button>
     <button
       class="small"
+      aria-label="Ask the cat"
       title="Once you know his frame, she marks the rooms that he could be in. It costs a star."
       disabled={not game.is_sharp or game.search.has_had_help or game.search.is_over()}
       on.click={game.ask_cat()}
     >
-      <Icon name={icons.cat}/>"Ask the cat"
+      <Icon name={icons.cat}/><span class="wide-only">"Ask the cat"</span>
     </button>
     <div class="segmented" role="group" aria-label="Speed">
       for speed in Speed.all {

@@ -15,7 +15,7 @@ pub table Person | full_name: Str | role: Str           | kilograms: Kilograms |
   porter         | "Abel Novak"   | "Porter"            | 94                   | :crew_bunks
   watchman       | "Old Hobb"     | "Night watchman"    | 73                   | :crew_bunks
   countess       | "Vashti Orlov" | "Countess"          | 64                   | :rose_cabin
-  child          | "Pip Orlov"    | "Her niece"         | 27                   | :rose_cabin
+  child          | "Pip Orlov"    | "Schoolgirl"        | 27                   | :rose_cabin
   colonel        | "Bram Ashby"   | "Colonel"           | 102                  | :blue_cabin
   novelist       | "Dot Ashby"    | "Novelist"          | 61                   | :blue_cabin
   professor      | "Lin Wen"      | "Astronomer"        | 57                   | :second_class

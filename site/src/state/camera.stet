@@ -16,7 +16,7 @@ fn is_on_phone() -> Bool { Window.size().0 < phone_width }
 
 // The whole ship would be too small to use on a phone, so there it starts closer in.
 fn overview() -> Zoom {
-  Zoom.new(scale: if is_on_phone() { 2.4 } else { 1.0 })
+  Zoom.new(scale: if is_on_phone() { 2.0 } else { 1.0 })
 }
 
 fn close_up(point: Point) -> Zoom {

@@ -1,0 +1,43 @@
+import test_tabs { css, in_row, role }
+import ./driving { choose, clock_text, open_voyage, wind_to }
+import ./rules/clock { tick_at }
+
+with test_tabs
+
+test "the manifest lists everyone but him, and a name leads to their room" {
+  tab = open_voyage(1)
+  wind_to(tab, tick_at(4, minute: 30))
+  tab.click("Manifest")
+  expect tab.count(css(".manifest button.link")) == 21
+  expect tab.texts(in_row("Old Hobb", css("td")))
+    == ["Old Hobb", "Night watchman", "73", "Galley", "making cocoa"]
+
+  tab.click("Old Hobb")
+  expect tab.count(role(:dialog)) == 0 and tab.texts(css(".compartment h2")) == ["Galley"]
+}
+
+test "the keys that the help lists do what it says" {
+  tab = open_voyage(1)
+  tab.click("How to play")
+  expect tab.is_visible("Inspect the chosen room")
+  tab.click("Close")
+
+  tab.press("i")
+  expect tab.count(css(".weight.inspected")) == 0
+  choose(tab, "Galley")
+  for key in ["i", "n", ".", ".", ","] { tab.press(key) }
+  expect tab.count(css(".weight.inspected")) == 1 and clock_text(tab) == "08:05"
+  tab.press("p")
+  expect tab.count(role(:button, "Pause")) == 1
+}
+
+test "the page fits a phone, a tablet and a laptop, before and after he's found" {
+  set_time_limit(120s)
+  (width, height) = each((360, 740), (900, 1000), (1280, 720))
+  tab = open_voyage(1)
+  tab.resize(width, height)
+  choose(tab, "Laundry")
+  expect not tab.overflows_horizontally(css("html"))
+  tab.click("Open the locker")
+  expect tab.is_visible("Found him!") and not tab.overflows_horizontally(css("html"))
+}

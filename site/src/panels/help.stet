@@ -1,0 +1,56 @@
+// How to play, and the keyboard's shortcuts.
+import widgets/dialog
+import widgets/shortcuts { Command }
+import ../state/day
+import ../state/game
+
+pub type Shortcut = play | earlier | later | next_move | inspect
+
+pub const commands = [
+  Command { id: Shortcut.play, label: "Play or pause", keys: "p" },
+  Command { id: Shortcut.earlier, label: "Five minutes earlier", keys: "," },
+  Command { id: Shortcut.later, label: "Five minutes later", keys: "." },
+  Command { id: Shortcut.next_move, label: "His next move", keys: "n" },
+  Command { id: Shortcut.inspect, label: "Inspect the chosen room", keys: "i" },
+]
+
+pub fn run(shortcut: Shortcut) {
+  match shortcut {
+    :play => day.toggle()
+    :earlier => day.step(-1)
+    :later => day.step(1)
+    :next_move => game.skip_to_shift()
+    :inspect => if game.selected is some(room) { game.inspect(room) }
+  }
+}
+
+pub view Help(on.close) {
+  <dialog.Dialog class="paper help" aria-label="How to play" on.close={on.close()}>
+    <header>
+      <h2>"How to find a stowaway"</h2>
+      <button on.click={on.close()}>"Close"</button>
+    </header>
+    <p>
+      "The Halcyon hangs level only when her weights balance. Each pulls by its kilograms times its meters from the center. "
+      "Take away all that you know of, and what's left over is him."
+    </p>
+    <ol>
+      <li>
+        <b>"Find his frame. "</b>
+        "The ship is cut into ten numbered frames. The purser's books only estimate each room's stores, and a ± tag marks a rough guess. "
+        "Inspect a room to learn its true weight. An error counts for more the further it is from the center."
+      </li>
+      <li>
+        <b>"Find his deck. "</b>
+        "He changes lockers five times a day, at the red marks on the clock. He needs a door or a ladder, and can't pass a riveted bulkhead. "
+        "Both rooms have to be dark, before the step and after it. People may come and go while he's in a locker. "
+        "Every trip but the one after midnight can only have ended in one room. The day repeats, so wind the clock as you like."
+      </li>
+      <li>
+        <b>"Open his locker. "</b>
+        "Do it at an hour when he's there. You have three keys. If you're stuck, the ship's cat will mark the rooms that he could be in, for the price of a star."
+      </li>
+    </ol>
+    <shortcuts.Sheet commands={commands}/>
+  </dialog.Dialog>
+}

@@ -1,0 +1,60 @@
+// The manifest: everyone and everything that's supposed to be aboard, and where they are now.
+import extra/data_table
+import fields
+import widgets/dialog
+import ../rules/clock { time_text }
+import ../rules/routine { Routine }
+import ../scene/layout { middle_of }
+import ../state/camera
+import ../state/day
+import ../state/game
+import ./wording { activity_text }
+
+data Line { name: Text, role: Text, kilograms: Int, room: Text, doing: Text }
+Line is fields.Fields
+
+fn line_for(routine: Routine) -> Line {
+  Line {
+    name: routine.entry.label(),
+    role: match routine.entry {
+      :person(person) => person.role
+      :cargo(cargo) => "Care of {cargo.handler.full_name}"
+    },
+    kilograms: routine.entry.kilograms(),
+    room: routine.track.room_at(day.tick).label,
+    doing: activity_text(routine, day.tick),
+  }
+}
+
+fn go_to(name: Str) {
+  routine = game.voyage.routines.first_where(routine => routine.entry.label() == name) else return
+  room = routine.track.room_at(day.tick)
+  game.select(room)
+  camera.look_at(middle_of(room))
+}
+
+pub view ManifestSheet(on.close) {
+  live columns = [
+    data_table.column("name", "Name"), data_table.column("role", "Listed as"),
+    data_table.column("kilograms", "Kg", numeric: true), data_table.column("room", "Where"),
+    data_table.column("doing", "Doing"),
+  ]
+  live table = data_table.table(game.voyage.routines.map(line_for), line => line.name, @columns, is_paged: false)
+
+  <dialog.Dialog class="paper manifest" aria-label="Manifest" on.close={on.close()}>
+    <header>
+      <h2>"The manifest at {time_text(day.tick)}"</h2>
+      <button on.click={on.close()}>"Close"</button>
+    </header>
+    <p>"These weights are exact, and the diagram follows them from room to room. Choose a name to go there."</p>
+    <data_table.Table table={@table} label="Passengers, crew and cargo" cards={false}>
+      view cell(line, field) {
+        if field == "name" {
+          <button class="link" on.click={go_to(line.name); on.close()}>{line.name}</button>
+        } else {
+          "{@table.cell_text(line, field)}"
+        }
+      }
+    </data_table.Table>
+  </dialog.Dialog>
+}

@@ -1,0 +1,33 @@
+/* Where the desk's three panels don't fit side by side, they stack, and the page scrolls. */
+
+@media (max-width: 1099px) {
+  .game { grid-template-rows: auto auto clamp(16rem, 42dvh, 30rem) auto auto; align-content: start; height: auto; min-height: 100dvh }
+  .desk { grid-template: 16.5rem auto / 17.5rem minmax(0, 1fr) }
+  .desk > .diagram { grid-area: 2 / 1 / auto / -1; border-top: 1px solid #ddceab }
+  .diagram svg { flex: none }
+  .masthead .wide-only { display: none }
+}
+
+@media (max-width: 759px) {
+  .masthead { flex-wrap: wrap; gap: 0 0.5rem; padding-inline: 0.7rem }
+  .masthead h1 { flex: 1; font-size: 1.15rem }
+  .masthead nav button { padding-inline: 0.5rem }
+  .score { flex-basis: 100%; justify-content: space-between; order: 1 }
+  .advice { font-size: 0.9rem; line-height: 1.3 }
+  .game { grid-template-rows: auto auto clamp(15rem, 34dvh, 24rem) auto auto }
+
+  .timeline { flex-wrap: wrap; justify-content: space-between; gap: 0.1rem 0.3rem; padding-inline: 0.7rem }
+  .day-strip { flex-basis: 100%; order: -1 }
+  .timeline > button { padding-inline: 0.5rem }
+  .timeline > button .wide-only { display: none }
+
+  .desk { grid-template: none / minmax(0, 1fr) }
+  .desk > section + section { border-top: 1px solid #ddceab; border-left: 0 }
+  .desk > .compartment { order: -1; height: 12.5rem }
+  .desk > .secret-day { height: 16rem }
+  .desk > .diagram { grid-area: auto; order: 1; padding-inline: 0.2rem }
+  .diagram svg { font-size: 15px }
+  .station { font-size: 18px }
+  .station .note { display: none }
+  .diagram .note { font-size: 13px }
+}
