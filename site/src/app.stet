@@ -15,7 +15,10 @@ import ./state/game
 view Page() {
   var listener = shortcuts.Listener()
 
-  <main class="game light" on.keydown={if @listener.press(event, help.commands) is some(id) { help.run(id) }}>
+  <main
+    class="game light"
+    on.keydown={if @listener.press(event, help.commands) is some(id) { help.run(id) }}
+  >
     <Masthead/>
     <Advice/>
     <Stage/>

@@ -15,13 +15,13 @@ test "the clock runs, stops, hurries, and steps back past six in the morning" {
   tab = open_tab("/?voyage=1")
   tab.set_frame_rate(10)
   wait(5s)
-  expect clock_text(tab) == "06:20"
+  expect clock_text(tab) == "09:35"
   tab.click("Pause")
   wait(5s)
-  expect clock_text(tab) == "06:20"
+  expect clock_text(tab) == "09:35"
   tab.click("4×")
   wait(5s)
-  expect clock_text(tab) == "07:40"
+  expect clock_text(tab) == "10:55"
 
   wind_to(tab, 0)
   tab.click("Five minutes earlier")

@@ -5,7 +5,7 @@ import ./rules/clock { Tick }
 // Opens a voyage, with the clock stopped at six in the morning.
 pub fn open_voyage(number: Int) -> BrowserTab {
   tab = open_tab("/?voyage={number}")
-  tab.click("Pause")
+  wind_to(tab, 0)
   tab
 }
 

@@ -25,12 +25,12 @@ test "a wrong locker costs one key, however often it's clicked, and stops the cl
   tab = open_tab("/?voyage=1")
   choose(tab, "Card room")
   tab.double_click("Open the locker")
-  expect tab.texts(role(:alert)) == ["At 06:00 the locker held only five aces."]
+  expect tab.texts(role(:alert)) == ["At 09:15 the locker held only five aces."]
   expect keys(tab) == "2 keys left" and tab.is_disabled("Open the locker")
   wait(3s)
-  expect clock_text(tab) == "06:00"
+  expect clock_text(tab) == "09:15"
 
-  open_locker(tab, "Laundry")
+  open_locker(tab, "Observatory")
   expect stars(tab) == ["Earned: Within 10 inspections", "Earned: Without the cat"]
 }
 
@@ -62,6 +62,7 @@ test "the cat waits for a sharp reading, marks where he could be, and costs a st
   expect tab.count(css(".paw")) == 0 and tab.has_text(css(".advice"), "which deck?")
 
   tab.click("Ask the cat")
+  expect tab.has_text(css(".advice"), "paw prints")
   wind_to(tab, tick_at(10))
   expect tab.attribute(css(".paw"), "data-room") == "observatory"
   open_locker(tab, "Observatory")

@@ -66,5 +66,5 @@ test "leaving during the reveal or the replay gives an ordinary day, with him hi
   wait(each(1s, 4s))
   tab.click("Next voyage")
   wait(5s)
-  expect clock_text(tab) == "06:20" and tab.count(css(".culprit")) == 0
+  expect clock_text(tab) == "09:35" and tab.count(css(".culprit")) == 0
 }

@@ -1,6 +1,6 @@
 // The manifest: everyone and everything that's supposed to be aboard, and where they are now.
-import extra/data_table
 import fields
+import extra/data_table
 import widgets/dialog
 import ../rules/clock { time_text }
 import ../rules/routine { Routine }
@@ -35,22 +35,39 @@ fn go_to(name: Str) {
 
 pub view ManifestSheet(on.close) {
   live columns = [
-    data_table.column("name", "Name"), data_table.column("role", "Listed as"),
-    data_table.column("kilograms", "Kg", numeric: true), data_table.column("room", "Where"),
+    data_table.column("name", "Name"),
+    data_table.column("role", "Listed as"),
+    data_table.column("kilograms", "Kg", numeric: true),
+    data_table.column("room", "Where"),
     data_table.column("doing", "Doing"),
   ]
-  live table = data_table.table(game.voyage.routines.map(line_for), line => line.name, @columns, is_paged: false)
+  live table = data_table.table(
+    game.voyage.routines.map(line_for),
+    line => line.name,
+    @columns,
+    is_paged: false,
+  )
 
   <dialog.Dialog class="paper manifest" aria-label="Manifest" on.close={on.close()}>
     <header>
       <h2>"The manifest at {time_text(day.tick)}"</h2>
       <button on.click={on.close()}>"Close"</button>
     </header>
-    <p>"These weights are exact, and the diagram follows them from room to room. Choose a name to go there."</p>
+    <p>
+      "These weights are exact, and the diagram follows them from room to room. Choose a name to go there."
+    </p>
     <data_table.Table table={@table} label="Passengers, crew and cargo" cards={false}>
       view cell(line, field) {
         if field == "name" {
-          <button class="link" on.click={go_to(line.name); on.close()}>{line.name}</button>
+          <button
+            class="link"
+            on.click={
+              go_to(line.name)
+              on.close()
+            }
+          >
+            {line.name}
+          </button>
         } else {
           "{@table.cell_text(line, field)}"
         }

@@ -31,7 +31,14 @@ pub view Masthead() {
       </span>
     </p>
     <nav>
-      <button class="ghost" aria-label="Manifest" on.click={day.stop(); @open_sheet = :manifest}>
+      <button
+        class="ghost"
+        aria-label="Manifest"
+        on.click={
+          day.stop()
+          @open_sheet = :manifest
+        }
+      >
         <Icon name={icons.scroll_text}/><span class="wide-only">"Manifest"</span>
       </button>
       <button class="ghost" aria-label="How to play" on.click={@open_sheet = :help}>
@@ -75,6 +82,9 @@ pub view Advice() {
         <b>"{time_text(secret_day.current.first)} "</b>
         {secret_day.chapter_text(secret_day.current)}
       }
+    } else if game.search.has_had_help {
+      <b>"The cat's paw prints mark where he could be. "</b>
+      "Wind the clock to a time when there's only one, and open that room's locker."
     } else if game.is_sharp {
       <b>"That's his frame, but which deck? "</b>
       "He moves only through dark, empty rooms. Go to his next move, step the clock, and see which way was clear. Then open his locker."

@@ -1,5 +1,5 @@
 // The ship's clock, which the player can stop, speed up and wind to any time of day.
-import ../rules/clock { Tick, ticks_per_day, wrap }
+import ../rules/clock { Tick, tick_at, ticks_per_day, wrap }
 import ./frames { frame_after }
 
 pub table Speed | label: Str | ticks_per_second: F64 {
@@ -7,9 +7,12 @@ pub table Speed | label: Str | ticks_per_second: F64 {
   hurry         | "4×"       | 3.2
 }
 
+// A voyage opens after breakfast, when the ship is at its busiest.
+pub const opening_tick: Tick = tick_at(9, minute: 15)
+
 // This is in ticks. People pass through doorways on the whole numbers, so a stopped clock rests
 // halfway between two, where it's plain which room everyone is in.
-var time = 0.5
+var time = F64(opening_tick) + 0.5
 
 pub var is_running = true
 pub var speed = Speed.stroll

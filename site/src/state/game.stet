@@ -50,7 +50,7 @@ pub fn start_next_voyage() {
   @search = Search()
   @selected = none
   replay.finish()
-  day.run_from(0)
+  day.run_from(day.opening_tick)
 }
 
 // Stops the clock just before the leftover next changes.
