@@ -1,6 +1,6 @@
 // On voyage 1 he leaves the laundry at 08:00, raids the pantry, and climbs to the observatory.
 import test_tabs { BrowserTab, becomes_true, css, role, wait }
-import ./driving { clock_text, open_locker, open_voyage, position_of, wind_to }
+import ./driving { choose, clock_text, open_locker, open_voyage, position_of, wind_to }
 import ./rules/clock { tick_at }
 
 with test_tabs
@@ -67,4 +67,23 @@ test "leaving during the reveal or the replay gives an ordinary day, with him hi
   tab.click("Next voyage")
   wait(5s)
   expect clock_text(tab) == "09:35" and tab.count(css(".culprit")) == 0
+}
+
+test "a double click on his locker doesn't skip the reveal" {
+  set_time_limit(120s)
+  tab = open_voyage(1)
+  tab.resize(each(390, 1366), 800)
+  choose(tab, "Laundry")
+  tab.double_click("Open the locker")
+  expect tab.is_visible("Oh, bother.") and tab.is_visible("Voyage 1")
+}
+
+test "the camera closes in on him, unless it's told not to follow" {
+  set_time_limit(120s)
+  tab = catch_him()
+  wait(4s)
+  expect tab.bounding_box(css(".picture")).width > 2.0 * tab.bounding_box(css(".stage")).width
+  tab.click("Follow him")
+  wait(2s)
+  expect tab.bounding_box(css(".picture")).width <= tab.bounding_box(css(".stage")).width
 }

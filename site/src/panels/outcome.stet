@@ -32,11 +32,15 @@ pub view Outcome() {
       }
     </ul>
     <footer>
-      <button on.click={replay.play_from(0)}>"Replay"</button>
-      <button class="primary" on.click={game.start_next_voyage()}>"Next voyage"</button>
+      <button on.click={if is_deliberate(event) { replay.play_from(0) }}>"Replay"</button>
+      <button class="primary" on.click={if is_deliberate(event) { game.start_next_voyage() }}>"Next voyage"</button>
     </footer>
   </section>
 }
+
+// The ending's buttons appear where "Open the locker" was, so the second half of a double click
+// would land on one of them, and skip the reveal.
+pub fn is_deliberate(click: PointerEvent) -> Bool { click.click_count < 2 }
 
 fn medal_text(medal: Medal) -> Text {
   match medal {

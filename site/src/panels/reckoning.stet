@@ -14,7 +14,7 @@ pub view Reckoning() {
       <div><dt>"Ship's balance"</dt><dd>"{signed(@reading.balance)} kg·m"</dd></div>
       <div><dt>"Less the diagram"</dt><dd>"{signed(@reading.accounted_for)} kg·m"</dd></div>
       <div class="total"><dt>"Leftover"</dt><dd>"{signed(@reading.leftover())} kg·m"</dd></div>
-      <div><dt>"Over his {@reading.stowaway_weight} kg"</dt><dd>{place_text(@meters)}</dd></div>
+      <div><dt>"÷ his {@reading.stowaway_weight} kg"</dt><dd>{place_text(@meters)}</dd></div>
       <div>
         <dt>"Give or take"</dt><dd>"{@reading.doubt.ceil_div(@reading.stowaway_weight)} m"</dd>
       </div>

@@ -5,6 +5,7 @@ import ../state/day
 import ../state/game
 import ../state/replay
 import ./lore { errand_in }
+import ./outcome { is_deliberate }
 
 pub live diary = chapters(game.voyage)
 
@@ -49,7 +50,7 @@ pub view SecretDay() {
           <button
             class="plain"
             aria-current={if chapter.includes(day.tick) { "step" }}
-            on.click={replay.play_from(chapter.first)}
+            on.click={if is_deliberate(event) { replay.play_from(chapter.first) }}
           >
             <time>"{time_text(chapter.first)} "</time>
             <span>{chapter_text(chapter)}</span>
