@@ -1,4 +1,4 @@
-import test_tabs { css, in_row, role }
+import test_tabs { css, in_row, role, wait }
 import ./driving { choose, clock_text, open_voyage, wind_to }
 import ./rules/clock { tick_at }
 
@@ -40,4 +40,15 @@ test "the page fits a phone, a tablet and a laptop, before and after he's found"
   expect not tab.overflows_horizontally(css("html"))
   tab.click("Open the locker")
   expect tab.is_visible("Found him!") and not tab.overflows_horizontally(css("html"))
+}
+
+test "tabbing to a room that's out of view brings it into view" {
+  tab = open_voyage(1)
+  tab.set_frame_rate(10)
+  tab.click("Zoom in")
+  tab.click("Zoom in")
+  tab.focus(role(:button, "Officers' cabin"))
+  tab.press("tab")
+  wait(1s)
+  expect tab.bounding_box(role(:button, "Mooring room")).overlaps(tab.bounding_box(css(".stage")))
 }

@@ -1,8 +1,9 @@
 // What the player's search adds to the picture.
 import ../rules/ship { Room, frame_count }
+import ../state/camera
 import ../state/day
 import ../state/game
-import ./layout { frame_left, locker_x, on_floor, room_width }
+import ./layout { frame_left, locker_x, middle_of, on_floor, room_width }
 
 // The frames that the leftover allows, with each frame's number on its gas cell.
 pub view Band() {
@@ -43,6 +44,7 @@ pub view Hotspot(room: Room) {
     aria-pressed={game.selected is some(selected) and selected == room}
     transform={on_floor(room).translation()}
     on.click={game.select(room)}
+    on.keyup={if event.key == "Tab" { camera.pan_to(middle_of(room)) }}
     on.keydown.enter={game.select(room)}
     on.keydown.space.prevent={game.select(room)}
   >

@@ -51,6 +51,12 @@ action glide_to(goal: Zoom) {
 
 pub fn look_at(point: Point) { glide_to(close_up(point)) }
 
+// This keeps the scale, and does nothing if the whole ship is in view.
+pub fn pan_to(point: Point) {
+  goal = close_up(point)
+  if @zoom.scale > 1.0 { glide_to(Zoom.new(scale: @zoom.scale, x: goal.x, y: goal.y)) }
+}
+
 pub fn pull_back() { glide_to(overview()) }
 
 // Call this on each frame to trail something that moves.
