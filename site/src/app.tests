@@ -64,3 +64,10 @@ test "people lie in their bunks while they sleep, and get up again" {
   wind_to(tab, tick_at(13))
   expect tab.count(css(".snore")) == 2
 }
+
+test "clicking about at random never breaks the page" {
+  set_time_limit(300s)
+  tab = open_voyage(each(3, 4))
+  tab.set_frame_rate(2)
+  tab.run_random_steps(60)
+}

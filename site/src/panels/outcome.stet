@@ -32,8 +32,12 @@ pub view Outcome() {
       }
     </ul>
     <footer>
-      <button on.click={if is_deliberate(event) { replay.play_from(0) }}>"Replay"</button>
-      <button class="primary" on.click={if is_deliberate(event) { game.start_next_voyage() }}>"Next voyage"</button>
+      <button on.click={if is_deliberate(event) { replay.play_from(0) }}>
+        "Replay"
+      </button>
+      <button class="primary" on.click={if is_deliberate(event) { game.start_next_voyage() }}>
+        "Next voyage"
+      </button>
     </footer>
   </section>
 }

@@ -1,12 +1,17 @@
 import ./clock { all_ticks }
+import ./voyage { voyage_count }
 
-test "the suspects always include his room, and four of his lockers can be deduced" {
-  voyage = Voyage(each(1..=20))
-  suspects = suspects_by_tick(voyage)
-  expect all_ticks.all(tick => suspects[tick].has(voyage.stowaway.room_at(tick)))
+test "every voyage can be made, with the whole manifest aboard, and four lockers can be deduced" {
+  set_time_limit(600s)
+  for number in 1..=voyage_count {
+    voyage = Voyage(number)
+    expect voyage.routines.size == 21 and 1 <= par(voyage) <= 20
 
-  certain = all_ticks.filter(tick => voyage.stowaway.is_hiding(tick) and suspects[tick].size == 1)
-  expect Set.of(certain.map(tick => suspects[tick][0])).size >= 4
+    suspects = suspects_by_tick(voyage)
+    expect all_ticks.all(tick => suspects[tick].has(voyage.stowaway.room_at(tick)))
+    certain = all_ticks.filter(tick => voyage.stowaway.is_hiding(tick) and suspects[tick].size == 1)
+    expect Set.of(certain.map(tick => suspects[tick][0])).size >= 4
+  }
 }
 
 test "a reading starts blunt, and once it's sharp, it's sharp all day" {

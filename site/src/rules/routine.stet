@@ -64,11 +64,6 @@ fn cargo_routine(cargo: Cargo, handler: Track) -> Routine {
   Routine { entry: :cargo(cargo), track }
 }
 
-// Everyone and everything that's in a room.
-pub fn occupants(routines: [Routine], room: Room, tick: Tick) -> List<Entry> {
-  routines.filter(routine => routine.is_in(room, tick)).map(routine => routine.entry)
-}
-
 // A room is empty if nobody is in it. Cargo doesn't count, since it has no eyes.
 pub fn is_empty(routines: [Routine], room: Room, tick: Tick) -> Bool {
   claim result == every routine in routines {

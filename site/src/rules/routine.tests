@@ -6,6 +6,11 @@ fn routines_for(seed: Int) -> List<Routine> {
   plan_routines(edit rng)
 }
 
+// Everyone and everything that's in a room.
+fn occupants(routines: [Routine], room: Room, tick: Tick) -> List<Entry> {
+  routines.filter(routine => routine.is_in(room, tick)).map(routine => routine.entry)
+}
+
 fn routine_of(routines: [Routine], entry: Entry) -> Routine {
   routines.first_where(routine => routine.entry == entry) else panic("it isn't on the manifest")
 }
