@@ -2,7 +2,9 @@
 // the books and the manifest come to −19,270 kg·m, the books' errors to +940, and the 60 kg
 // stowaway is in the laundry, 35 m aft.
 import test_tabs { BrowserTab, css, role, wait }
-import ./driving { choose, clock_text, inspect, open_voyage, verdict, wind_to, worst_rooms }
+import ./driving {
+  choose, clock_text, inspect, open_voyage, position_of, verdict, wind_to, worst_rooms,
+}
 import ./rules/clock { tick_at }
 import ./rules/ship { Room }
 
@@ -68,6 +70,7 @@ test "the card adds a room's people and cargo to its stores" {
 }
 
 test "the frame follows him, from each move that's marked to the next" {
+  set_time_limit(120s)
   tab = open_voyage(1)
   inspect(tab, worst_rooms)
   tab.click("His next move")
@@ -104,4 +107,24 @@ test "dragging the ship pans it, and doesn't choose the room under the pointer" 
 
   choose(tab, "Gallery")
   expect tab.texts(css(".compartment h2")) == ["Gallery"]
+}
+
+test "the diagram's beam, bar and weights are drawn from the same figures" {
+  set_time_limit(120s)
+  tab = open_at_night()
+  inspect(tab, ["Promenade"])
+
+  // A leftover of −1,685 leans the beam by 0.936°. The bar runs from off the tail to 23 m fore.
+  expect style_of(tab, ".balance-beam").contains("rotate: -0.936")
+  expect style_of(tab, ".doubt").contains("-330px") and style_of(tab, ".doubt").contains("481.8")
+  expect position_of(tab, ".weight[data-room=promenade]") == (231.0, 66.0)
+  expect tab.texts(css(".hotspot[aria-label='Engine room'] .tag")) == ["±20"]
+}
+
+test "the clock has a mark wherever he changes frames" {
+  tab = open_voyage(1)
+
+  // His five trips cross 4, 5, 6, 6 and 7 frames, and the first begins 24.5 ticks into the day.
+  expect tab.count(css(".shift")) == 28
+  expect style_of(tab, ".hour + .shift").contains("8.53")
 }

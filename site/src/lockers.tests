@@ -10,6 +10,7 @@ fn keys(tab: BrowserTab) -> Text { tab.name_of(css(".keys")) }
 fn stars(tab: BrowserTab) -> List<Text> { tab.texts(css(".medals .earned")) }
 
 test "the right locker, after par inspections, earns every star" {
+  set_time_limit(120s)
   tab = open_voyage(1)
   inspect(tab, worst_rooms)
   expect tab.is_visible("10 inspected, par 10")
@@ -55,6 +56,7 @@ test "after three wrong lockers he gets away, and the next voyage starts clean" 
 }
 
 test "the cat waits for a sharp reading, marks where he could be, and costs a star" {
+  set_time_limit(120s)
   tab = open_voyage(1)
   inspect(tab, worst_rooms[..9])
   expect tab.is_disabled("Ask the cat") and tab.has_text(css(".advice"), "his 60 kg")

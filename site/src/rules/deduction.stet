@@ -56,6 +56,5 @@ proof fn stays_within_reach(voyage: Voyage, suspects: [Room], tick: Tick) {
 
   claim within_reach(voyage.routines, suspects, rooms_in(room.frame), previous(tick)).has(room)
 
-  prove voyage.stowaway.goes_unseen(voyage.routines, previous(tick))
   prove rooms_in(room.frame).has(room)
 }
