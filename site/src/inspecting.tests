@@ -65,6 +65,7 @@ test "the card adds a room's people and cargo to its stores" {
 
   tab.click("Inspect")
   expect tab.is_visible("inspected, booked as 225 kg")
+  expect tab.texts(css(".contents b"))[0] == "210 kg"
   expect tab.texts(css(".moment > *")) == ["491 kg × −15 m", "−7,365 kg·m"]
   expect tab.texts(css(".weight.inspected")) == ["491 kg"]
 }
