@@ -11,6 +11,8 @@ pub type Tick = Int where 0 <= it < ticks_per_day
 pub const all_ticks: List<Tick> = List.filled_by(ticks_per_day, tick => tick)
 
 pub fn next(tick: Tick) -> Tick {
+  claim result == (tick + 1) % ticks_per_day
+
   if tick == ticks_per_day - 1 { 0 } else { tick + 1 }
 }
 
