@@ -39,7 +39,7 @@ test "the passengers dine together, and sleep in their cabins" {
   // That's eight passengers, the steward, his trolley and the salesman's hats.
   expect occupants(routines, :dining_saloon, tick_at(13, minute: 30)).size == 11
   expect occupants(routines, :rose_cabin, tick_at(3)) == [Entry.person(:countess), :person(:child)]
-  expect routine_of(routines, :person(:child)).activity_at(tick_at(3)) == some(:asleep)
+  expect routine_of(routines, :person(:child)).activity_at(tick_at(3)) is some(:asleep)
 }
 
 test "cargo moves only with its handler" {

@@ -14,6 +14,7 @@ pub view Crowd() {
 }
 
 view Traveler(routine: Routine) {
+  // This uses `is`, because in a page Stet 56 finds `== some(:asleep)` false even when it holds.
   live is_in_bed = routine.activity_at(day.tick) is some(:asleep)
     and routine.is_in(routine.track.room_at(day.tick), previous(day.tick))
 
