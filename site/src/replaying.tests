@@ -60,6 +60,21 @@ test "he's revealed to a player who runs out of keys too" {
   expect tab.is_visible("Missed me!") and position_of(tab, ".whereabouts") == (-499.0, 216.0)
 }
 
+fn diary_after_losing(number: Int) -> List<Text> {
+  tab = open_voyage(number)
+
+  // He never hides in these.
+  for room in ["Rudder room", "Bridge", "Library"] { open_locker(tab, room) }
+  expect tab.is_visible("He got away")
+  tab.texts(css("#diary button"))
+}
+
+test "a voyage that's opened twice has the same diary, line for line" {
+  set_time_limit(120s)
+  diary = diary_after_losing(77)
+  expect diary.size == 21 and diary == diary_after_losing(77)
+}
+
 test "leaving during the reveal or the replay gives an ordinary day, with him hidden" {
   set_time_limit(180s)
   tab = catch_him()

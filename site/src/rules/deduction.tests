@@ -1,5 +1,11 @@
-import ./clock { all_ticks }
+import ./clock { all_ticks, next, tick_at }
 import ./voyage { voyage_count }
+
+// The rooms, with the greatest doubt first.
+fn worst_first(voyage: Voyage) -> List<Room> {
+  ranked = voyage.stores.sorted_by(stores => -stores.margin * stores.room.arm().abs())
+  ranked.map(stores => stores.room)
+}
 
 test "every voyage can be made, with the whole manifest aboard, and four lockers can be deduced" {
   set_time_limit(600s)
@@ -11,13 +17,26 @@ test "every voyage can be made, with the whole manifest aboard, and four lockers
     expect all_ticks.all(tick => suspects[tick].has(voyage.stowaway.room_at(tick)))
     certain = all_ticks.filter(tick => voyage.stowaway.is_hiding(tick) and suspects[tick].size == 1)
     expect Set.of(certain.map(tick => suspects[tick][0])).size >= 4
+
+    // He makes five trips, to five lockers.
+    him = voyage.stowaway
+    starts = all_ticks.filter(tick => him.is_hiding(tick) and not him.is_hiding(next(tick)))
+    ends = all_ticks.filter(tick => not him.is_hiding(tick) and him.is_hiding(next(tick)))
+    expect ends.size == 5 and Set.of(ends.map(tick => him.room_at(tick))).size == 5
+
+    // Four start before midnight. With par inspections the cat will come, and as each of those
+    // trips ends she marks his room alone.
+    expect starts.count(tick => next(tick) < tick_at(0)) == 4
+    expect is_sharp(voyage, Set.of(worst_first(voyage)[..par(voyage)]))
+    for tick in ends[..4] {
+      expect suspects[tick] == [him.room_at(tick)] and suspects[next(tick)] == [him.room_at(tick)]
+    }
   }
 }
 
 test "a reading starts blunt, and once it's sharp, it's sharp all day" {
   voyage = Voyage(each(1..=20))
-  worst_first = voyage.stores.sorted_by(stores => -stores.margin * stores.room.arm().abs())
-  rooms = worst_first.map(stores => stores.room)
+  rooms = worst_first(voyage)
   expect not is_sharp(voyage, Set.of(rooms[..par(voyage) - 1]))
 
   inspected = Set.of(rooms[..par(voyage)])
