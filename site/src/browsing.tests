@@ -26,7 +26,7 @@ test "the keys that the help lists do what it says" {
   expect tab.count(css(".weight.inspected")) == 0
   choose(tab, "Galley")
   for key in ["i", "n", ".", ".", ","] { tab.press(key) }
-  expect tab.count(css(".weight.inspected")) == 1 and clock_text(tab) == "08:05"
+  expect tab.count(css(".weight.inspected")) == 1 and clock_text(tab) == "08:40"
   tab.press("p")
   expect tab.count(role(:button, "Pause")) == 1
 }
@@ -36,7 +36,7 @@ test "the page fits a phone, a tablet and a laptop, before and after he's found"
   (width, height) = each((360, 740), (900, 1000), (1280, 720))
   tab = open_voyage(1)
   tab.resize(width, height)
-  choose(tab, "Laundry")
+  choose(tab, "Sail loft")
   expect not tab.overflows_horizontally(css("html"))
   tab.click("Open the locker")
   expect tab.is_visible("Found him!") and not tab.overflows_horizontally(css("html"))

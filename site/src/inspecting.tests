@@ -1,6 +1,6 @@
 // The figures here were worked out separately, from the stores and routines of voyage 1. At 04:30
-// the books and the manifest come to −19,270 kg·m, the books' errors to +940, and the 60 kg
-// stowaway is in the laundry, 35 m aft.
+// the books and the manifest come to −19,270 kg·m, the books' errors to +940, and the 67 kg
+// stowaway is in the sail loft, 15 m aft.
 import test_tabs { BrowserTab, css, role, wait }
 import ./driving {
   choose, clock_text, inspect, open_voyage, position_of, verdict, wind_to, worst_rooms,
@@ -24,8 +24,8 @@ fn style_of(tab: BrowserTab, selector: Str) -> Text {
 
 test "before any inspection, he could be anywhere" {
   tab = open_at_night()
-  expect tab.is_visible("She hangs 1.46° tail down") and style_of(tab, ".ship").contains("-1.46deg")
-  expect figures(tab) == ["−20,430 kg·m", "−19,270 kg·m", "−1,160 kg·m", "19 m aft", "66 m"]
+  expect tab.is_visible("She hangs 1.39° tail down") and style_of(tab, ".ship").contains("-1.39deg")
+  expect figures(tab) == ["−19,335 kg·m", "−19,270 kg·m", "−65 kg·m", "1 m aft", "59 m"]
   expect verdict(tab) == "He's in frames 1 to 10"
   expect tab.count(css(".weight.inspected")) == 0 and tab.count(css(".tag")) == 12
 }
@@ -38,22 +38,22 @@ test "an inspection hangs the true weight on the diagram, and narrows the frames
   expect tab.is_disabled("Inspected") and tab.count(css(".tag")) == 11
 
   // It's 15 kg over, and 35 m fore.
-  expect figures(tab) == ["−20,430 kg·m", "−18,745 kg·m", "−1,685 kg·m", "28 m aft", "52 m"]
-  expect verdict(tab) == "He's in frames 1 to 7"
-  expect tab.texts(css(".frame-number.allowed")) == ["1", "2", "3", "4", "5", "6", "7"]
-  expect tab.count(css(".station.allowed")) == 7
-  expect style_of(tab, ".band").contains("-800px") and style_of(tab, ".band").contains("1120px")
+  expect figures(tab) == ["−19,335 kg·m", "−18,745 kg·m", "−590 kg·m", "9 m aft", "46 m"]
+  expect verdict(tab) == "He's in frames 1 to 9"
+  expect tab.texts(css(".frame-number.allowed")) == ["1", "2", "3", "4", "5", "6", "7", "8", "9"]
+  expect tab.count(css(".station.allowed")) == 9
+  expect style_of(tab, ".band").contains("-800px") and style_of(tab, ".band").contains("1440px")
 }
 
 test "with everything inspected, the leftover is exactly his weight times his distance" {
   set_time_limit(120s)
   tab = open_at_night()
   inspect(tab, Room.all.map(room => room.label))
-  expect figures(tab)[2..] == ["−2,100 kg·m", "35 m aft", "0 m"]
-  expect verdict(tab) == "He's in frame 2"
+  expect figures(tab)[2..] == ["−1,005 kg·m", "15 m aft", "0 m"]
+  expect verdict(tab) == "He's in frame 4"
 
   // The diagram has 6.6 pixels to a meter.
-  expect style_of(tab, ".needle").contains("-231px")
+  expect style_of(tab, ".needle").contains("-99px")
 }
 
 test "the card adds a room's people and cargo to its stores" {
@@ -75,15 +75,15 @@ test "the frame follows him, from each move that's marked to the next" {
   tab = open_voyage(1)
   inspect(tab, worst_rooms)
   tab.click("His next move")
-  expect (clock_text(tab), verdict(tab)) == ("08:00", "He's in frame 2")
+  expect (clock_text(tab), verdict(tab)) == ("08:35", "He's in frame 4")
   tab.click("Five minutes later")
   expect verdict(tab) == "He's in frame 3"
   tab.click("His next move")
-  expect (clock_text(tab), verdict(tab)) == ("08:30", "He's in frame 3")
+  expect (clock_text(tab), verdict(tab)) == ("09:05", "He's in frame 3")
 
   wind_to(tab, tick_at(5))
   tab.click("His next move")
-  expect clock_text(tab) == "08:00"
+  expect clock_text(tab) == "08:35"
 }
 
 test "a room can be chosen by the keyboard, or by its weight in the diagram" {
@@ -115,9 +115,9 @@ test "the diagram's beam, bar and weights are drawn from the same figures" {
   tab = open_at_night()
   inspect(tab, ["Promenade"])
 
-  // A leftover of −1,685 leans the beam by 0.936°. The bar runs from off the tail to 23 m fore.
-  expect style_of(tab, ".balance-beam").contains("rotate: -0.936")
-  expect style_of(tab, ".doubt").contains("-330px") and style_of(tab, ".doubt").contains("481.8")
+  // A leftover of −590 leans the beam by 0.3277°. The bar runs from off the tail to 37 m fore.
+  expect style_of(tab, ".balance-beam").contains("rotate: -0.3277")
+  expect style_of(tab, ".doubt").contains("-330px") and style_of(tab, ".doubt").contains("573.8")
   expect position_of(tab, ".weight[data-room=promenade]") == (231.0, 66.0)
   expect tab.texts(css(".hotspot[aria-label='Engine room'] .tag")) == ["±20"]
 }
@@ -125,7 +125,7 @@ test "the diagram's beam, bar and weights are drawn from the same figures" {
 test "the clock has a mark wherever he changes frames" {
   tab = open_voyage(1)
 
-  // His five trips cross 4, 5, 6, 6 and 7 frames, and the first begins 24.5 ticks into the day.
-  expect tab.count(css(".shift")) == 28
-  expect style_of(tab, ".hour + .shift").contains("8.53")
+  // His five trips cross 2, 3, 6, 6 and 5 frames, and the first begins 31.5 ticks into the day.
+  expect tab.count(css(".shift")) == 22
+  expect style_of(tab, ".hour + .shift").contains("10.97")
 }

@@ -1,4 +1,4 @@
-// On voyage 1 he hides in the laundry until 08:00, and in the observatory from 08:50 until 13:15.
+// On voyage 1 he hides in the sail loft until 08:35, and in the laundry from 09:15 until 14:45.
 import test_tabs { BrowserTab, css, open_tab, role, wait }
 import ./driving { choose, clock_text, inspect, open_locker, open_voyage, wind_to, worst_rooms }
 import ./rules/clock { tick_at }
@@ -15,9 +15,9 @@ test "the right locker, after par inspections, earns every star" {
   inspect(tab, worst_rooms)
   expect tab.is_visible("10 inspected, par 10")
   wind_to(tab, tick_at(10))
-  open_locker(tab, "Observatory")
+  open_locker(tab, "Laundry")
   expect tab.is_visible("Found him!")
-  expect tab.is_visible("Observatory, 10:00. It's Nico Ferrante, who is late for his own wedding.")
+  expect tab.is_visible("Laundry, 10:00. It's Nico Ferrante, who is late for his own wedding.")
   expect stars(tab)
     == ["Earned: Within 10 inspections", "Earned: With the first key", "Earned: Without the cat"]
 }
@@ -31,13 +31,13 @@ test "a wrong locker costs one key, however often it's clicked, and stops the cl
   wait(3s)
   expect clock_text(tab) == "09:15"
 
-  open_locker(tab, "Observatory")
+  open_locker(tab, "Laundry")
   expect stars(tab) == ["Earned: Within 10 inspections", "Earned: Without the cat"]
 }
 
 test "the right locker at the wrong hour has crumbs in it, and can be tried again later" {
   tab = open_voyage(1)
-  open_locker(tab, "Observatory")
+  open_locker(tab, "Laundry")
   expect tab.has_text(role(:alert), "He hides here at another hour")
   wind_to(tab, tick_at(12))
   tab.click("Open the locker")
@@ -59,15 +59,15 @@ test "the cat waits for a sharp reading, marks where he could be, and costs a st
   set_time_limit(120s)
   tab = open_voyage(1)
   inspect(tab, worst_rooms[..9])
-  expect tab.is_disabled("Ask the cat") and tab.has_text(css(".advice"), "his 60 kg")
+  expect tab.is_disabled("Ask the cat") and tab.has_text(css(".advice"), "his 67 kg")
   inspect(tab, worst_rooms[9..])
   expect tab.count(css(".paw")) == 0 and tab.has_text(css(".advice"), "which deck?")
 
   tab.click("Ask the cat")
   expect tab.has_text(css(".advice"), "paw prints")
   wind_to(tab, tick_at(10))
-  expect tab.attribute(css(".paw"), "data-room") == "observatory"
-  open_locker(tab, "Observatory")
+  expect tab.attribute(css(".paw"), "data-room") == "laundry"
+  open_locker(tab, "Laundry")
   expect stars(tab) == ["Earned: Within 10 inspections", "Earned: With the first key"]
 }
 

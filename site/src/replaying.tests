@@ -1,4 +1,4 @@
-// On voyage 1 he leaves the laundry at 08:00, raids the pantry, and climbs to the observatory.
+// On voyage 1 he leaves the sail loft at 08:35, stops on the aft catwalk, and goes to the laundry.
 import test_tabs { BrowserTab, becomes_true, css, role, wait }
 import ./driving { choose, clock_text, open_locker, open_voyage, position_of, wind_to }
 import ./rules/clock { tick_at }
@@ -10,7 +10,7 @@ fn catch_him() -> BrowserTab {
   tab.set_frame_rate(10)
   wind_to(tab, tick_at(10))
   expect tab.count(css(".culprit")) == 0 and tab.count(css(".secret-day")) == 0
-  open_locker(tab, "Observatory")
+  open_locker(tab, "Laundry")
   tab
 }
 
@@ -20,15 +20,15 @@ test "he's revealed in his locker, and then his whole day plays once" {
   set_time_limit(300s)
   tab = catch_him()
 
-  // The observatory's floor starts at (0, −4), and its locker is 141 along.
-  expect position_of(tab, ".whereabouts") == (141.0, -4.0) and tab.is_visible("Oh, bother.")
+  // The laundry's floor starts at (−640, 216), and its locker is 141 along.
+  expect position_of(tab, ".whereabouts") == (-499.0, 216.0) and tab.is_visible("Oh, bother.")
   wait(3s)
   expect clock_text(tab) == "10:00"
 
-  expect becomes_true(10s, () => advice(tab) == "08:10 Helps himself to the marmalade.")
+  expect becomes_true(10s, () => advice(tab) == "08:45 Does his exercises on the railing.")
   expect not tab.is_visible("Oh, bother.")
   tab.click("4×")
-  expect becomes_true(20s, () => advice(tab) == "02:10 Tiptoes to the laundry.")
+  expect becomes_true(20s, () => advice(tab) == "03:35 Tiptoes to the sail loft.")
   expect becomes_true(20s, () => tab.count(role(:button, "Play")) == 1)
   expect clock_text(tab) == "06:00"
 }
@@ -37,27 +37,28 @@ test "the diary tells his morning, and a line of it can be played" {
   set_time_limit(120s)
   tab = catch_him()
   expect tab.texts(css("#diary button"))[..5] == [
-    "06:00 Dozes in the laundry locker.",
-    "08:00 Tiptoes to the pantry.",
-    "08:10 Helps himself to the marmalade.",
-    "08:20 Tiptoes to the observatory.",
-    "08:50 Hides in the observatory locker, a step away from Lin Wen.",
+    "06:00 Hides in the sail loft locker, a step away from Jonah Pike.",
+    "08:35 Tiptoes to the aft catwalk.",
+    "08:45 Does his exercises on the railing.",
+    "08:55 Tiptoes to the laundry.",
+    "09:15 Hides in the laundry locker, a step away from Felix Lind.",
   ]
+  expect tab.texts(css("#diary button"))[12] == "18:40 Dozes in the blue cabin locker."
 
-  tab.click("08:10 Helps himself to the marmalade.")
+  tab.click("08:45 Does his exercises on the railing.")
   tab.click("Pause")
-  expect position_of(tab, ".whereabouts") == (-400.0, 216.0)
-  expect tab.texts(css("#diary [aria-current]")) == ["08:10 Helps himself to the marmalade."]
+  expect position_of(tab, ".whereabouts") == (-400.0, -4.0)
+  expect tab.texts(css("#diary [aria-current]")) == ["08:45 Does his exercises on the railing."]
 
   // The reveal was cut short, and doesn't restart the replay when its time is up.
   wait(5s)
-  expect clock_text(tab) == "08:10"
+  expect clock_text(tab) == "08:45"
 }
 
 test "he's revealed to a player who runs out of keys too" {
   tab = open_voyage(1)
   for room in ["Galley", "Bridge", "Library"] { open_locker(tab, room) }
-  expect tab.is_visible("Missed me!") and position_of(tab, ".whereabouts") == (-499.0, 216.0)
+  expect tab.is_visible("Missed me!") and position_of(tab, ".whereabouts") == (-179.0, -4.0)
 }
 
 fn diary_after_losing(number: Int) -> List<Text> {
@@ -88,7 +89,7 @@ test "a double click on his locker doesn't skip the reveal" {
   set_time_limit(120s)
   tab = open_voyage(1)
   tab.resize(each(390, 1366), 800)
-  choose(tab, "Laundry")
+  choose(tab, "Sail loft")
   tab.double_click("Open the locker")
   expect tab.is_visible("Oh, bother.") and tab.is_visible("Voyage 1")
 }

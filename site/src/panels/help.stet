@@ -44,7 +44,7 @@ pub view Help(on.close) {
         <b>"Find his deck. "</b>
         "He changes lockers five times a day, at the red marks on the clock. He needs a door or a ladder, and can't pass a riveted bulkhead. "
         "Both rooms have to be dark, before the step and after it. People may come and go while he's in a locker. "
-        "Every trip but the one after midnight can only have ended in one room. The day repeats, so wind the clock as you like."
+        "Every trip that starts before midnight can only have ended in one room. The day repeats, so wind the clock as you like."
       </li>
       <li>
         <b>"Open his locker. "</b>

@@ -1,17 +1,23 @@
 // Makes up the stowaway's secret day, by trial and error. Nothing here has to be trusted, since a
 // Voyage checks the result.
 import random { Rng }
-import ./clock { Tick, tick_at, ticks_per_day }
+import ./clock { Tick, all_ticks, tick_at, ticks_per_day, ticks_per_hour }
 import ./routine { Routine, is_empty }
 import ./ship { Room, distance, rooms_in }
 import ./stowaway { Pose, Stowaway, can_sneak, within_reach }
 import ./track { Track }
 
-// He goes out once in the three hours after each of these, and again at night to get home.
-const outing_hours = [7, 11, 15, 19]
-const night_hour = 1
-const ticks_to_choose_from = 36
-const tries_per_outing = 300
+// He sets out on each trip between these hours. They're wide, and overlap, because few ways are
+// clear at any one time, and a trip at a set hour would keep ending in the same room.
+table Trip | from_hour: Int | until_hour: Int {
+  first    | 7              | 12
+  second   | 7              | 16
+  third    | 10             | 20
+  fourth   | 14             | 0
+  homeward | 1              | 4
+}
+
+const least_ticks_in_locker = ticks_per_hour
 
 // He could leave a room that has a ladder without tilting the ship, and a frame with few rooms
 // would give him away. So he hides in neither.
@@ -28,15 +34,20 @@ pub fn scheme(routines: [Routine], edit rng: Rng) -> Stowaway? {
   home = try rng.choice(hideouts)
   var day: List<Step> = [Step { room: home, pose: :hiding }]
   var used: List<Room> = [home]
-  for hour in outing_hours {
+  for trip in Trip.all {
     here = day[day.size - 1].room
-    goals = hideouts.filter(room => room.frame != here.frame and is_fresh(room, used))
-    add_outing(edit day, try find_outing(routines, here, goals, hour, edit rng))
+    goals: List<Room> = if trip == :homeward {
+      [home]
+    } else {
+      hideouts.filter(room => room.frame != here.frame and is_fresh(room, used))
+    }
+
+    earliest = max(tick_at(trip.from_hour), day.size + least_ticks_in_locker)
+    starts = all_ticks.filter(tick => earliest <= tick < tick_at(trip.until_hour))
+    add_outing(edit day, try find_outing(routines, trip, here, goals, starts, edit rng))
     used.push(day[day.size - 1].room)
   }
 
-  here = day[day.size - 1].room
-  add_outing(edit day, try find_outing(routines, here, [home], night_hour, edit rng))
   day.grow_by(ticks_per_day - day.size, Step { room: home, pose: :hiding })
 
   track = try Track.of(day.map(step => step.room))
@@ -53,26 +64,33 @@ fn add_outing(edit day: List<Step>, outing: Outing) {
   day.extend(outing.steps)
 }
 
+// The goal is drawn first, and given up only if there's no way to it. Drawing whole outings until
+// one worked would favor the lockers that are easiest to get to.
 fn find_outing(
   routines: [Routine],
+  trip: Trip,
   from: Room,
-  goals: [Room],
-  hour: Int,
+  take goals: List<Room>,
+  take starts: List<Tick>,
   edit rng: Rng,
 ) -> Outing? {
-  nearby = Room.all.filter(room => 1 <= distance(from, room) <= 5)
-  for _ in 0..tries_per_outing {
-    (errand, goal) = (try rng.choice(nearby), try rng.choice(goals))
-    if not 2 <= distance(errand, goal) <= 6 { continue }
+  var errands = Room.all.filter(room => 1 <= distance(from, room) <= 5)
+  rng.shuffle(edit goals)
+  rng.shuffle(edit errands)
+  rng.shuffle(edit starts)
+  for goal in goals {
+    for errand in errands {
+      if not 2 <= distance(errand, goal) <= 6 { continue }
 
-    outing = Outing {
-      start: tick_at(hour) + rng.below(ticks_to_choose_from),
-      steps: route(from, errand, goal),
-    }
+      steps = route(from, errand, goal)
+      for start in starts {
+        if not is_safe(routines, steps, start) { continue }
 
-    // At night nearly every room is empty, so that trip can't be expected to give him away.
-    if outing.is_safe(routines) and (hour == night_hour or outing.gives_him_away(routines)) {
-      return outing
+        // At night nearly every room is empty, so that trip can't be expected to give him away.
+        if trip == :homeward or gives_him_away(routines, steps, start) {
+          return Outing { start, steps }
+        }
+      }
     }
   }
 
@@ -96,9 +114,9 @@ fn walk(edit steps: List<Step>, goal: Room) {
   }
 }
 
-fn Outing.is_safe(self, routines: [Routine]) -> Bool {
-  for i in 1..@steps.size {
-    (from, to, tick) = (@steps[i - 1].room, @steps[i].room, @start + i - 1)
+fn is_safe(routines: [Routine], steps: [Step], start: Tick) -> Bool {
+  for i in 1..steps.size {
+    (from, to, tick) = (steps[i - 1].room, steps[i].room, start + i - 1)
     is_clear = if from == to {
       is_empty(routines, from, tick)
     } else {
@@ -112,10 +130,10 @@ fn Outing.is_safe(self, routines: [Routine]) -> Bool {
 }
 
 // Whether someone who knows only his frame at each tick can work out where the outing ends.
-fn Outing.gives_him_away(self, routines: [Routine]) -> Bool {
-  var suspects = rooms_in(@steps[0].room.frame)
-  for i in 1..@steps.size {
-    suspects = within_reach(routines, suspects, rooms_in(@steps[i].room.frame), @start + i - 1)
+fn gives_him_away(routines: [Routine], steps: [Step], start: Tick) -> Bool {
+  var suspects = rooms_in(steps[0].room.frame)
+  for i in 1..steps.size {
+    suspects = within_reach(routines, suspects, rooms_in(steps[i].room.frame), start + i - 1)
   }
 
   suspects.size == 1

@@ -7,10 +7,15 @@ import ./ship { Room }
 pub type Activity = asleep | busy(Text) | walking_to(Room)
 
 // The person sets off for the room at this tick, and stays there until the next appointment.
-pub data Appointment { tick: Tick, room: Room, activity: Activity }
+pub data Appointment { tick: Tick, room: Room, activity: Activity, is_chore: Bool = false }
 
 fn at(hour: Int, room: Room, doing: Str) -> Appointment {
   Appointment { tick: tick_at(hour), room, activity: :busy(doing) }
+}
+
+// A chore can change hours with any other that the same person has.
+fn chore(hour: Int, room: Room, doing: Str) -> Appointment {
+  Appointment { ..at(hour, room, doing), is_chore: true }
 }
 
 fn bed(hour: Int, person: Person) -> Appointment {
@@ -19,6 +24,20 @@ fn bed(hour: Int, person: Person) -> Appointment {
 
 // The appointments are in order, from six in the morning. The last one runs on into the next day.
 pub fn timetable(person: Person, edit rng: Rng) -> List<Appointment> {
+  usual = usual_timetable(person, edit rng)
+
+  // Each voyage deals the chores afresh. If the crew always kept the same rounds, they'd leave the
+  // same ways clear, and the stowaway would keep taking them.
+  var chores = usual.filter(appointment => appointment.is_chore)
+  rng.shuffle(edit chores)
+  usual.map(slot => if slot.is_chore {
+    Appointment { ..chores.remove(0), tick: slot.tick }
+  } else {
+    slot
+  })
+}
+
+fn usual_timetable(person: Person, edit rng: Rng) -> List<Appointment> {
   match person {
     :captain => [
       at(7, :bridge, "taking the wheel"),
@@ -30,16 +49,16 @@ pub fn timetable(person: Person, edit rng: Rng) -> List<Appointment> {
     ]
     :navigator => [
       bed(8, person),
-      at(15, :lookout, "measuring the drift"),
+      chore(15, :lookout, "measuring the drift"),
       at(18, :bridge, "standing the night watch"),
-      at(0, :observatory, "taking a star sight"),
+      chore(0, :observatory, "taking a sight"),
       at(2, :bridge, "plotting the course"),
     ]
     :operator => [
-      at(7, :wireless_room, "taking down the weather"),
-      at(10, :pigeon_loft, "feeding the pigeons"),
-      at(12, :mail_room, "sorting letters"),
-      at(14, :wireless_room, "sending telegrams"),
+      chore(7, :wireless_room, "taking down the weather"),
+      chore(10, :pigeon_loft, "feeding the pigeons"),
+      chore(12, :mail_room, "sorting letters"),
+      chore(14, :wireless_room, "sending telegrams"),
       at(20, :music_room, "dancing"),
       bed(22, person),
     ]
@@ -61,18 +80,18 @@ pub fn timetable(person: Person, edit rng: Rng) -> List<Appointment> {
     ]
     :engineer => [
       at(6, :workshop, "filling the oil can"),
-      at(8, :engine_room, "nursing the engine"),
-      at(12, :tail_winch, "greasing the winch"),
-      at(14, :engine_room, "listening to a knock"),
+      chore(8, :engine_room, "nursing the engine"),
+      chore(12, :tail_winch, "greasing the winch"),
+      chore(14, :engine_room, "listening to a knock"),
       at(19, :workshop, "filing a gear"),
       bed(22, person),
     ]
     :rigger => [
-      at(7, :rudder_room, "tightening the wires"),
-      at(9, :sail_loft, "patching a gas cell"),
-      at(12, :valve_catwalk, "sniffing for leaks"),
-      at(14, :mooring_room, "coiling rope"),
-      at(17, :fore_catwalk, "tapping the rivets"),
+      chore(7, :rudder_room, "tightening the wires"),
+      chore(9, :sail_loft, "patching a gas cell"),
+      chore(12, :valve_catwalk, "sniffing for leaks"),
+      chore(14, :mooring_room, "coiling rope"),
+      chore(17, :fore_catwalk, "tapping the rivets"),
       at(20, :washroom, "scrubbing off tar"),
       bed(21, person),
     ]
@@ -89,9 +108,9 @@ pub fn timetable(person: Person, edit rng: Rng) -> List<Appointment> {
       bed(7, person),
       at(17, :washroom, "shaving"),
       at(19, :aft_catwalk, "lighting the lamps"),
-      at(21, :lookout, "watching for storms"),
-      at(23, :card_room, "playing patience"),
-      at(1, :engine_room, "warming his hands"),
+      chore(21, :lookout, "watching for storms"),
+      chore(23, :card_room, "playing patience"),
+      chore(1, :engine_room, "warming his hands"),
       at(3, :galley, "making cocoa"),
     ]
     else => passenger_timetable(person, edit rng)
