@@ -2,6 +2,7 @@ import ./clock { tick_at, ticks_per_day }
 import ./manifest { Entry }
 import ./stowaway { Pose, Stowaway }
 import ./track { Track }
+import ./voyage { voyage_count }
 
 fn staying_in(room: Room) -> Track {
   Track.of(List.filled(ticks_per_day, room)) else panic("staying put was refused")
@@ -54,6 +55,9 @@ test "an inspection never brings back a frame that was ruled out" (
 expect tilt(0) == 0 and tilt(1) == 1 and tilt(-1) == -1 and tilt(14000) == 100
 
 test "the ship is only ever slightly off level" {
-  voyage = Voyage(each(1..=20))
-  for tick in 0..ticks_per_day { expect tilt(balance(voyage, tick)).abs() < 200 }
+  set_time_limit(600s)
+  for number in 1..=voyage_count {
+    voyage = Voyage(number)
+    for tick in 0..ticks_per_day { expect tilt(balance(voyage, tick)).abs() < 200 }
+  }
 }

@@ -1,4 +1,4 @@
-import ./clock { all_ticks, next, tick_at }
+import ./clock { all_ticks, next, tick_at, wrap }
 import ./voyage { voyage_count }
 
 // The rooms, with the greatest doubt first.
@@ -23,6 +23,10 @@ test "every voyage can be made, with the whole manifest aboard, and four lockers
     starts = all_ticks.filter(tick => him.is_hiding(tick) and not him.is_hiding(next(tick)))
     ends = all_ticks.filter(tick => not him.is_hiding(tick) and him.is_hiding(next(tick)))
     expect ends.size == 5 and Set.of(ends.map(tick => him.room_at(tick))).size == 5
+
+    // He spends an hour or more in each, and starts for home between one and four.
+    for i in 0..5 { expect wrap(starts[(i + 1) % 5] - ends[i]) >= 12 }
+    expect tick_at(1) <= next(starts[4]) < tick_at(4)
 
     // Four start before midnight. With par inspections the cat will come, and as each of those
     // trips ends she marks his room alone.

@@ -32,6 +32,19 @@ test "everyone gets to each of their appointments" {
   }
 }
 
+test "the rigger does all of his chores, in an order that depends on the voyage" {
+  var orders = Set<List<Room>>()
+  for seed in 0..10 {
+    rooms = routine_of(routines_for(seed), :person(:rigger)).appointments.map(job => job.room)
+    expect rooms[..5].sorted_by(room => room.frame)
+      == [Room.rudder_room, :sail_loft, :valve_catwalk, :fore_catwalk, :mooring_room]
+    expect rooms[5..] == [Room.washroom, :crew_bunks]
+    orders.add(rooms)
+  }
+
+  expect orders.size > 5
+}
+
 test "the passengers dine together, and sleep in their cabins" {
   seed = each(0..10)
   routines = routines_for(seed)
