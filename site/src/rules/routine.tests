@@ -1,5 +1,6 @@
 import random
 import ./clock { all_ticks, next, tick_at }
+import ./voyage { Voyage, voyage_count }
 
 fn routines_for(seed: Int) -> List<Routine> {
   var rng = random.new(seed)
@@ -25,10 +26,12 @@ test "everyone is in exactly one room at every tick" {
 }
 
 test "everyone gets to each of their appointments" {
-  seed = each(0..10)
-  for routine in routines_for(seed) {
-    activities = all_ticks.map(tick => routine.activity_at(tick))
-    for appointment in routine.appointments { expect activities.has(appointment.activity) }
+  set_time_limit(600s)
+  for number in 1..=voyage_count {
+    for routine in Voyage(number).routines {
+      activities = all_ticks.map(tick => routine.activity_at(tick))
+      for appointment in routine.appointments { expect activities.has(appointment.activity) }
+    }
   }
 }
 
