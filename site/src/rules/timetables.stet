@@ -93,7 +93,7 @@ fn usual_timetable(person: Person, edit rng: Rng) -> List<Appointment> {
       chore(14, :mooring_room, "coiling rope"),
       chore(17, :fore_catwalk, "tapping the rivets"),
       at(20, :washroom, "scrubbing off tar"),
-      bed(21, person),
+      bed(22, person),
     ]
     :porter => [
       at(7, :cargo_hold, "strapping up a trunk"),
