@@ -1,12 +1,7 @@
 import ./clock { tick_at, ticks_per_day }
 import ./manifest { Entry }
-import ./stowaway { Pose, Stowaway }
-import ./track { Track }
+import ./samples { hiding_in, staying_in }
 import ./voyage { voyage_count }
-
-fn staying_in(room: Room) -> Track {
-  Track.of(List.filled(ticks_per_day, room)) else panic("staying put was refused")
-}
 
 // A ship that's bare but for two lots of stores, the 88 kg cook and a 70 kg stowaway.
 fn bare_ship() -> Voyage {
@@ -17,9 +12,7 @@ fn bare_ship() -> Voyage {
   })
 
   cook = Routine { entry: Entry.person(:cook), track: staying_in(:galley) }
-  poses = List.filled(ticks_per_day, Pose.hiding)
-  stowaway = Stowaway { kilograms: 70, track: staying_in(:blue_cabin), poses }
-  Voyage.of(stores, [cook], stowaway) else panic("the bare ship was refused")
+  Voyage.of(stores, [cook], hiding_in(:blue_cabin)) else panic("the bare ship was refused")
 }
 
 // 110 × 45 − 196 × 35 − 88 × 15 + 70 × 15

@@ -15,22 +15,53 @@ pub type Search {
 }
   // Each opening uses a key, and there are only so many.
   claim @misses.size + (if @capture is none { 0 } else { 1 }) <= key_count
+  // Nobody pays twice for the same look.
+  claim every later in 0..@misses.size {
+    every earlier in 0..later { @misses[earlier] != @misses[later] }
+  }
 
-pub fn Search.new() -> Search { Search {} }
+pub fn Search.new() -> Search {
+  claim result.inspected.size == 0 and result.misses.is_empty()
+  claim result.capture is none and not result.has_had_help
 
-pub fn Search.keys_left(self) -> Int { key_count - @misses.size }
+  Search {}
+}
 
-pub fn Search.is_over(self) -> Bool { @capture is not none or @keys_left() == 0 }
+pub fn Search.keys_left(self) -> Int {
+  claim result + @misses.size == 3
+
+  key_count - @misses.size
+}
+
+// The claims below lean on this, so it has one of its own.
+pub fn Search.is_over(self) -> Bool {
+  claim result == (@capture is not none or @misses.size == 3)
+
+  @capture is not none or @keys_left() == 0
+}
 
 pub fn Search.has_begun(self) -> Bool { @inspected.size > 0 or @misses.size > 0 }
 
 pub fn Search.inspect(edit self, room: Room) {
-  claim if old @is_over() { identical(self, old self) } else { @inspected.has(room) }
+  claim if old @is_over() { identical(self, old self) }
+
+  // It adds this room and no other, and forgets none.
+  claim if not old @is_over() {
+    every other: Room {
+      @inspected.has(other) == (other == room or (old @inspected).has(other))
+    }
+  }
+
+  // The keys, the capture and the cat stay as they were.
+  claim identical(self, Search { ..old self, inspected: @inspected })
 
   if not @is_over() { @inspected.add(room) }
 }
 
 pub fn Search.take_help(edit self) {
+  claim if old @is_over() { identical(self, old self) } else { @has_had_help }
+  claim identical(self, Search { ..old self, has_had_help: @has_had_help })
+
   if not @is_over() { @has_had_help = true }
 }
 
@@ -41,6 +72,9 @@ pub fn Search.open_locker(edit self, voyage: Voyage, opening: Opening) {
   claim if not is_allowed { identical(self, old self) }
   claim if is_allowed and is_right { @capture == some(opening) and @misses == old @misses }
   claim if is_allowed and not is_right { @capture is none and @misses == old @misses + [opening] }
+
+  // The inspections and the cat stay as they were.
+  claim identical(self, Search { ..old self, misses: @misses, capture: @capture })
 
   // Looking twice at the same moment, as by a double click, costs nothing.
   if @is_over() or @misses.has(opening) { return }

@@ -1,3 +1,5 @@
+import ./samples { alone_in }
+
 // He never hides in the rudder room, and he's hiding until seven.
 fn wrong(tick: Tick) -> Opening { Opening { room: :rudder_room, tick } }
 
@@ -35,4 +37,48 @@ test "each medal is lost in its own way" {
   expect medals(clean, 1) == [Medal.first_key, :unaided]
   expect medals(clumsy, 2) == [Medal.within_par, :unaided]
   expect medals(helped, 2) == [Medal.within_par, :first_key]
+}
+
+// With so few rooms and ticks, moves often repeat.
+type Choice = Int where 0 <= it <= 2
+type Move = inspect(Choice) | ask_cat | open(room: Choice, tick: Choice)
+
+const few_rooms: List<Room> = [:sail_loft, :galley, :bridge]
+
+test "a search agrees with a plain tally, whatever order the moves come in" (moves: List<Move>) {
+  voyage = alone_in(few_rooms[0])
+  var search = Search()
+  var seen = [false, false, false]
+  var tried = List<(Int, Int)>()
+  var was_helped = false
+  var is_caught = false
+  for move in moves {
+    is_on = not is_caught and tried.size < 3
+    match move {
+      :inspect(room) => {
+        search.inspect(few_rooms[room])
+        if is_on { seen[room] = true }
+      }
+      :ask_cat => {
+        search.take_help()
+        if is_on { was_helped = true }
+      }
+      :open(room, tick) => {
+        search.open_locker(voyage, Opening { room: few_rooms[room], tick })
+        if is_on and room == 0 { is_caught = true }
+        if is_on and room != 0 and not tried.has((room, tick)) { tried.push((room, tick)) }
+      }
+    }
+
+    inspections = seen.count(is_seen => is_seen)
+    expect few_rooms.map(room => search.inspected.has(room)) == seen
+    expect search.keys_left() == 3 - tried.size
+    expect search.is_over() == (is_caught or tried.size == 3)
+    expect search.has_begun() == (inspections > 0 or tried.size > 0)
+    expect Medal.all.map(medal => search.has_earned(medal, 1)) == [
+      is_caught and inspections <= 1,
+      is_caught and tried.is_empty(),
+      is_caught and not was_helped,
+    ]
+  }
 }
