@@ -26,6 +26,14 @@ spec fn manifest_weight(routines: [Routine], room: Room, tick: Tick) -> Int {
   })
 }
 
+spec fn hidden_error(loaded: [Stores], inspected: Set<Room>) -> Int {
+  loaded.sum(stores => if inspected.has(stores.room) {
+    0
+  } else {
+    (stores.actual - stores.booked) * stores.room.arm()
+  })
+}
+
 // The true balance: everything that's aboard, each thing once, times its distance from the center.
 pub fn balance(voyage: Voyage, tick: Tick) -> Int {
   claim result
@@ -48,6 +56,7 @@ const moment_per_hundredth_of_a_degree = 140
 pub fn tilt(balance: Int) -> Int {
   claim (result == 0) == (balance == 0)
   claim (result > 0) == (balance > 0)
+  claim (result.abs() - 1) * 140 < balance.abs() <= result.abs() * 140
 
   if balance > 0 {
     balance.ceil_div(moment_per_hundredth_of_a_degree)
@@ -87,15 +96,25 @@ pub fn known_loads(voyage: Voyage, inspected: Set<Room>, tick: Tick) -> List<Loa
 // What the tilt tells the player at one tick.
 pub data Reading { balance: Int, accounted_for: Int, doubt: Int, stowaway_weight: BodyWeight }
 
-pub fn Reading.leftover(self) -> Int { @balance - @accounted_for }
+pub fn Reading.leftover(self) -> Int {
+  claim @accounted_for + result == @balance
+
+  @balance - @accounted_for
+}
 
 // Whether a stowaway in this frame could explain the leftover, given the doubt.
 pub fn Reading.allows(self, frame: Frame) -> Bool {
+  claim result
+    == (-@doubt <= @balance - @accounted_for - @stowaway_weight * arm_of(frame) <= @doubt)
+
   (@leftover() - @stowaway_weight * arm_of(frame)).abs() <= @doubt
 }
 
 pub fn Reading.frames(self) -> List<Frame> {
   claim every frame in 1..=frame_count { result.has(frame) == @allows(frame) }
+
+  // They're in order and have no gaps, so the page can give just the first and the last.
+  claim every i in 1..result.size { result[i] == result[i - 1] + 1 }
 
   var frames = List<Frame>()
   for frame in 1..frame_count + 1 {
@@ -109,6 +128,14 @@ pub fn take_reading(voyage: Voyage, inspected: Set<Room>, tick: Tick) -> Reading
   spec his_frame = voyage.stowaway.room_at(tick).frame
   claim result.balance == balance(voyage, tick)
   claim result.doubt == voyage.stores.sum(stores => stores.doubt(inspected))
+  claim result.stowaway_weight == voyage.stowaway.kilograms
+
+  // What it accounts for is the sum of the weights on the diagram.
+  claim result.accounted_for == total_moment(known_loads(voyage, inspected, tick))
+
+  // So what's left over is him, and the books' errors in the rooms that haven't been inspected.
+  claim result.leftover()
+    == voyage.stowaway.kilograms * arm_of(his_frame) + hidden_error(voyage.stores, inspected)
 
   // The reading never points away from him.
   claim result.allows(his_frame)
@@ -127,10 +154,45 @@ pub fn take_reading(voyage: Voyage, inspected: Set<Room>, tick: Tick) -> Reading
   }
 }
 
+// Further inspections never bring back a frame that was ruled out.
+pub proof fn inspections_only_narrow(
+  voyage: Voyage,
+  fewer: Set<Room>,
+  more: Set<Room>,
+  tick: Tick,
+  frame: Frame,
+) {
+  require every room: Room {
+    if fewer.has(room) { more.has(room) }
+  }
+
+  require take_reading(voyage, more, tick).allows(frame)
+
+  claim take_reading(voyage, fewer, tick).allows(frame)
+
+  doubt_falls_by_what_is_found(voyage.stores, fewer, more)
+}
+
+proof fn doubt_falls_by_what_is_found(loaded: [Stores], fewer: Set<Room>, more: Set<Room>) {
+  spec found = hidden_error(loaded, fewer) - hidden_error(loaded, more)
+  spec fall = loaded.sum(stores => stores.doubt(fewer)) - loaded.sum(stores => stores.doubt(more))
+
+  require every room: Room {
+    if fewer.has(room) { more.has(room) }
+  }
+
+  claim -fall <= found <= fall
+
+  if loaded.size > 0 {
+    doubt_falls_by_what_is_found(loaded[..loaded.size - 1], fewer, more)
+  }
+}
+
 proof fn errors_stay_within_doubt(loaded: [Stores], inspected: Set<Room>) {
   spec actual = loaded.sum(stores => stores.actual * stores.room.arm())
   spec known = loaded.sum(stores => stores.known_weight(inspected) * stores.room.arm())
   spec doubt = loaded.sum(stores => stores.doubt(inspected))
+  claim actual - known == hidden_error(loaded, inspected)
   claim -doubt <= actual - known <= doubt
   claim if every stores in loaded { inspected.has(stores.room) } { doubt == 0 }
 
