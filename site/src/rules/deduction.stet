@@ -1,13 +1,29 @@
 // What a careful player could work out.
 import ./balance { take_reading }
 import ./clock { Tick, previous, ticks_per_day }
-import ./ship { Room, rooms_in }
+import ./ship { Frame, Room, frame_count, rooms_in }
 import ./stowaway { within_reach }
 import ./voyage { Voyage }
 
 // Whether the reading is down to one frame. The doubt is the same all day, so one tick will do.
 pub fn is_sharp(voyage: Voyage, inspected: Set<Room>) -> Bool {
   take_reading(voyage, inspected, 0).frames().size == 1
+}
+
+// One tick does do, unless he starts the day at an end of the ship, where a frame has a neighbor on
+// one side only.
+pub proof fn sharp_all_day(voyage: Voyage, inspected: Set<Room>, tick: Tick, frame: Frame) {
+  require 1 < voyage.stowaway.room_at(0).frame < frame_count
+  require is_sharp(voyage, inspected)
+
+  claim take_reading(voyage, inspected, tick).allows(frame)
+    == (frame == voyage.stowaway.room_at(tick).frame)
+
+  spec dawn = take_reading(voyage, inspected, 0)
+  spec his_frame = voyage.stowaway.room_at(0).frame
+  prove dawn.frames().has(his_frame)
+  prove not dawn.frames().has(his_frame - 1) and not dawn.frames().has(his_frame + 1)
+  prove not dawn.allows(his_frame - 1) and not dawn.allows(his_frame + 1)
 }
 
 // How many inspections it takes to get a sharp reading, always taking the greatest doubt first.

@@ -24,6 +24,9 @@ test "every voyage can be made, with the whole manifest aboard, and four lockers
     ends = all_ticks.filter(tick => not him.is_hiding(tick) and him.is_hiding(next(tick)))
     expect ends.size == 5 and Set.of(ends.map(tick => him.room_at(tick))).size == 5
 
+    // He starts the day away from the ship's ends, which `sharp_all_day` requires.
+    expect 2 <= him.room_at(0).frame <= 9
+
     // He spends an hour or more in each, and starts for home between one and four.
     for i in 0..5 { expect wrap(starts[(i + 1) % 5] - ends[i]) >= 12 }
     expect tick_at(1) <= next(starts[4]) < tick_at(4)
