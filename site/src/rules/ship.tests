@@ -1,5 +1,14 @@
+import ./blueprint { has_way_between }
+
 expect Room.rudder_room.arm() == -45 and Room.mooring_room.arm() == 45
 expect Room.galley.arm() == -15 and Room.palm_court.arm() == 5
+
+test "two rooms are joined just where the blueprint has a door or a ladder" {
+  for from in Room.all {
+    ways = Room.all.filter(to => has_way_between(from, to))
+    expect Room.all.filter(to => are_joined(from, to)) == ways and from.exits() == ways
+  }
+}
 
 test "doors join neighbors, but a bulkhead has none" {
   expect are_joined(:galley, :dining_saloon)
