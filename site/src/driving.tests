@@ -1,6 +1,6 @@
 // Steps and questions that the page tests share.
 import test_tabs { BrowserTab, css, open_tab, role }
-import ./rules/clock { Tick }
+import ./rules/clock { Tick, all_ticks, time_text }
 
 // Opens a voyage, with the clock stopped at six in the morning.
 pub fn open_voyage(number: Int) -> BrowserTab {
@@ -12,6 +12,11 @@ pub fn open_voyage(number: Int) -> BrowserTab {
 pub fn wind_to(tab: BrowserTab, tick: Tick) { tab.type("Wind the clock", "{tick}") }
 
 pub fn clock_text(tab: BrowserTab) -> Text { tab.texts(role(:timer))[0] }
+
+pub fn clock_tick(tab: BrowserTab) -> Tick {
+  shown = clock_text(tab)
+  all_ticks.first_where(tick => time_text(tick) == shown) else panic("the clock shows no time")
+}
 
 // The two numbers in an element's "translate(X Y)".
 pub fn position_of(tab: BrowserTab, selector: Str) -> (F64, F64) {

@@ -1,0 +1,119 @@
+// The player deduces his deck from the picture alone, so it has to show the ways that he may take,
+// and the rooms that are empty.
+import test_tabs { BoundingBox, BrowserTab, css, open_tab, role, wait }
+import ./driving { clock_tick, open_voyage }
+import ./rules/blueprint { Partition, partition_between }
+import ./rules/clock { Tick, all_ticks }
+import ./rules/ship { Room }
+import ./rules/voyage { Voyage }
+
+with test_tabs
+
+// Where each room is on the screen, in the order of `Room.all`.
+fn room_boxes(tab: BrowserTab) -> List<BoundingBox> {
+  Room.all.map(room => tab.bounding_box(role(:button, room.label)))
+}
+
+// The rooms within five pixels of the point that's `share` of the way down a shape's middle.
+fn rooms_at(rooms: [BoundingBox], shape: BoundingBox, share: F64) -> List<Room> {
+  (x, y) = (shape.x + shape.width / 2.0, shape.y + shape.height * share)
+  probe = BoundingBox { x: x - 5.0, y, width: 10.0, height: 1.0 }
+  Room.all.filter(room => rooms[Int(room)].overlaps(probe))
+}
+
+// The rooms on the two sides of each wall of this kind. An outer wall has only one.
+fn drawn_walls(tab: BrowserTab, selector: Str) -> Set<List<Room>> {
+  rooms = room_boxes(tab)
+  Set.of(tab.bounding_boxes(css(selector)).map(wall => rooms_at(rooms, wall, 0.5)))
+}
+
+fn planned(partition: Partition) -> List<List<Room>> {
+  var pairs = List<List<Room>>()
+  for i, a in Room.all {
+    for b in Room.all[i..] {
+      if partition_between(a, b) is some(found) and found == partition { pairs.push([a, b]) }
+    }
+  }
+
+  pairs
+}
+
+test "doorways are drawn just where the blueprint has doors" {
+  expect drawn_walls(open_tab("/?voyage=1"), ".doorway") == Set.of(planned(:door))
+}
+
+test "the other walls are riveted, which are the two bulkheads and the ends of each deck" {
+  ends = [
+    Room.tail_winch,
+    :lookout,
+    :rudder_room,
+    :mooring_room,
+    :laundry,
+    :promenade,
+    :engine_room,
+    :bridge,
+  ]
+  var solid = Set.of(planned(:bulkhead))
+  for room in ends { solid.add([room]) }
+
+  tab = open_tab("/?voyage=1")
+  expect drawn_walls(tab, ".bulkhead") == solid and drawn_walls(tab, ".rivets") == solid
+}
+
+test "ladders are drawn just where the blueprint has them, each from one room down to the next" {
+  tab = open_tab("/?voyage=1")
+  rooms = room_boxes(tab)
+  ladders = tab.bounding_boxes(css(".ladder"))
+  expect ladders.map(ladder => rooms_at(rooms, ladder, 0.05) + rooms_at(rooms, ladder, 0.9))
+    == planned(:ladder)
+}
+
+test "each room has its own name, shade and locker, and lies under its frame's number" {
+  tab = open_tab("/?voyage=1")
+  rooms = room_boxes(tab)
+  for selector in [".room-name", ".lighting rect", ".interior .locker"] {
+    expect tab.bounding_boxes(css(selector)).map(shape => rooms_at(rooms, shape, 0.5))
+      == Room.all.map(room => List.filled(1, room))
+  }
+
+  expect tab.texts(css(".room-name")) == Room.all.map(room => "{room.label}")
+  for room in Room.all {
+    number = tab.bounding_box(css(".frame-number", text: "{room.frame}"))
+    place = rooms[Int(room)]
+    expect place.x < number.x and number.x + number.width < place.x + place.width
+  }
+}
+
+// This doesn't call `is_empty`, since the picture does.
+fn rooms_without_people(voyage: Voyage, tick: Tick) -> List<Text> {
+  people = voyage.routines.filter(routine => routine.entry is :person(_))
+  occupied = people.map(person => person.track.room_at(tick))
+  Room.all.filter(room => not occupied.has(room)).map(room => "{room.label}")
+}
+
+fn dark_rooms(tab: BrowserTab) -> List<Text> { tab.texts(css(".lighting.empty-room")) }
+
+test "at every time of day, the dark rooms are just those with nobody in them" {
+  set_time_limit(300s)
+  number = each(1, 500, 999)
+  (tab, voyage) = (open_voyage(number), Voyage(number))
+  for tick in all_ticks {
+    expect (tick, dark_rooms(tab)) == (tick, rooms_without_people(voyage, tick))
+    tab.press(".")
+  }
+}
+
+test "the lamps keep up with a running clock, and with a change of voyage" {
+  set_time_limit(120s)
+  tab = open_voyage(41)
+  tab.set_frame_rate(10)
+  tab.click("New voyage")
+  tab.click("4×")
+  voyage = Voyage(42)
+  for _ in 0..40 {
+    wait(200ms)
+    expect dark_rooms(tab) == rooms_without_people(voyage, clock_tick(tab))
+  }
+
+  expect clock_tick(tab) > 60
+}
