@@ -1,9 +1,9 @@
 // The player deduces his deck from the picture alone, so it has to show the ways that he may take,
 // and the rooms that are empty.
 import test_tabs { BoundingBox, BrowserTab, css, open_tab, role, wait }
-import ./driving { clock_tick, open_voyage }
+import ./driving { clock_tick, dark_rooms, open_voyage, rooms_without_people }
 import ./rules/blueprint { Partition, partition_between }
-import ./rules/clock { Tick, all_ticks }
+import ./rules/clock { all_ticks }
 import ./rules/ship { Room }
 import ./rules/voyage { Voyage }
 
@@ -83,15 +83,6 @@ test "each room has its own name, shade and locker, and lies under its frame's n
     expect place.x < number.x and number.x + number.width < place.x + place.width
   }
 }
-
-// This doesn't call `is_empty`, since the picture does.
-fn rooms_without_people(voyage: Voyage, tick: Tick) -> List<Text> {
-  people = voyage.routines.filter(routine => routine.entry is :person(_))
-  occupied = people.map(person => person.track.room_at(tick))
-  Room.all.filter(room => not occupied.has(room)).map(room => "{room.label}")
-}
-
-fn dark_rooms(tab: BrowserTab) -> List<Text> { tab.texts(css(".lighting.empty-room")) }
 
 test "at every time of day, the dark rooms are just those with nobody in them" {
   set_time_limit(300s)

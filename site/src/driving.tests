@@ -1,6 +1,8 @@
 // Steps and questions that the page tests share.
 import test_tabs { BrowserTab, css, open_tab, role }
 import ./rules/clock { Tick, all_ticks, time_text }
+import ./rules/ship { Room }
+import ./rules/voyage { Voyage }
 
 // Opens a voyage, with the clock stopped at six in the morning.
 pub fn open_voyage(number: Int) -> BrowserTab {
@@ -40,9 +42,20 @@ pub const worst_rooms: List<Str> = [
   "Second class", "Card room", "Gallery", "Blue cabin",
 ]
 
+pub fn figures(tab: BrowserTab) -> List<Text> { tab.texts(css(".reckoning dd")) }
+
 pub fn verdict(tab: BrowserTab) -> Text { tab.texts(css(".verdict"))[0] }
 
 pub fn open_locker(tab: BrowserTab, room: Str) {
   choose(tab, room)
   tab.click("Open the locker")
 }
+
+// This doesn't call `is_empty`, since the picture does.
+pub fn rooms_without_people(voyage: Voyage, tick: Tick) -> List<Text> {
+  people = voyage.routines.filter(routine => routine.entry is :person(_))
+  occupied = people.map(person => person.track.room_at(tick))
+  Room.all.filter(room => not occupied.has(room)).map(room => "{room.label}")
+}
+
+pub fn dark_rooms(tab: BrowserTab) -> List<Text> { tab.texts(css(".lighting.empty-room")) }

@@ -3,7 +3,7 @@
 // stowaway is in the sail loft, 15 m aft.
 import test_tabs { BrowserTab, css, role, wait }
 import ./driving {
-  choose, clock_text, inspect, open_voyage, position_of, verdict, wind_to, worst_rooms,
+  choose, clock_text, figures, inspect, open_voyage, position_of, verdict, wind_to, worst_rooms,
 }
 import ./rules/clock { tick_at }
 import ./rules/ship { Room }
@@ -15,8 +15,6 @@ fn open_at_night() -> BrowserTab {
   wind_to(tab, tick_at(4, minute: 30))
   tab
 }
-
-fn figures(tab: BrowserTab) -> List<Text> { tab.texts(css(".reckoning dd")) }
 
 fn style_of(tab: BrowserTab, selector: Str) -> Text {
   tab.attribute(css(selector), "style") else ""
