@@ -1,6 +1,6 @@
 // The card for the chosen compartment.
 import icons { Icon }
-import ../rules/clock { all_ticks, time_text }
+import ../rules/clock { time_text }
 import ../rules/search { Opening }
 import ../rules/ship { Room }
 import ../state/day
@@ -33,10 +33,7 @@ pub view Compartment() {
 }
 
 fn miss_text(miss: Opening) -> Text {
-  stowaway = game.voyage.stowaway
-  is_a_hideout =
-    all_ticks.any(tick => stowaway.is_hiding(tick) and stowaway.room_at(tick) == miss.room)
-  found = if is_a_hideout {
+  found = if game.has_found_crumbs(miss.room) {
     "crumbs and a blanket. He hides here at another hour"
   } else {
     locker_contents(miss.room)
@@ -46,14 +43,14 @@ fn miss_text(miss: Opening) -> Text {
 }
 
 view Contents(room: Room) {
-  live stores = game.voyage.stores_in(room)
+  live stores = game.stores_in(room)
   live load = game.loads[Int(room)]
 
   <ul class="contents" tabindex="0" aria-label="Contents">
     <li>
-      if game.search.inspected.has(room) {
+      if @stores.actual is some(actual) {
         <span>"Stores " <small>"inspected, booked as {@stores.booked} kg"</small></span>
-        <b>"{@stores.actual} kg"</b>
+        <b>"{actual} kg"</b>
       } else {
         <span>"Stores " <small>"by the books, ±{@stores.margin} kg"</small></span>
         <b>"{@stores.booked} kg"</b>

@@ -76,7 +76,7 @@ view Scale() {
 
 // A weight is penciled in from the books until its compartment has been inspected.
 view Weight(load: Load) {
-  live margin = game.voyage.stores_in(load.room).margin
+  live margin = game.stores_in(load.room).margin
   live is_inspected = game.search.inspected.has(load.room)
 
   <g

@@ -34,7 +34,7 @@ pub view Band() {
 // The part of a room that takes clicks, with a tag that says how far its booked weight can be
 // trusted.
 pub view Hotspot(room: Room) {
-  live margin = game.voyage.stores_in(room).margin
+  live margin = game.stores_in(room).margin
 
   <g
     class="hotspot"

@@ -1,8 +1,9 @@
 // The voyage that's being played, and how the search is going.
 import router
 import ../rules/balance { known_loads, take_reading }
-import ../rules/clock { all_ticks, next }
+import ../rules/clock { all_ticks }
 import ../rules/deduction
+import ../rules/disclosure { KnownStores }
 import ../rules/search { Opening, Search }
 import ../rules/ship { Room }
 import ../rules/voyage { Voyage, VoyageNumber, voyage_count }
@@ -19,11 +20,7 @@ pub live loads = known_loads(@voyage, @search.inspected, day.tick)
 pub live reading = take_reading(@voyage, @search.inspected, day.tick)
 pub live frames = @reading.frames()
 pub live is_sharp = deduction.is_sharp(@voyage, @search.inspected)
-
-// The ticks after which the leftover changes, which it does only when he changes frames.
-pub live shifts = all_ticks.filter(
-  tick => @voyage.stowaway.room_at(tick).frame != @voyage.stowaway.room_at(next(tick)).frame
-)
+pub live shifts = all_ticks.filter(tick => disclosure.shifts_after(@voyage, tick))
 
 // The rooms that the cat marks. She only comes out once she's been asked.
 live suspects_by_tick = deduction.suspects_by_tick(@voyage)
@@ -33,6 +30,10 @@ pub live cat_marks: List<Room> = if @search.has_had_help and not @search.is_over
 } else {
   []
 }
+
+pub fn stores_in(room: Room) -> KnownStores { disclosure.known_stores(@voyage, @search, room) }
+
+pub fn has_found_crumbs(room: Room) -> Bool { disclosure.has_found_crumbs(@voyage, @search, room) }
 
 pub fn select(room: Room) { @selected = room }
 

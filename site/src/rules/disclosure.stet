@@ -1,0 +1,54 @@
+// What the player may be told of a voyage's secrets, which are his deck and the true weights of the
+// stores. With the balance and the cat's marks, this is all that the page is given.
+import ./balance { known_loads, take_reading }
+import ./clock { Tick, all_ticks, next, ticks_per_day }
+import ./manifest { Kilograms }
+import ./search { Search }
+import ./ship { Room }
+import ./voyage { Voyage }
+
+pub data KnownStores { booked: Kilograms, margin: Kilograms, actual: Kilograms? }
+
+pub fn known_stores(voyage: Voyage, search: Search, room: Room) -> KnownStores {
+  spec truth = voyage.stores[Int(room)]
+  claim result.booked == truth.booked and result.margin == truth.margin
+  claim if search.inspected.has(room) {
+    result.actual == truth.actual
+  } else {
+    result.actual is none
+  }
+
+  stores = voyage.stores_in(room)
+  actual = if search.inspected.has(room) { some(stores.actual) } else { none }
+  KnownStores { booked: stores.booked, margin: stores.margin, actual }
+}
+
+// Whether the leftover changes after this tick, which it does only when he changes frames.
+pub fn shifts_after(voyage: Voyage, tick: Tick) -> Bool {
+  voyage.stowaway.room_at(tick).frame != voyage.stowaway.room_at(next(tick)).frame
+}
+
+// A locker that he uses at another hour has crumbs in it, and it takes a key to see them.
+pub fn has_found_crumbs(voyage: Voyage, search: Search, room: Room) -> Bool {
+  claim if result {
+    any miss in search.misses { miss.room == room }
+  }
+
+  search.misses.any(miss => miss.room == room)
+    and all_ticks.any(
+      tick => voyage.stowaway.is_hiding(tick) and voyage.stowaway.room_at(tick) == room
+    )
+}
+
+// Moving him to other decks changes no figure, no weight on the diagram and no mark on the clock.
+pub proof fn figures_hide_his_deck(one: Voyage, other: Voyage, inspected: Set<Room>, tick: Tick) {
+  require identical(one.stores, other.stores) and identical(one.routines, other.routines)
+  require one.stowaway.kilograms == other.stowaway.kilograms
+  require every any_tick in 0..ticks_per_day {
+    one.stowaway.room_at(any_tick).frame == other.stowaway.room_at(any_tick).frame
+  }
+
+  claim take_reading(one, inspected, tick) == take_reading(other, inspected, tick)
+  claim known_loads(one, inspected, tick) == known_loads(other, inspected, tick)
+  claim shifts_after(one, tick) == shifts_after(other, tick)
+}

@@ -1,0 +1,61 @@
+import ./clock { tick_at }
+import ./deduction { is_sharp, par, suspects_by_tick }
+import ./samples { hiding_in }
+import ./search { Opening }
+import ./ship { rooms_in }
+import ./stowaway { Pose, Stowaway }
+import ./track { Track }
+
+// Voyage 1's ship and people, with another stowaway.
+fn carrying(stowaway: Stowaway) -> Voyage {
+  voyage = Voyage(1)
+  Voyage.of(voyage.stores, voyage.routines, stowaway) else panic("he'd be seen")
+}
+
+// The clues that `figures_hide_his_deck` doesn't cover.
+fn expect_same_clues(one: Voyage, other: Voyage) {
+  expect par(one) == par(other)
+  expect suspects_by_tick(one) == suspects_by_tick(other)
+  for count in 0..=Room.all.size {
+    inspected = Set.of(Room.all[..count])
+    expect is_sharp(one, inspected) == is_sharp(other, inspected)
+  }
+}
+
+test "par and the cat can't tell which deck he's on, if he never moves" {
+  rooms = rooms_in(each(2, 5, 9))
+  for room in rooms[1..] {
+    expect_same_clues(carrying(hiding_in(rooms[0])), carrying(hiding_in(room)))
+  }
+}
+
+// He goes next door at half past four, when both rooms are dark, and comes straight back.
+fn night_walker(home: Room, visited: Room) -> Voyage {
+  tick = tick_at(4, minute: 30)
+  var rooms = List.filled(ticks_per_day, home), poses = List.filled(ticks_per_day, Pose.hiding)
+  rooms[tick] = visited
+  poses[tick - 1..tick + 2].fill(:sneaking)
+  track = Track.of(rooms) else panic("the rooms aren't joined")
+  carrying(Stowaway { kilograms: 70, track, poses })
+}
+
+test "nor can they if the way was clear on both decks" {
+  (above, below) =
+    (night_walker(:pigeon_loft, :observatory), night_walker(:music_room, :palm_court))
+  expect_same_clues(above, below)
+  expect all_ticks.filter(tick => shifts_after(above, tick))
+    == [tick_at(4, minute: 25), tick_at(4, minute: 30)]
+
+  // The blue cabin's people are asleep, so she does rule that out.
+  expect suspects_by_tick(above)[0] == [Room.pigeon_loft, :music_room, :wireless_room]
+}
+
+test "crumbs show only in a locker that he uses, and that has been opened" {
+  voyage = Voyage(1)
+  var search = Search()
+  expect Room.all.all(room => not has_found_crumbs(voyage, search, room))
+
+  // He hides in the laundry later on, and only passes through the pantry.
+  for room in [Room.laundry, :pantry] { search.open_locker(voyage, Opening { room, tick: 0 }) }
+  expect Room.all.filter(room => has_found_crumbs(voyage, search, room)) == [Room.laundry]
+}
