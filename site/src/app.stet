@@ -25,9 +25,9 @@ view Page() {
     <Timeline/>
     <div class="desk">
       <Diagram/>
-      if game.search.is_over() {
+      if game.revealed is some(voyage) {
         <Outcome/>
-        <SecretDay/>
+        <SecretDay voyage={voyage}/>
       } else {
         <Reckoning/>
         <Compartment/>

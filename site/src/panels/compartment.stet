@@ -56,7 +56,7 @@ view Contents(room: Room) {
         <b>"{@stores.booked} kg"</b>
       }
     </li>
-    for routine in game.voyage.routines if routine.is_in(room, day.tick) key routine.entry.label() {
+    for routine in game.routines if routine.is_in(room, day.tick) key routine.entry.label() {
       <li>
         <span>"{routine.entry.label()} " <small>{activity_text(routine, day.tick)}</small></span>
         <b>"{routine.entry.kilograms()} kg"</b>

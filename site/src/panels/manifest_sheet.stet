@@ -27,7 +27,7 @@ fn line_for(routine: Routine) -> Line {
 }
 
 fn go_to(name: Str) {
-  routine = game.voyage.routines.first_where(routine => routine.entry.label() == name) else return
+  routine = game.routines.first_where(routine => routine.entry.label() == name) else return
   room = routine.track.room_at(day.tick)
   game.select(room)
   camera.look_at(middle_of(room))
@@ -41,12 +41,8 @@ pub view ManifestSheet(on.close) {
     data_table.column("room", "Where"),
     data_table.column("doing", "Doing"),
   ]
-  live table = data_table.table(
-    game.voyage.routines.map(line_for),
-    line => line.name,
-    @columns,
-    is_paged: false,
-  )
+  live table =
+    data_table.table(game.routines.map(line_for), line => line.name, @columns, is_paged: false)
 
   <dialog.Dialog class="paper manifest" aria-label="Manifest" on.close={on.close()}>
     <header>

@@ -1,14 +1,13 @@
 // The title, the score so far, and a line that says what to do next.
 import icons { Icon }
 import widgets/dialog
-import ../rules/clock { time_text }
 import ../rules/search { key_count }
 import ../state/day
 import ../state/game
 import ../state/replay
 import ./help { Help }
 import ./manifest_sheet { ManifestSheet }
-import ./secret_day
+import ./secret_day { Caption }
 
 type Sheet = manifest | help
 
@@ -72,15 +71,14 @@ fn leave_voyage() {
 
 pub view Advice() {
   <p class="advice" role="status">
-    if game.search.is_over() {
+    if game.revealed is some(voyage) {
       if replay.act == :revealing {
         <b>
           if game.search.capture is none { "No keys left. " } else { "Got him! " }
         </b>
         "Now see how he spent his day."
       } else {
-        <b>"{time_text(secret_day.current.first)} "</b>
-        {secret_day.chapter_text(secret_day.current)}
+        <Caption voyage={voyage}/>
       }
     } else if game.search.has_had_help {
       <b>"The cat's paw prints mark where he could be. "</b>
@@ -90,7 +88,7 @@ pub view Advice() {
       "He moves only through dark, empty rooms. Go to his next move, step the clock, and see which way was clear. Then open his locker."
     } else {
       <b>
-        "Someone aboard isn't on the manifest, and his {game.voyage.stowaway.kilograms} kg is tilting the ship. "
+        "Someone aboard isn't on the manifest, and his {game.reading.stowaway_weight} kg is tilting the ship. "
       </b>
       "Inspect rooms to narrow down where. Big ± tags far from the center matter most."
     }

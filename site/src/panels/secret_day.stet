@@ -1,30 +1,41 @@
 // The stowaway's day in words, which keeps pace with the replay.
-import ../rules/clock { time_text }
+import ../rules/clock { Tick, time_text }
 import ../rules/diary { Chapter, chapters, closest_call }
+import ../rules/voyage { Voyage }
 import ../state/day
-import ../state/game
 import ../state/replay
 import ./lore { errand_in }
 import ./outcome { is_deliberate }
 
-pub live diary = chapters(game.voyage)
+fn chapter_at(diary: [Chapter], tick: Tick) -> Chapter {
+  diary.first_where(chapter => chapter.includes(tick)) else panic("no chapter has this tick")
+}
 
-pub live current: Chapter =
-  @diary.first_where(chapter => chapter.includes(day.tick)) else panic("no chapter has this tick")
-
-pub fn chapter_text(chapter: Chapter) -> Text {
+fn chapter_text(voyage: Voyage, chapter: Chapter) -> Text {
   room = chapter.room.label.lower_ascii()
   match chapter.pose {
     :sneaking => "Tiptoes to the {room}."
     :on_errand => "{errand_in(chapter.room)}."
-    :hiding => match closest_call(game.voyage, chapter) {
+    :hiding => match closest_call(voyage, chapter) {
       some(person) => "Hides in the {room} locker, a step away from {person.full_name}."
       none => "Dozes in the {room} locker."
     }
   }
 }
 
-pub view SecretDay() {
+// What he's doing now.
+pub view Caption(voyage: Voyage) {
+  live diary = chapters(voyage)
+  live current = chapter_at(@diary, day.tick)
+
+  <b>"{time_text(@current.first)} "</b>
+  {chapter_text(voyage, @current)}
+}
+
+pub view SecretDay(voyage: Voyage) {
+  live diary = chapters(voyage)
+  live current = chapter_at(@diary, day.tick)
+
   task keep_pace {
     restart on @current.first
 
@@ -53,7 +64,7 @@ pub view SecretDay() {
             on.click={if is_deliberate(event) { replay.play_from(chapter.first) }}
           >
             <time>"{time_text(chapter.first)} "</time>
-            <span>{chapter_text(chapter)}</span>
+            <span>{chapter_text(voyage, chapter)}</span>
           </button>
         </li>
       }

@@ -40,6 +40,14 @@ pub fn has_found_crumbs(voyage: Voyage, search: Search, room: Room) -> Bool {
     )
 }
 
+// The whole voyage, once he has been caught or the keys have run out.
+pub fn revealed(voyage: Voyage, search: Search) -> Voyage? {
+  claim (result is none) == (search.capture is none and search.misses.size < 3)
+  claim if result is some(shown) { identical(shown, voyage) }
+
+  if search.is_over() { voyage } else { none }
+}
+
 // Moving him to other decks changes no figure, no weight on the diagram and no mark on the clock.
 pub proof fn figures_hide_his_deck(one: Voyage, other: Voyage, inspected: Set<Room>, tick: Tick) {
   require identical(one.stores, other.stores) and identical(one.routines, other.routines)

@@ -10,7 +10,7 @@ import ./motion { Stance, stance }
 
 pub view Crowd() {
   // Cargo comes last in the manifest, and is drawn first so that it's behind its handler.
-  for i, routine in game.voyage.routines.reversed() key i { <Traveler routine={routine}/> }
+  for i, routine in game.routines.reversed() key i { <Traveler routine={routine}/> }
 }
 
 view Traveler(routine: Routine) {

@@ -1,5 +1,6 @@
 // The stowaway himself, who's drawn only once the search is over.
 import ../rules/clock { Tick, next, previous, wrap }
+import ../rules/stowaway { Stowaway }
 import ../state/day
 import ../state/game
 import ../state/replay
@@ -12,18 +13,17 @@ import ./motion { Stance, stance }
 const trail_ticks = 12
 const footprints_per_tick = 8
 
-fn stance_at(tick: Tick, phase: F64) -> Stance {
-  stowaway = game.voyage.stowaway
+fn stance_at(stowaway: Stowaway, tick: Tick, phase: F64) -> Stance {
   is_by_locker = [previous(tick), tick, next(tick)].any(nearby => stowaway.is_hiding(nearby))
   stance(stowaway.track, tick, phase, if is_by_locker { locker_x } else { room_width / 2.0 })
 }
 
-pub view Culprit() {
-  live now = stance_at(day.tick, day.phase)
-  live is_hiding = game.voyage.stowaway.is_hiding(day.tick)
+pub view Culprit(stowaway: Stowaway) {
+  live now = stance_at(stowaway, day.tick, day.phase)
+  live is_hiding = stowaway.is_hiding(day.tick)
   live is_startled = replay.act == :revealing
 
-  <path class="trail" d={footprints()}/>
+  <path class="trail" d={footprints(stowaway)}/>
   <g class="culprit" class.startled={@is_startled}>
     <g class="whereabouts" transform={@now.at.translation()}>
       <circle class="spotlight" cy="-26" r="44"/>
@@ -46,13 +46,13 @@ view Speech(words: Str) {
 }
 
 // A path of dots along the way that he's come in the last hour.
-fn footprints() -> Text {
+fn footprints(stowaway: Stowaway) -> Text {
   var path = ""
   for back in 0..trail_ticks {
     for i in 0..footprints_per_tick {
       phase = F64(i) / F64(footprints_per_tick)
       if back == 0 and phase > day.phase { break }
-      then = stance_at(wrap(day.tick - back), phase)
+      then = stance_at(stowaway, wrap(day.tick - back), phase)
       if then.is_walking {
         path.add("M {then.at.x.to_fixed(0)} {then.at.y.to_fixed(0)} h 0 ")
       }

@@ -31,8 +31,8 @@ pub view Stage() {
           <Structure/>
           <Crowd/>
           <Clues/>
-          if game.search.is_over() {
-            <Culprit/>
+          if game.revealed is some(voyage) {
+            <Culprit stowaway={voyage.stowaway}/>
           } else {
             <Band/>
             for room in Room.all { <Hotspot room={room}/> }
@@ -47,7 +47,7 @@ pub view Stage() {
 view Lighting(room: Room) {
   <g
     class="lighting"
-    class.empty-room={is_empty(game.voyage.routines, room, day.tick)}
+    class.empty-room={is_empty(game.routines, room, day.tick)}
     data-room={room.name}
     transform={on_floor(room).translation()}
   >

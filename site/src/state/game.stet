@@ -14,7 +14,11 @@ pub var number = number_in_address() else (1 + Random.below(voyage_count))
 pub var search = Search()
 pub var selected: Room? = none
 
-pub live voyage = Voyage(@number)
+// This is private, so that no view can give him away. They get it only once it's revealed.
+live voyage = Voyage(@number)
+
+pub live revealed = disclosure.revealed(@voyage, @search)
+pub live routines = @voyage.routines
 pub live par = deduction.par(@voyage)
 pub live loads = known_loads(@voyage, @search.inspected, day.tick)
 pub live reading = take_reading(@voyage, @search.inspected, day.tick)

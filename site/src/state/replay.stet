@@ -1,6 +1,7 @@
 // The end of a search: he's revealed, and then his day plays from the start. The replay runs on the
 // ship's own clock, so it can be paused and wound like any other day.
 import ../rules/clock { Tick, wrap }
+import ../rules/stowaway { Stowaway }
 import ../scene/layout { Point, middle_of }
 import ./camera
 import ./day
@@ -26,7 +27,7 @@ task reveal_him {
   run while game.search.is_over()
 
   @act = :revealing
-  camera.look_at(his_place())
+  camera.look_at(his_place(revealed_stowaway()))
   await sleep(reveal_time)
 
   // The player may have started the replay already.
@@ -48,11 +49,11 @@ pub fn finish() {
 task direct {
   run while @act == :playing
 
-  days_at_start = day.days_run
+  (stowaway, days_at_start) = (revealed_stowaway(), day.days_run)
   var frame = await Window.next_frame(), seconds = 0.0
   while day.days_run == days_at_start {
-    day.set_haste(if is_dull(day.tick) { haste_while_hiding } else { haste_while_out })
-    if @is_following and day.is_running { camera.follow(his_place(), seconds) }
+    day.set_haste(if is_dull(stowaway, day.tick) { haste_while_hiding } else { haste_while_out })
+    if @is_following and day.is_running { camera.follow(his_place(stowaway), seconds) }
     (frame, seconds) = await frame_after(frame)
   }
 
@@ -60,12 +61,17 @@ task direct {
   finish()
 }
 
-fn his_place() -> Point { middle_of(game.voyage.stowaway.room_at(day.tick)) }
+fn revealed_stowaway() -> Stowaway {
+  voyage = game.revealed else panic("the replay began before the search was over")
+  voyage.stowaway
+}
+
+fn his_place(stowaway: Stowaway) -> Point { middle_of(stowaway.room_at(day.tick)) }
 
 // Whether he's in his locker, and neither just got in nor is about to come out.
-fn is_dull(tick: Tick) -> Bool {
+fn is_dull(stowaway: Stowaway, tick: Tick) -> Bool {
   for ahead in -1..=ticks_of_warning {
-    if not game.voyage.stowaway.is_hiding(wrap(tick + ahead)) { return false }
+    if not stowaway.is_hiding(wrap(tick + ahead)) { return false }
   }
 
   true
