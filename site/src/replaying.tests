@@ -103,3 +103,18 @@ test "the camera closes in on him, unless it's told not to follow" {
   wait(2s)
   expect tab.bounding_box(css(".picture")).width <= tab.bounding_box(css(".stage")).width
 }
+
+fn is_ship_on_screen(tab: BrowserTab, window_height: Int) -> Bool {
+  stage = tab.bounding_box(css(".stage"))
+  stage.y > -1.0 and stage.y + stage.height < F64(window_height) + 1.0
+}
+
+test "on a small phone, the diary doesn't scroll the reveal off the screen" {
+  set_time_limit(120s)
+  tab = open_voyage(1)
+  tab.resize(375, 553)
+  wind_to(tab, tick_at(13))
+  open_locker(tab, "Laundry")
+  wait(1s)
+  expect tab.is_visible("Oh, bother.") and is_ship_on_screen(tab, 553)
+}
