@@ -118,3 +118,65 @@ test "on a small phone, the diary doesn't scroll the reveal off the screen" {
   wait(1s)
   expect tab.is_visible("Oh, bother.") and is_ship_on_screen(tab, 553)
 }
+
+fn is_diary_keeping_pace(tab: BrowserTab) -> Bool {
+  (list, line) = (tab.bounding_box(css("#diary")), tab.bounding_box(css("#diary [aria-current]")))
+  line.y > list.y - 1.0 and line.y + line.height < list.y + list.height + 1.0
+}
+
+// These are too short for the whole page: a phone both ways up, a tablet and a magnified laptop.
+const short_windows = [(375, 553), (844, 390), (900, 600), (1280, 400)]
+
+fn lose_in_window(width: Int, height: Int) -> BrowserTab {
+  tab = open_voyage(1)
+  tab.resize(width, height)
+  tab.set_frame_rate(4)
+  wind_to(tab, tick_at(23))
+  for room in ["Galley", "Bridge", "Library"] { open_locker(tab, room) }
+  wait(1s)
+  tab
+}
+
+test "in any window, the ship stays on the screen from the reveal to the end of the replay" {
+  set_time_limit(300s)
+  (width, height) = each(short_windows)
+  tab = lose_in_window(width, height)
+  expect tab.is_visible("Missed me!") and is_ship_on_screen(tab, height)
+
+  wait(3s)
+  tab.click("4×")
+  var captions = Set<Text>()
+  while tab.count(role(:button, "Pause")) == 1 {
+    expect is_ship_on_screen(tab, height) and is_diary_keeping_pace(tab)
+    captions.add(advice(tab))
+    wait(1s)
+  }
+
+  expect captions.size > 5
+}
+
+test "in any window, asking for the replay or for a line of it brings the ship onto the screen" {
+  set_time_limit(300s)
+  (width, height) = each(short_windows)
+  tab = lose_in_window(width, height)
+  for button in ["Replay", "08:45 Does his exercises on the railing."] {
+    tab.scroll_by(css(".diagram"), 0.0, 2000.0)
+    expect not is_ship_on_screen(tab, height)
+    tab.click(button)
+    wait(1s)
+    expect is_ship_on_screen(tab, height)
+  }
+}
+
+test "a player who scrolls away from the ending is left there" {
+  set_time_limit(300s)
+  tab = lose_in_window(375, 553)
+  tab.set_frame_rate(10)
+  tab.scroll_by(css(".diagram"), 0.0, 2000.0)
+  for _ in 0..8 {
+    wait(1s)
+    expect not is_ship_on_screen(tab, 553)
+  }
+
+  expect advice(tab).starts_with("08:")
+}
