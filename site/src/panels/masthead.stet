@@ -70,7 +70,7 @@ fn leave_voyage() {
 }
 
 pub view Advice() {
-  <p class="advice" role="status">
+  <p id="advice" class="advice" role="status">
     if game.revealed is some(voyage) {
       if replay.act == :revealing {
         <b>

@@ -32,7 +32,7 @@ pub view Outcome() {
       }
     </ul>
     <footer>
-      <button on.click={if is_deliberate(event) { replay.play_from(0) }}>
+      <button on.click={if is_deliberate(event) { replay.watch_from(0) }}>
         "Replay"
       </button>
       <button class="primary" on.click={if is_deliberate(event) { game.start_next_voyage() }}>

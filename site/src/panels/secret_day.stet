@@ -7,6 +7,8 @@ import ../state/replay
 import ./lore { errand_in }
 import ./outcome { is_deliberate }
 
+const pixels_above_current_line = 72.0
+
 fn chapter_at(diary: [Chapter], tick: Tick) -> Chapter {
   diary.first_where(chapter => chapter.includes(tick)) else panic("no chapter has this tick")
 }
@@ -40,7 +42,9 @@ pub view SecretDay(voyage: Voyage) {
     restart on @current.first
 
     await next_draw()
-    Window.reveal_row("diary", "{@current.first}")
+
+    // This scrolls only the list. `reveal_row` would scroll the page too, away from the ship.
+    Window.scroll_to_row("diary", "{@current.first}", -pixels_above_current_line)
   }
 
   <section class="secret-day" aria-label="His secret day">
@@ -61,7 +65,7 @@ pub view SecretDay(voyage: Voyage) {
           <button
             class="plain"
             aria-current={if chapter.includes(day.tick) { "step" }}
-            on.click={if is_deliberate(event) { replay.play_from(chapter.first) }}
+            on.click={if is_deliberate(event) { replay.watch_from(chapter.first) }}
           >
             <time>"{time_text(chapter.first)} "</time>
             <span>{chapter_text(voyage, chapter)}</span>

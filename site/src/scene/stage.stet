@@ -16,7 +16,7 @@ import ./sky { Sky }
 pub view Stage() {
   live glass = sky.light.horizon
 
-  <section class="stage" class.still={not day.is_running} aria-label="The airship">
+  <section id="stage" class="stage" class.still={not day.is_running} aria-label="The airship">
     <Sky/>
     <camera.Lens>
       <svg

@@ -59,6 +59,13 @@ pub fn pan_to(point: Point) {
 
 pub fn pull_back() { glide_to(overview()) }
 
+// In a short window the page scrolls, and the ship may be off the top of it. Her caption comes back
+// with her, if there's room for both.
+pub fn scroll_to_ship() {
+  Window.scroll_into_view("advice")
+  Window.scroll_into_view("stage")
+}
+
 // Call this on each frame to trail something that moves.
 pub fn follow(point: Point, seconds: F64) {
   glide_to.stop()

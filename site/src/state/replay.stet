@@ -27,6 +27,7 @@ task reveal_him {
   run while game.search.is_over()
 
   @act = :revealing
+  camera.scroll_to_ship()
   camera.look_at(his_place(revealed_stowaway()))
   await sleep(reveal_time)
 
@@ -34,7 +35,12 @@ task reveal_him {
   if @act == :revealing { play_from(0) }
 }
 
-pub fn play_from(tick: Tick) {
+pub fn watch_from(tick: Tick) {
+  camera.scroll_to_ship()
+  play_from(tick)
+}
+
+fn play_from(tick: Tick) {
   @act = :playing
   day.run_from(tick)
 }
