@@ -2,6 +2,7 @@
 import test_tabs { BrowserTab, css, open_tab, role, wait }
 import ./driving { choose, clock_text, inspect, open_locker, open_voyage, wind_to, worst_rooms }
 import ./rules/clock { tick_at }
+import ./rules/voyage { Voyage }
 
 with test_tabs
 
@@ -83,4 +84,17 @@ test "leaving a search that has begun takes a yes, and the last voyage leads to 
   tab.click("New voyage")
   tab.click("Give up")
   expect tab.is_visible("Voyage 1") and tab.count(css(".weight.inspected")) == 0
+}
+
+test "a player who breaks a tie the other way is still within par" {
+  set_time_limit(120s)
+  (tab, voyage) = (open_voyage(18), Voyage(18))
+  ranked = voyage.stores.reversed().sorted_by(stores => -stores.margin * stores.room.arm().abs())
+  for worst in ranked {
+    if not tab.is_disabled("Ask the cat") { break }
+    inspect(tab, [worst.room.label])
+  }
+
+  open_locker(tab, voyage.stowaway.room_at(0).label)
+  expect stars(tab).has("Earned: Within 10 inspections")
 }
