@@ -51,3 +51,32 @@ test "a reading starts blunt, and once it's sharp, it's sharp all day" {
     expect take_reading(voyage, inspected, tick).frames() == [voyage.stowaway.room_at(tick).frame]
   }
 }
+
+// Every set of `count` rooms that leaves out no room with more doubt than one that's in it.
+fn best_choices(voyage: Voyage, count: Int) -> List<List<Room>> {
+  doubts = voyage.stores.map(stores => stores.margin * stores.room.arm().abs())
+  least = doubts.sorted().reversed()[count - 1]
+  var choices: List<List<Room>> = [Room.all.filter(room => doubts[Int(room)] > least)]
+  for tied in Room.all.filter(room => doubts[Int(room)] == least) {
+    choices += choices.map(rooms => rooms + [tied])
+  }
+
+  choices.filter(rooms => rooms.size == count)
+}
+
+fn is_always_enough(voyage: Voyage, count: Int) -> Bool {
+  best_choices(voyage, count)
+    .all(rooms => take_reading(voyage, Set.of(rooms), 0).frames().size == 1)
+}
+
+test "par inspections leave one frame however ties are broken, and one fewer may not" {
+  set_time_limit(600s)
+  var too_low = List<Int>(), too_high = List<Int>()
+  for number in 1..=voyage_count {
+    voyage = Voyage(number)
+    if not is_always_enough(voyage, par(voyage)) { too_low.push(number) }
+    if is_always_enough(voyage, par(voyage) - 1) { too_high.push(number) }
+  }
+
+  expect (too_low, too_high) == ([], [])
+}
