@@ -27,14 +27,22 @@ pub proof fn sharp_all_day(voyage: Voyage, inspected: Set<Room>, tick: Tick, fra
 }
 
 // How many inspections it takes to get a sharp reading, always taking the greatest doubt first.
-pub fn par(voyage: Voyage) -> Int {
-  var inspected = Set<Room>()
-  for stores in voyage.stores.sorted_by(stores => -stores.doubt(Set())) {
-    if is_sharp(voyage, inspected) { break }
-    inspected.add(stores.room)
+pub fn par(voyage: Voyage) -> Int { inspections_left(voyage, Set()) }
+
+// A player can't tell which of two equal doubts is the luckier, so this allows for the worse.
+fn inspections_left(voyage: Voyage, inspected: Set<Room>) -> Int {
+  if is_sharp(voyage, inspected) { return 0 }
+
+  var most = 0
+  for stores in voyage.stores {
+    if voyage.stores.any(other => other.doubt(inspected) > stores.doubt(inspected)) { continue }
+
+    var more = inspected
+    more.add(stores.room)
+    most = max(most, 1 + inspections_left(voyage, more))
   }
 
-  inspected.size
+  most
 }
 
 // For each tick, the rooms that he could be in, going only by his frames so far and by which rooms

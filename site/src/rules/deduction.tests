@@ -44,7 +44,7 @@ test "every voyage can be made, with the whole manifest aboard, and four lockers
 test "a reading starts blunt, and once it's sharp, it's sharp all day" {
   voyage = Voyage(each(1..=20))
   rooms = worst_first(voyage)
-  expect not is_sharp(voyage, Set.of(rooms[..par(voyage) - 1]))
+  expect best_choices(voyage, par(voyage) - 1).any(fewer => not is_sharp(voyage, Set.of(fewer)))
 
   inspected = Set.of(rooms[..par(voyage)])
   for tick in all_ticks {

@@ -55,20 +55,20 @@ fn fingerprint(first: Int, last: Int) -> Int {
 // These are separate so that they run side by side.
 test "voyages 1 to 250 are as they were" {
   set_time_limit(300s)
-  expect fingerprint(1, 250) == 739_702_420
+  expect fingerprint(1, 250) == 1_648_201_968
 }
 
 test "voyages 251 to 500 are as they were" {
   set_time_limit(300s)
-  expect fingerprint(251, 500) == 347_682_910
+  expect fingerprint(251, 500) == 1_854_693_563
 }
 
 test "voyages 501 to 750 are as they were" {
   set_time_limit(300s)
-  expect fingerprint(501, 750) == 140_421_337
+  expect fingerprint(501, 750) == 1_453_495_596
 }
 
 test "voyages 751 to the last are as they were" {
   set_time_limit(300s)
-  expect fingerprint(751, voyage_count) == 822_158_646
+  expect fingerprint(751, voyage_count) == 1_133_570_025
 }
