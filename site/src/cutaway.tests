@@ -1,9 +1,9 @@
 // The player deduces his deck from the picture alone, so it has to show the ways that he may take,
 // and the rooms that are empty.
 import test_tabs { BoundingBox, BrowserTab, css, open_tab, role, wait }
-import ./driving { clock_tick, dark_rooms, open_voyage, rooms_without_people }
+import ./driving { clock_tick, dark_rooms, open_voyage, rooms_without_people, wind_to }
 import ./rules/blueprint { Partition, partition_between }
-import ./rules/clock { all_ticks }
+import ./rules/clock { all_ticks, tick_at }
 import ./rules/ship { Room }
 import ./rules/voyage { Voyage }
 
@@ -107,4 +107,18 @@ test "the lamps keep up with a running clock, and with a change of voyage" {
   }
 
   expect clock_tick(tab) > 60
+}
+
+fn is_inside(shape: BoundingBox, room: BoundingBox) -> Bool {
+  room.x <= shape.x
+    and shape.x + shape.width <= room.x + room.width
+    and room.y <= shape.y
+    and shape.y + shape.height <= room.y + room.height
+}
+
+test "the captain, stopped on a ladder in the card room, doesn't have her head in the library" {
+  tab = open_voyage(1)
+  wind_to(tab, tick_at(12, minute: 25))
+  captain = tab.bounding_box(css(".figure[data-name='Odile Marsh']"))
+  expect is_inside(captain, tab.bounding_box(role(:button, "Card room")))
 }
