@@ -122,3 +122,23 @@ test "the captain, stopped on a ladder in the card room, doesn't have her head i
   captain = tab.bounding_box(css(".figure[data-name='Odile Marsh']"))
   expect is_inside(captain, tab.bounding_box(role(:button, "Card room")))
 }
+
+test "with the clock stopped, everyone and everything is drawn wholly inside one room" {
+  set_time_limit(300s)
+  (tab, voyage) = (open_voyage(1), Voyage(1))
+  var strays = List<(Text, Int)>()
+  for tick in all_ticks {
+    // These are measured together, since the ship is still swinging to her new tilt.
+    boxes = tab.bounding_boxes(css(".figure, .hotspot"))
+    (figures, rooms) = (boxes[..voyage.routines.size], boxes[voyage.routines.size..])
+    for i, routine in voyage.routines.reversed() {
+      if not is_inside(figures[i], rooms[Int(routine.track.room_at(tick))]) {
+        strays.push((routine.entry.label(), tick))
+      }
+    }
+
+    tab.press(".")
+  }
+
+  expect strays == []
+}
