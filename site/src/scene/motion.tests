@@ -1,5 +1,10 @@
 import ../rules/clock { ticks_per_day }
 import ../rules/voyage { Voyage }
+import ./layout { deck_height }
+
+// The tallest hat and the widest brim come to these.
+const figure_height = 58.0
+const figure_reach = 12.0
 
 test "a figure stays in its track's room, and never jumps between ticks" {
   voyage = Voyage(1)
@@ -10,7 +15,7 @@ test "a figure stays in its track's room, and never jumps between ticks" {
       for phase in [0.0, 0.2, 0.5, 0.8, 1.0] {
         at = stance(track, tick, phase, spot).at
         expect -0.01 < at.x - corner.x < room_width + 0.01
-        expect -0.01 < corner.y - at.y < deck_height + 0.01
+        expect -0.01 < corner.y - at.y + figure_height / 2.0 < deck_height + 0.01
       }
 
       expect length(stance(track, tick, 1.0, spot).at, stance(track, next(tick), 0.0, spot).at)
@@ -25,10 +30,6 @@ fn passing(before: Room, here: Room, after: Room) -> Track {
   (rooms[1], rooms[2], rooms[3]) = (here, after, here)
   Track.of(rooms) else panic("the rooms aren't joined")
 }
-
-// The tallest hat and the widest brim come to these.
-const figure_height = 58.0
-const figure_reach = 12.0
 
 test "by any way in and out, a figure's middle is in its room, and all of it is when it's stopped" {
   (here, spot) = (each(Room.all), each(16.0, 80.0, 141.0))
