@@ -52,3 +52,10 @@ test "tabbing to a room that's out of view brings it into view" {
   wait(1s)
   expect tab.bounding_box(role(:button, "Mooring room")).overlaps(tab.bounding_box(css(".stage")))
 }
+
+test "the help says when the cat will come" {
+  tab = open_voyage(1)
+  expect tab.is_disabled("Ask the cat")
+  tab.click("How to play")
+  expect tab.has_text(role(:dialog), "Once you know his frame")
+}
