@@ -59,3 +59,14 @@ test "the help says when the cat will come" {
   tab.click("How to play")
   expect tab.has_text(role(:dialog), "Once you know his frame")
 }
+
+test "whatever hovering says, the help says too" {
+  tab = open_voyage(1)
+  choose(tab, "Galley")
+  titled = tab.texts(css("[title]"))
+  hints = titled.filter_map(name => tab.attribute(css("[title]", text: name), "title"))
+  expect hints.size == titled.size > 0
+
+  tab.click("How to play")
+  expect hints.filter(hint => not tab.has_text(role(:dialog), hint)) == []
+}
