@@ -4,6 +4,10 @@ import widgets/shortcuts { Command }
 import ../state/day
 import ../state/game
 
+// The cat's button says this too, but only to a mouse.
+pub const cat_hint =
+  "Once you know his frame, she marks the rooms that he could be in. It costs a star."
+
 pub type Shortcut = play | earlier | later | next_move | inspect
 
 pub const commands = [
@@ -48,7 +52,7 @@ pub view Help(on.close) {
       </li>
       <li>
         <b>"Open his locker. "</b>
-        "Do it at an hour when he's there. You have three keys. If you're stuck, the ship's cat will mark the rooms that he could be in, for the price of a star."
+        "Do it at an hour when he's there. You have three keys. If you're stuck, ask the ship's cat. {cat_hint}"
       </li>
     </ol>
     <shortcuts.Sheet commands={commands}/>

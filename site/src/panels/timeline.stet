@@ -3,6 +3,7 @@ import icons { Icon }
 import ../rules/clock { ticks_per_day, ticks_per_hour, time_text }
 import ../state/day { Speed }
 import ../state/game
+import ./help { cat_hint }
 
 pub view Timeline() {
   <section class="timeline" aria-label="Time of day">
@@ -51,7 +52,7 @@ pub view Timeline() {
     <button
       class="small"
       aria-label="Ask the cat"
-      title="Once you know his frame, she marks the rooms that he could be in. It costs a star."
+      title={cat_hint}
       disabled={not game.is_sharp or game.search.has_had_help or game.search.is_over()}
       on.click={game.ask_cat()}
     >
