@@ -4,9 +4,12 @@ stet 56 sha384:658c0ceddce032c2ec93ad0d6c2df790ca35b82e3f3ce2910de0543e517042ed5
 limits site
   may connect to self
 
-  // The page mustn't give him away. So no view may make a voyage of its own, and outside the
-  // rules, only the code that runs after the search may ask where he is.
+  // The page mustn't give him away. So no view may make a voyage of its own, or any part of one,
+  // each of which takes a seeded generator.
   only site/src/rules/, site/src/state/game may use site/src/rules/voyage.Voyage.new
+  only site/src/rules/ may use random
+
+  // Outside the rules, only the code that runs after the search may call his methods.
   only site/src/rules/, site/src/scene/culprit, site/src/state/replay may use site/src/rules/stowaway.stet
 
 ui site/
