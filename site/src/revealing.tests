@@ -1,6 +1,6 @@
 // The moments between the end of a search and its replay. On voyage 77 he's in the cargo hold at
 // 16:50.
-import test_tabs { BrowserTab, wait }
+import test_tabs { BrowserTab, css, open_tab, role, wait }
 import ./driving { clock_text, open_locker, open_voyage, wind_to }
 import ./rules/clock { tick_at }
 
@@ -15,6 +15,7 @@ fn catch_him() -> BrowserTab {
 }
 
 test "a clock that's wound during the reveal stays put, until the replay is asked for" {
+  set_time_limit(120s)
   tab = catch_him()
   wait(1s)
   wind_to(tab, tick_at(22, minute: 40))
@@ -28,9 +29,71 @@ test "a clock that's wound during the reveal stays put, until the replay is aske
 }
 
 test "the replay doesn't play behind the manifest" {
+  set_time_limit(120s)
   tab = catch_him()
   wait(1s)
   tab.click("Manifest")
   wait(5s)
   expect tab.is_visible("The manifest at 16:50")
+}
+
+// Every way to use the clock, and every sheet.
+type Use = button(Str) | key(Str) | winding | holding_the_slider | glance_at(Str)
+
+const all_uses: List<Use> = [
+  :button("Five minutes earlier"), :button("Play"), :button("Five minutes later"),
+  :button("His next move"), :button("1×"), :button("4×"),
+  :key(","), :key("p"), :key("."), :key("n"),
+  :winding, :holding_the_slider,
+  :button("Manifest"), :button("How to play"), :glance_at("Manifest"), :glance_at("How to play"),
+]
+
+fn carry_out(tab: BrowserTab, use: Use) {
+  match use {
+    :button(label) => tab.click(label)
+    :key(key) => tab.press(key)
+    :winding => wind_to(tab, tick_at(12))
+    :holding_the_slider => tab.fire_event("Wind the clock", "pointerdown")
+    :glance_at(sheet) => {
+      tab.click(sheet)
+      tab.click("Close")
+    }
+  }
+}
+
+test "whatever is done with the clock or a sheet in the reveal, it does as it would in a search" {
+  set_time_limit(300s)
+  use = each(all_uses)
+  searching = open_tab("/?voyage=77", browser: "other")
+  searching.set_frame_rate(10)
+  wind_to(searching, tick_at(16, minute: 50))
+  revealing = catch_him()
+  wait(3s)
+
+  for tab in [searching, revealing] { carry_out(tab, use) }
+  wait(1300ms)
+  expect clock_text(revealing) == clock_text(searching)
+  expect revealing.count(role(:button, "Pause")) == searching.count(role(:button, "Pause"))
+  expect revealing.count(css(".speech")) == 0
+}
+
+test "otherwise the replay starts after 3.5 seconds, whatever is done with the camera" {
+  set_time_limit(120s)
+  tab = catch_him()
+  if each(false, true) { tab.click("Follow him") }
+  wait(3400ms)
+  expect clock_text(tab) == "16:50"
+  wait(150ms)
+  expect clock_text(tab) == "06:00" and tab.count(role(:button, "Pause")) == 1
+}
+
+test "holding back one replay doesn't hold back the next voyage's" {
+  set_time_limit(120s)
+  tab = catch_him()
+  carry_out(tab, :glance_at("How to play"))
+  tab.click("Next voyage")
+  wind_to(tab, tick_at(6, minute: 30))
+  for room in ["Rudder room", "Bridge", "Library"] { open_locker(tab, room) }
+  wait(3550ms)
+  expect clock_text(tab) == "06:00" and tab.count(role(:button, "Pause")) == 1
 }
