@@ -14,6 +14,11 @@ type Sheet = manifest | help
 pub view Masthead() {
   var open_sheet: Sheet? = none
 
+  fn open(sheet: Sheet) {
+    replay.wait_to_be_asked()
+    @open_sheet = sheet
+  }
+
   <header class="masthead">
     <h1>"Stowaway on the Airship"</h1>
     <p class="score">
@@ -35,12 +40,12 @@ pub view Masthead() {
         aria-label="Manifest"
         on.click={
           day.stop()
-          @open_sheet = :manifest
+          open(:manifest)
         }
       >
         <Icon name={icons.scroll_text}/><span class="wide-only">"Manifest"</span>
       </button>
-      <button class="ghost" aria-label="How to play" on.click={@open_sheet = :help}>
+      <button class="ghost" aria-label="How to play" on.click={open(:help)}>
         <Icon name={icons.book_open}/><span class="wide-only">"How to play"</span>
       </button>
       <button class="ghost" aria-label="New voyage" on.click={await leave_voyage()}>

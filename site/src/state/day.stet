@@ -1,6 +1,7 @@
 // The ship's clock, which the player can stop, speed up and wind to any time of day.
 import ../rules/clock { Tick, tick_at, ticks_per_day, wrap }
 import ./frames { frame_after }
+import ./replay
 
 pub table Speed | label: Str | ticks_per_second: F64 {
   stroll        | "1×"       | 0.8
@@ -46,8 +47,14 @@ fn advance(ticks: F64) {
 
 pub fn set_haste(factor: F64) { @haste = factor }
 
+// Every use of the clock comes through here, so the replay never takes it from the player.
+fn set_running(is_on: Bool) {
+  @is_running = is_on
+  replay.wait_to_be_asked()
+}
+
 pub fn stop_at(target: Tick) {
-  @is_running = false
+  set_running(false)
   @time = F64(target) + 0.5
 }
 
@@ -56,12 +63,12 @@ pub fn stop() { stop_at(@tick) }
 pub fn step(ticks: Int) { stop_at(wrap(@tick + ticks)) }
 
 pub fn toggle() {
-  if @is_running { stop() } else { @is_running = true }
+  if @is_running { stop() } else { set_running(true) }
 }
 
 pub fn set_speed(chosen: Speed) {
   @speed = chosen
-  @is_running = true
+  set_running(true)
 }
 
 pub fn run_from(start: Tick) {

@@ -17,6 +17,10 @@ pub type Act = revealing | playing | finished
 
 pub var act = Act.finished
 pub var is_following = true
+var starts_by_itself = false
+
+// If the player turns to something else during the reveal, the replay doesn't interrupt them.
+pub fn wait_to_be_asked() { @starts_by_itself = false }
 
 pub fn set_following(is_on: Bool) {
   @is_following = is_on
@@ -27,12 +31,14 @@ task reveal_him {
   run while game.search.is_over()
 
   @act = :revealing
+  @starts_by_itself = true
   camera.scroll_to_ship()
   camera.look_at(his_place(revealed_stowaway()))
   await sleep(reveal_time)
 
   // The player may have started the replay already.
-  if @act == :revealing { play_from(0) }
+  if @act != :revealing { return }
+  if @starts_by_itself { play_from(0) } else { @act = :finished }
 }
 
 pub fn watch_from(tick: Tick) {
