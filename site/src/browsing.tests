@@ -70,3 +70,10 @@ test "whatever hovering says, the help says too" {
   tab.click("How to play")
   expect hints.filter(hint => not tab.has_text(role(:dialog), hint)) == []
 }
+
+test "the manifest has room to say who looks after the oil drum" {
+  tab = open_voyage(77)
+  tab.resize(1440, 900)
+  tab.click("Manifest")
+  expect not tab.overflows_horizontally(css(".manifest td", text: "Care of Mags Tanaka"))
+}
