@@ -77,3 +77,25 @@ test "the manifest has room to say who looks after the oil drum" {
   tab.click("Manifest")
   expect not tab.overflows_horizontally(css(".manifest td", text: "Care of Mags Tanaka"))
 }
+
+test "in any window and at any hour, no words of the manifest are cut off" {
+  set_time_limit(300s)
+  (width, height) = each((1440, 900), (900, 1000), (360, 740))
+  tab = open_voyage(77)
+  tab.resize(width, height)
+  var cut_at = List<Int>()
+  for hour in 0..24 {
+    wind_to(tab, tick_at(hour, minute: 10))
+    tab.click("Manifest")
+    if tab.overflows_horizontally(css(".manifest :is(th, td, button)")) { cut_at.push(hour) }
+
+    // Only a phone has to scroll the table sideways.
+    if width > 360 {
+      expect not tab.overflows_horizontally(css(".manifest :has(table)"))
+    }
+
+    tab.click("Close")
+  }
+
+  expect cut_at == []
+}
