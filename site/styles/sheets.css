@@ -8,4 +8,5 @@ dialog.help { width: min(40rem, 100vw - 1rem) }
 .paper h2 { margin: 0; font-size: 1.5rem }
 .manifest { --background: #fffaf0; --card: #fffaf0 }
 .manifest td { height: auto; padding-block: 0.25rem; white-space: nowrap }
+.manifest td button { white-space: inherit }
 .help li + li { margin-top: 0.5rem }

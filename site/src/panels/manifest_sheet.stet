@@ -41,8 +41,9 @@ pub view ManifestSheet(on.close) {
     data_table.column("room", "Where"),
     data_table.column("doing", "Doing"),
   ]
-  live table =
-    data_table.table(game.routines.map(line_for), line => line.name, @columns, is_paged: false)
+
+  // One page holds every line. With `is_paged: false`, a column wouldn't grow to fit its words.
+  live table = data_table.table(game.routines.map(line_for), line => line.name, @columns)
 
   <dialog.Dialog class="paper manifest" aria-label="Manifest" on.close={on.close()}>
     <header>
