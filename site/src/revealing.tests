@@ -97,3 +97,11 @@ test "holding back one replay doesn't hold back the next voyage's" {
   wait(3550ms)
   expect clock_text(tab) == "06:00" and tab.count(role(:button, "Pause")) == 1
 }
+
+test "what he says doesn't cover the name of the cargo hold" {
+  set_time_limit(120s)
+  tab = catch_him()
+  wait(1s)
+  name = tab.bounding_box(css(".room-name", text: "Cargo hold"))
+  expect tab.is_visible("Oh, bother.") and not tab.bounding_box(css(".speech")).overlaps(name)
+}
