@@ -2,7 +2,8 @@
 // 16:50.
 import test_tabs { BrowserTab, css, open_tab, role, wait }
 import ./driving { clock_text, open_locker, open_voyage, wind_to }
-import ./rules/clock { tick_at }
+import ./rules/clock { all_ticks, previous, tick_at }
+import ./rules/voyage { Voyage }
 
 with test_tabs
 
@@ -104,4 +105,27 @@ test "what he says doesn't cover the name of the cargo hold" {
   wait(1s)
   name = tab.bounding_box(css(".room-name", text: "Cargo hold"))
   expect tab.is_visible("Oh, bother.") and not tab.bounding_box(css(".speech")).overlaps(name)
+}
+
+test "wherever he's revealed, his words fit their bubble, and cover neither him nor a room's name" {
+  set_time_limit(300s)
+  (number, is_caught) = each((77, true), (1, false))
+  (tab, him) = (open_voyage(number), Voyage(number).stowaway)
+  if is_caught {
+    open_locker(tab, him.room_at(0).label)
+  } else {
+    for room in ["Rudder room", "Bridge", "Library"] { open_locker(tab, room) }
+  }
+
+  // No time passes, so he goes on speaking in each locker, on each ladder and at each errand.
+  var covered_at = List<Int>()
+  for tick in all_ticks.filter(tick => not him.is_hiding(previous(tick))) {
+    wind_to(tab, tick)
+    boxes = tab.bounding_boxes(css(".room-name, .speech path, .speech text, .culprit .body"))
+    (names, bubble, words, body) = (boxes[..32], boxes[32], boxes[33], boxes[34])
+    expect bubble.x < words.x and words.x + words.width < bubble.x + bubble.width
+    if words.overlaps(body) or names.any(name => bubble.overlaps(name)) { covered_at.push(tick) }
+  }
+
+  expect covered_at == []
 }
