@@ -38,10 +38,11 @@ pub view Culprit(stowaway: Stowaway) {
   </g>
 }
 
+// This is beside his head, since the room's name is above it.
 view Speech(words: Str) {
   <g class="speech">
-    <path d="M -8 -58 l -6 -10 h -84 q -8 0 -8 -8 v -14 q 0 -8 8 -8 h 100 q 8 0 8 8 v 14 q 0 8 -8 8 h -4 Z"/>
-    <text x="-48" y="-78">{words}</text>
+    <path d="M -10 -39 l -14 3 q 0 8 -8 8 h -94 q -8 0 -8 -8 v -12 q 0 -8 8 -8 h 94 q 8 0 8 8 v 3 Z"/>
+    <text x="-79" y="-37">{words}</text>
   </g>
 }
 
