@@ -94,6 +94,20 @@ test "at every time of day, the dark rooms are just those with nobody in them" {
   }
 }
 
+const ship_styles: Str = embed "../styles/ship.css"
+
+fn opacity_of(selector: Str) -> F64? {
+  rule = try ship_styles.lines().first_where(line => line.starts_with("{selector} \{"))
+  value = try rule.cut_text("opacity: ").1
+  value.replace(";", " ").cut(' ').0.to_float()
+}
+
+// This warns a run that has no scripts. test/empty-rooms-look-dark.py reads the real pixels.
+test "the style sheet shades an empty room, and not the others" {
+  expect opacity_of(".lighting rect") == 0.0
+  expect opacity_of(".empty-room rect") is some(opacity) and opacity >= 0.4
+}
+
 test "the lamps keep up with a running clock, and with a change of voyage" {
   set_time_limit(120s)
   tab = open_voyage(41)

@@ -1,0 +1,60 @@
+// A page test can't read the colors of an SVG, so the scripts in test/ read them from screenshots.
+// This takes those, and says where each room is and how it ought to look.
+import json { Json }
+import test_tabs { BrowserTab, css, wait }
+import ./driving { clock_tick, open_voyage, rooms_without_people, wind_to }
+import ./rules/clock { all_ticks, tick_at, time_text }
+import ./rules/ship { Room }
+import ./rules/voyage { Voyage }
+
+const number = 77
+
+// `x` and `y` are the pixel at its middle.
+data RoomInPhoto { name: Text, x: F64, y: F64, is_empty: Bool }
+
+data Photo is Json { file: Text, time: Text, rooms: List<RoomInPhoto> }
+
+fn open_window() -> BrowserTab {
+  tab = open_voyage(number)
+  tab.resize(1440, 900)
+  tab.set_frame_rate(2)
+  tab
+}
+
+fn photograph(tab: BrowserTab, name: Str) -> Photo {
+  // The lamps fade, and the ship swings to her new tilt.
+  wait(2s)
+  tab.screenshot(name)
+
+  tick = clock_tick(tab)
+  empty = rooms_without_people(Voyage(number), tick)
+  boxes = tab.bounding_boxes(css(".interior > rect:first-child"))
+  rooms = Room.all.map(room => {
+    box = boxes[Int(room)]
+    (x, y) = (box.x + box.width / 2.0, box.y + box.height / 2.0)
+    RoomInPhoto { name: room.label, x, y, is_empty: empty.has(room.label) }
+  })
+
+  Photo { file: "tmp/screenshots/{name}.png", time: time_text(tick), rooms }
+}
+
+// These are at 16:50, at 20:00, and at enough other times to have each room both ways.
+pub fn lamps() -> Text {
+  (tab, voyage) = (open_window(), Voyage(number))
+  looks_by_tick = all_ticks.map(tick => {
+    empty = rooms_without_people(voyage, tick)
+    Room.all.map(room => (room, empty.has(room.label)))
+  })
+
+  var ticks: List<Int> = [tick_at(16, minute: 50), tick_at(20)]
+  loop {
+    seen = Set.of(ticks.flat_map(tick => looks_by_tick[tick]))
+    unseen = looks_by_tick.map(looks => looks.count(look => not seen.has(look)))
+    ticks.push(all_ticks.filter(tick => unseen[tick] > 0).max_by(tick => unseen[tick]) else break)
+  }
+
+  json.encode(ticks.map(tick => {
+    wind_to(tab, tick)
+    photograph(tab, "lamps-{tick}")
+  }))
+}
