@@ -42,6 +42,12 @@ pub const worst_rooms: List<Str> = [
   "Second class", "Card room", "Gallery", "Blue cabin",
 ]
 
+// And these nine leave one frame on voyage 77.
+pub const the_nine: List<Str> = [
+  "Promenade", "Fore catwalk", "Rudder room", "Pantry", "Engine room", "Tail winch", "Galley",
+  "Mooring room", "Wireless room",
+]
+
 pub fn figures(tab: BrowserTab) -> List<Text> { tab.texts(css(".reckoning dd")) }
 
 pub fn verdict(tab: BrowserTab) -> Text { tab.texts(css(".verdict"))[0] }

@@ -2,7 +2,7 @@
 // This takes those, and says where each room is and how it ought to look.
 import json { Json }
 import test_tabs { BrowserTab, css, wait }
-import ./driving { clock_tick, open_voyage, rooms_without_people, wind_to }
+import ./driving { clock_tick, inspect, open_voyage, rooms_without_people, the_nine, wind_to }
 import ./rules/clock { all_ticks, tick_at, time_text }
 import ./rules/ship { Room }
 import ./rules/voyage { Voyage }
@@ -56,5 +56,15 @@ pub fn lamps() -> Text {
   json.encode(ticks.map(tick => {
     wind_to(tab, tick)
     photograph(tab, "lamps-{tick}")
+  }))
+}
+
+// These are at 16:40 and 16:45, as he goes from frame 4 to frame 5.
+pub fn outlines() -> Text {
+  tab = open_window()
+  inspect(tab, the_nine)
+  json.encode([tick_at(16, minute: 40), tick_at(16, minute: 45)].map(tick => {
+    wind_to(tab, tick)
+    photograph(tab, "outline-{tick}")
   }))
 }
