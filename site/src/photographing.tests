@@ -2,7 +2,10 @@
 // This takes those, and says where each room is and how it ought to look.
 import json { Json }
 import test_tabs { BrowserTab, css, wait }
-import ./driving { clock_tick, inspect, open_voyage, rooms_without_people, the_nine, wind_to }
+import ./driving {
+  choose, clock_tick, inspect, open_voyage, rooms_without_people, the_nine, wind_to,
+}
+import ./rules/blueprint { partition_between }
 import ./rules/clock { all_ticks, tick_at, time_text }
 import ./rules/ship { Room }
 import ./rules/voyage { Voyage }
@@ -12,7 +15,22 @@ const number = 77
 // `x` and `y` are the pixel at its middle.
 data RoomInPhoto { name: Text, x: F64, y: F64, is_empty: Bool }
 
-data Photo is Json { file: Text, time: Text, rooms: List<RoomInPhoto> }
+data Wall { aft: Text, fore: Text, kind: Text }
+
+data Photo is Json {
+  file: Text,
+  time: Text,
+  allowed_frames: List<Text>,
+  rooms: List<RoomInPhoto>,
+  walls: List<Wall>,
+}
+
+fn planned_walls() -> List<Wall> {
+  Room.all.filter_map(aft => {
+    fore = try Room.all.first_where(room => room.deck == aft.deck and room.frame == aft.frame + 1)
+    Wall { aft: aft.label, fore: fore.label, kind: (try partition_between(aft, fore)).name }
+  })
+}
 
 fn open_window() -> BrowserTab {
   tab = open_voyage(number)
@@ -35,7 +53,13 @@ fn photograph(tab: BrowserTab, name: Str) -> Photo {
     RoomInPhoto { name: room.label, x, y, is_empty: empty.has(room.label) }
   })
 
-  Photo { file: "tmp/screenshots/{name}.png", time: time_text(tick), rooms }
+  Photo {
+    file: "tmp/screenshots/{name}.png",
+    time: time_text(tick),
+    allowed_frames: tab.texts(css(".frame-number.allowed")),
+    rooms,
+    walls: planned_walls(),
+  }
 }
 
 // These are at 16:50, at 20:00, and at enough other times to have each room both ways.
@@ -59,12 +83,25 @@ pub fn lamps() -> Text {
   }))
 }
 
-// These are at 16:40 and 16:45, as he goes from frame 4 to frame 5.
+// The first two are at 16:40 and 16:45, as he goes from frame 4 to frame 5. The rest have the
+// outline round each of his other frames, and a chosen room on each side of each bulkhead.
 pub fn outlines() -> Text {
-  tab = open_window()
+  (tab, him) = (open_window(), Voyage(number).stowaway)
   inspect(tab, the_nine)
-  json.encode([tick_at(16, minute: 40), tick_at(16, minute: 45)].map(tick => {
+
+  var ticks: List<Int> = [tick_at(16, minute: 40), tick_at(16, minute: 45)]
+  for frame in [2, 3, 6, 7, 8, 9] {
+    visit = all_ticks.first_where(tick => him.room_at(tick).frame == frame)
+    ticks.push(visit else panic("he's never in that frame"))
+  }
+
+  beside_bulkheads = ["Second class", "Rose cabin", "Cargo hold", "Mail room"]
+  var photos = List<Photo>()
+  for i, tick in ticks {
     wind_to(tab, tick)
-    photograph(tab, "outline-{tick}")
-  }))
+    photos.push(photograph(tab, "outline-{tick}"))
+    choose(tab, beside_bulkheads[i % beside_bulkheads.size])
+  }
+
+  json.encode(photos)
 }

@@ -28,6 +28,8 @@ def take_photos(function):
 class Photo:
     def __init__(self, facts):
         self.file, self.time = facts["file"], facts["time"]
+        self.allowed_frames = [int(frame) for frame in facts["allowed_frames"]]
+        self.walls = [(wall["aft"], wall["fore"], wall["kind"]) for wall in facts["walls"]]
         self.is_empty = {room["name"]: room["is_empty"] for room in facts["rooms"]}
         self.rows = read_png(self.file)
 
