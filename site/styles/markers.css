@@ -15,7 +15,7 @@
 }
 
 .hotspot { cursor: pointer; outline: none }
-.hotspot .edge { fill: transparent; stroke-width: 5 }
+.hotspot .edge { fill: none; stroke-width: 5 }
 .hotspot:hover .edge { stroke: #ffffff90 }
 .hotspot[aria-pressed="true"] .edge { stroke: #ffe066 }
 .hotspot:focus-visible .edge { stroke: white; stroke-dasharray: 10 6 }

@@ -51,7 +51,7 @@
 .steam { fill: none; stroke: #9c9484; stroke-width: 1.5; stroke-linecap: round }
 .locker { fill: #3f8582 }
 .beam { fill: #4a2f20 }
-.bulkhead { fill: #6c7782; stroke: var(--ink); stroke-width: 1.5 }
+.bulkhead { fill: #d3dae0; stroke: var(--ink); stroke-width: 1.5 }
 .rivets { stroke: #252b31; stroke-width: 3; stroke-dasharray: 0 11; stroke-linecap: round }
 .doorway { stroke: #4a2f2055; stroke-width: 1.5; stroke-dasharray: 3 3 }
 .ladder { fill: none; stroke: #9a6420; stroke-width: 2.6 }

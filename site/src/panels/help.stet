@@ -46,7 +46,7 @@ pub view Help(on.close) {
       </li>
       <li>
         <b>"Find his deck. "</b>
-        "He changes lockers five times a day, at the red marks on the clock. He needs a door or a ladder, and can't pass a riveted bulkhead. "
+        "He changes lockers five times a day, at the red marks on the clock. He needs a door or a ladder, and can't pass a bulkhead, which is a pale, riveted wall. "
         "Both rooms have to be dark, before the step and after it. People may come and go while he's in a locker. "
         "Every trip that starts before midnight can only have ended in one room. The day repeats, so wind the clock as you like."
       </li>

@@ -1,7 +1,9 @@
 // The compartments, with their walls, doorways, ladders and lockers.
 import ../rules/ship { Room }
 import ./furnishings { Furnishings, wall_color }
-import ./layout { ladder_x, locker_x, on_floor }
+import ./layout {
+  ladder_x, locker_x, on_floor, picture_height, picture_left, picture_top, picture_width,
+}
 
 pub view Interior(room: Room) {
   <g class="interior" transform={on_floor(room).translation()}>
@@ -21,11 +23,11 @@ pub view Interior(room: Room) {
 
 // These are drawn over all the rooms, since each is shared by two.
 pub view Structure() {
+  <clipPath id="clear-of-walls"><path clip-rule="evenodd" d={all_but_the_walls()}/></clipPath>
   for room in Room.all {
     <g transform={on_floor(room).translation()}>
       <path class="beam" d="M -4 0 h 168 v 8 h -168 Z M -4 -110 h 168 v 8 h -168 Z"/>
-      <Wall x={0} has_door={room.exits().any(exit => exit.frame < room.frame)}/>
-      <Wall x={160} has_door={room.exits().any(exit => exit.frame > room.frame)}/>
+      for (x, has_door) in walls_of(room) key x { <Wall x={x} has_door={has_door}/> }
     </g>
   }
   for room in Room.all if room.has_ladder_down() {
@@ -34,6 +36,39 @@ pub view Structure() {
       for y in -18..110 by 11 { <path d="M -7 {y} h 14"/> }
     </g>
   }
+}
+
+// Where the room's two walls are along its floor, and whether each has a door.
+fn walls_of(room: Room) -> List<(Int, Bool)> {
+  [
+    (0, room.exits().any(exit => exit.frame < room.frame)),
+    (160, room.exits().any(exit => exit.frame > room.frame)),
+  ]
+}
+
+// The whole picture, with a hole at each bulkhead and each doorway.
+fn all_but_the_walls() -> Text {
+  // Two rooms share a wall, and a hole that was cut twice would be filled in.
+  var holes = Set<Text>()
+  for room in Room.all {
+    for (x, has_door) in walls_of(room) {
+      corner = on_floor(room, x: F64(x - 6))
+      height = if has_door { 64 } else { 102 }
+      holes.add("M {corner.x} {corner.y} v {-height} h 12 v {height} Z ")
+    }
+  }
+
+  var path =
+    "M {picture_left} {picture_top} h {picture_width} v {picture_height} H {picture_left} Z "
+  for hole in holes { path.add(hole) }
+
+  path
+}
+
+// An outline mustn't lie on a bulkhead, which it would hide, or across a doorway, which it would
+// seem to shut.
+pub view ClearOfWalls(children: view()) {
+  <g clip-path="url(#clear-of-walls)">children()</g>
 }
 
 view Wall(x: Int, has_door: Bool) {

@@ -3,6 +3,7 @@ import ../rules/ship { Room, frame_count }
 import ../state/camera
 import ../state/day
 import ../state/game
+import ./decks { ClearOfWalls }
 import ./layout { frame_left, locker_x, middle_of, on_floor, room_width }
 
 // The frames that the leftover allows, with each frame's number on its gas cell.
@@ -20,14 +21,16 @@ pub view Band() {
     </g>
   }
   if game.frames.first() is some(first) and game.frames.size < frame_count {
-    <rect
-      class="band"
-      y="-204"
-      height="546"
-      rx="16"
-      style.translate="{frame_left(first)}px"
-      style.width="{F64(game.frames.size) * room_width}px"
-    />
+    <ClearOfWalls>
+      <rect
+        class="band"
+        y="-204"
+        height="546"
+        rx="16"
+        style.translate="{frame_left(first)}px"
+        style.width="{F64(game.frames.size) * room_width}px"
+      />
+    </ClearOfWalls>
   }
 }
 
@@ -35,6 +38,7 @@ pub view Band() {
 // trusted.
 pub view Hotspot(room: Room) {
   live margin = game.stores_in(room).margin
+  live floor = on_floor(room).translation()
 
   <g
     class="hotspot"
@@ -42,19 +46,21 @@ pub view Hotspot(room: Room) {
     tabindex="0"
     aria-label={room.label}
     aria-pressed={game.selected is some(selected) and selected == room}
-    transform={on_floor(room).translation()}
     on.click={game.select(room)}
     on.keyup={if event.key == "Tab" { camera.pan_to(middle_of(room)) }}
     on.keydown.enter={game.select(room)}
     on.keydown.space.prevent={game.select(room)}
   >
-    <rect class="edge" x="2" y="-104" width="156" height="106" rx="5"/>
+    <rect fill="transparent" transform={@floor} x="2" y="-104" width="156" height="106"/>
+    <ClearOfWalls>
+      <rect class="edge" transform={@floor} x="2" y="-104" width="156" height="106" rx="5"/>
+    </ClearOfWalls>
     if game.search.inspected.has(room) {
-      <g class="seal" transform="translate(141 -69)">
+      <g class="seal" transform="{@floor} translate(141 -69)">
         <circle r="12"/><path d="M -6 0 l 4 5 l 8 -10"/>
       </g>
     } else if @margin > 1 {
-      <g class="tag" transform="translate(132 -69)">
+      <g class="tag" transform="{@floor} translate(132 -69)">
         <path d="M -30 0 l 9 -13 h 45 v 26 h -45 Z"/>
         <text y="7">"±{@margin}"</text>
       </g>
