@@ -1,14 +1,12 @@
 // On voyage 1 he hides in the sail loft until 08:35, and in the laundry from 09:15 until 14:45.
-import test_tabs { BrowserTab, css, open_tab, role, wait }
-import ./driving { choose, clock_text, inspect, open_locker, open_voyage, wind_to, worst_rooms }
+import test_tabs { css, open_tab, role, wait }
+import ./driving {
+  choose, clock_text, inspect, keys, open_locker, open_voyage, stars, wind_to, worst_rooms,
+}
 import ./rules/clock { tick_at }
 import ./rules/voyage { Voyage }
 
 with test_tabs
-
-fn keys(tab: BrowserTab) -> Text { tab.name_of(css(".keys")) }
-
-fn stars(tab: BrowserTab) -> List<Text> { tab.texts(css(".medals .earned")) }
 
 test "the right locker, after par inspections, earns every star" {
   set_time_limit(120s)
