@@ -1,5 +1,5 @@
 // What a careful player could work out.
-import ./balance { take_reading }
+import ./balance { inspections_only_narrow, take_reading }
 import ./clock { Tick, previous, ticks_per_day }
 import ./ship { Frame, Room, frame_count, rooms_in }
 import ./stowaway { within_reach }
@@ -24,6 +24,28 @@ pub proof fn sharp_all_day(voyage: Voyage, inspected: Set<Room>, tick: Tick, fra
   prove dawn.frames().has(his_frame)
   prove not dawn.frames().has(his_frame - 1) and not dawn.frames().has(his_frame + 1)
   prove not dawn.allows(his_frame - 1) and not dawn.allows(his_frame + 1)
+}
+
+// Further inspections keep a reading down to one frame.
+pub proof fn stays_sharp(voyage: Voyage, fewer: Set<Room>, more: Set<Room>) {
+  require every room: Room {
+    if fewer.has(room) { more.has(room) }
+  }
+
+  claim if is_sharp(voyage, fewer) { is_sharp(voyage, more) }
+
+  if take_reading(voyage, fewer, 0) returns wide
+      and take_reading(voyage, more, 0) returns narrow
+      and wide.frames() returns earlier
+      and narrow.frames() returns left {
+    prove left.has(voyage.stowaway.room_at(0).frame)
+    if left.size > 1 {
+      prove left.has(left[0]) and left.has(left[1])
+      inspections_only_narrow(voyage, fewer, more, 0, left[0])
+      inspections_only_narrow(voyage, fewer, more, 0, left[1])
+      prove earlier.has(left[0]) and earlier.has(left[1])
+    }
+  }
 }
 
 // How many inspections it takes to get a sharp reading, always taking the greatest doubt first.

@@ -1,5 +1,7 @@
 // One player's search of the ship.
+import json { Json }
 import ./clock { Tick }
+import ./deduction { is_sharp, stays_sharp }
 import ./ship { Room }
 import ./voyage { Voyage }
 
@@ -16,9 +18,14 @@ pub type Search {
   // Each opening uses a key, and there are only so many.
   claim @misses.size + (if @capture is none { 0 } else { 1 }) <= key_count
   // Nobody pays twice for the same look.
+  // allow(slow-guard): the claim above has already limited the misses to three.
   claim every later in 0..@misses.size {
     every earlier in 0..later { @misses[earlier] != @misses[later] }
   }
+
+// This is what the browser keeps, so a search must hold nothing that the player doesn't know.
+pub Search is Json { is_saved = true }
+pub Opening is Json
 
 pub fn Search.new() -> Search {
   claim result.inspected.size == 0 and result.misses.is_empty()
@@ -42,6 +49,16 @@ pub fn Search.is_over(self) -> Bool {
 
 pub fn Search.has_begun(self) -> Bool { @inspected.size > 0 or @misses.size > 0 }
 
+// Whether the rules could have led to this search on this voyage.
+pub fn Search.is_possible(self, voyage: Voyage) -> Bool {
+  if @capture is some(capture) and voyage.stowaway.room_at(capture.tick) != capture.room {
+    return false
+  }
+
+  @misses.all(miss => voyage.stowaway.room_at(miss.tick) != miss.room)
+    and (not @has_had_help or is_sharp(voyage, @inspected))
+}
+
 pub fn Search.inspect(edit self, room: Room) {
   claim if old @is_over() { identical(self, old self) }
 
@@ -58,11 +75,13 @@ pub fn Search.inspect(edit self, room: Room) {
   if not @is_over() { @inspected.add(room) }
 }
 
-pub fn Search.take_help(edit self) {
-  claim if old @is_over() { identical(self, old self) } else { @has_had_help }
+// The cat only comes once the reading is down to one frame.
+pub fn Search.take_help(edit self, voyage: Voyage) {
+  spec is_allowed = not old @is_over() and is_sharp(voyage, old @inspected)
+  claim if is_allowed { @has_had_help } else { identical(self, old self) }
   claim identical(self, Search { ..old self, has_had_help: @has_had_help })
 
-  if not @is_over() { @has_had_help = true }
+  if not @is_over() and is_sharp(voyage, @inspected) { @has_had_help = true }
 }
 
 // If he happens to be out in that room, he dives for the locker, so that catches him too.
@@ -83,6 +102,25 @@ pub fn Search.open_locker(edit self, voyage: Voyage, opening: Opening) {
   } else {
     @misses.push(opening)
   }
+}
+
+pub type Move = inspect(Room) | ask_cat | open(Opening)
+
+pub fn Search.make(edit self, voyage: Voyage, move: Move) {
+  // So no search that was really played is thrown away when the player comes back to it.
+  claim if old @is_possible(voyage) { @is_possible(voyage) }
+
+  // No move gives back a key, or undoes an ending.
+  claim @keys_left() <= old @keys_left()
+  claim if old @is_over() { identical(self, old self) }
+
+  match move {
+    :inspect(room) => @inspect(room)
+    :ask_cat => @take_help(voyage)
+    :open(opening) => @open_locker(voyage, opening)
+  }
+
+  proof stays_sharp(voyage, old @inspected, @inspected)
 }
 
 pub type Medal = within_par | first_key | unaided

@@ -24,11 +24,11 @@ test "the same locker at the same moment costs one key" {
 }
 
 test "each medal is lost in its own way" {
-  voyage = Voyage(1)
+  voyage = alone_in(:sail_loft)
   var clean = Search(), clumsy = Search(), helped = Search()
   for room in [Room.galley, :pantry, :galley] { clean.inspect(room) }
   clumsy.open_locker(voyage, wrong(0))
-  helped.take_help()
+  helped.take_help(voyage)
 
   clean.open_locker(voyage, right(voyage))
   clumsy.open_locker(voyage, right(voyage))
@@ -39,13 +39,21 @@ test "each medal is lost in its own way" {
   expect medals(helped, 2) == [Medal.within_par, :first_key]
 }
 
+test "the cat doesn't come while he could be in several frames" {
+  var search = Search()
+  search.take_help(Voyage(1))
+  expect not search.has_had_help
+}
+
 // With so few rooms and ticks, moves often repeat.
 type Choice = Int where 0 <= it <= 2
-type Move = inspect(Choice) | ask_cat | open(room: Choice, tick: Choice)
+type SmallMove = inspect(Choice) | ask_cat | open(room: Choice, tick: Choice)
 
 const few_rooms: List<Room> = [:sail_loft, :galley, :bridge]
 
-test "a search agrees with a plain tally, whatever order the moves come in" (moves: List<Move>) {
+test "a search agrees with a plain tally, whatever order the moves come in" (
+  moves: List<SmallMove>,
+) {
   voyage = alone_in(few_rooms[0])
   var search = Search()
   var seen = [false, false, false]
@@ -56,15 +64,15 @@ test "a search agrees with a plain tally, whatever order the moves come in" (mov
     is_on = not is_caught and tried.size < 3
     match move {
       :inspect(room) => {
-        search.inspect(few_rooms[room])
+        search.make(voyage, :inspect(few_rooms[room]))
         if is_on { seen[room] = true }
       }
       :ask_cat => {
-        search.take_help()
+        search.make(voyage, :ask_cat)
         if is_on { was_helped = true }
       }
       :open(room, tick) => {
-        search.open_locker(voyage, Opening { room: few_rooms[room], tick })
+        search.make(voyage, :open(Opening { room: few_rooms[room], tick }))
         if is_on and room == 0 { is_caught = true }
         if is_on and room != 0 and not tried.has((room, tick)) { tried.push((room, tick)) }
       }

@@ -43,7 +43,7 @@ pub fn select(room: Room) { @selected = room }
 
 pub fn inspect(room: Room) { @search.inspect(room) }
 
-pub fn ask_cat() { @search.take_help() }
+pub fn ask_cat() { @search.take_help(@voyage) }
 
 pub fn open_locker(room: Room) {
   day.stop()

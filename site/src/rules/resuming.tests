@@ -1,0 +1,56 @@
+// On voyage 77 he's in the cargo hold at tick 130, and nowhere else.
+import ./samples { alone_in }
+import ./search { Move, Opening }
+
+fn opening(room: Str) -> Text { "\{\"room\":\"{room}\",\"tick\":130}" }
+
+fn text_of(misses: [Str], capture: Str? = none) -> Text {
+  ending = if capture is some(room) { "\"capture\":{opening(room)}," } else { "" }
+  listed = misses.map(opening).join(",")
+  "\{\"inspected\":[\"promenade\"],\"misses\":[{listed}],{ending}\"has_had_help\":false}"
+}
+
+test "what's saved is just what the player did" {
+  voyage = Voyage(77)
+  var search = Search()
+  search.inspect(:promenade)
+  search.open_locker(voyage, Opening { room: :galley, tick: 130 })
+  expect saved_text(search) == text_of(["galley"]) and resume(voyage, text_of(["galley"])) == search
+
+  search.open_locker(voyage, Opening { room: :cargo_hold, tick: 130 })
+  expect resume(voyage, text_of(["galley"], capture: "cargo_hold")) == search
+}
+
+test "a search that can't be read, or that couldn't have happened, starts afresh" {
+  text: Text = each(
+    "",
+    "nonsense",
+    "[]",
+    text_of(["galley"]).first_bytes(50),
+    text_of(["ballroom"]),
+    text_of(["galley"]).replace("130", "288"),
+    text_of(["galley", "library", "bridge", "pantry"]),
+    text_of(["galley", "library", "bridge"], capture: "cargo_hold"),
+    text_of(["galley", "galley"]),
+    text_of(["cargo_hold"]),
+    text_of([], capture: "galley"),
+    text_of([]).replace("false", "true"),
+  )
+
+  expect resume(Voyage(77), text) == Search()
+}
+
+test "a search that's resumed after every move is the one that was played straight through" (
+  moves: List<Move>,
+) {
+  voyage = alone_in(:galley)
+  var straight = Search(), text = ""
+  for move in moves {
+    var resumed = resume(voyage, text)
+    resumed.make(voyage, move)
+    text = saved_text(resumed)
+    straight.make(voyage, move)
+  }
+
+  expect resume(voyage, text) == straight
+}
