@@ -1,5 +1,4 @@
 // The page: the ship above, and the player's desk below.
-import widgets/dialog
 import widgets/shortcuts
 import ./panels/compartment { Compartment }
 import ./panels/diagram { Diagram }
@@ -33,6 +32,5 @@ view Page() {
         <Compartment/>
       }
     </div>
-    <dialog.ConfirmDialog/>
   </main>
 }

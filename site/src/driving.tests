@@ -5,8 +5,8 @@ import ./rules/ship { Room }
 import ./rules/voyage { Voyage }
 
 // Opens a voyage, with the clock stopped at six in the morning.
-pub fn open_voyage(number: Int) -> BrowserTab {
-  tab = open_tab("/?voyage={number}")
+pub fn open_voyage(number: Int, browser: Str = "tab") -> BrowserTab {
+  tab = open_tab("/?voyage={number}", browser: browser)
   wind_to(tab, 0)
   tab
 }

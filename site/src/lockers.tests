@@ -70,18 +70,17 @@ test "the cat waits for a sharp reading, marks where he could be, and costs a st
   expect stars(tab) == ["Earned: Within 10 inspections", "Earned: With the first key"]
 }
 
-test "leaving a search that has begun takes a yes, and the last voyage leads to the first" {
+test "a new voyage keeps the search that it leaves, and the last voyage leads to the first" {
   tab = open_voyage(998)
   tab.click("New voyage")
   expect tab.is_visible("Voyage 999")
 
   inspect(tab, ["Galley"])
   tab.click("New voyage")
-  tab.click("Keep looking")
-  expect tab.is_visible("Voyage 999") and tab.count(css(".weight.inspected")) == 1
-  tab.click("New voyage")
-  tab.click("Give up")
+  expect tab.count(css("dialog")) == 0
   expect tab.is_visible("Voyage 1") and tab.count(css(".weight.inspected")) == 0
+  tab.visit("/?voyage=999")
+  expect tab.is_visible("Voyage 999") and tab.count(css(".weight.inspected")) == 1
 }
 
 test "a player who breaks a tie the other way is still within par" {

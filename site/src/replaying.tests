@@ -61,8 +61,8 @@ test "he's revealed to a player who runs out of keys too" {
   expect tab.is_visible("Missed me!") and position_of(tab, ".whereabouts") == (-179.0, -4.0)
 }
 
-fn diary_after_losing(number: Int) -> List<Text> {
-  tab = open_voyage(number)
+fn diary_after_losing(number: Int, browser: Str) -> List<Text> {
+  tab = open_voyage(number, browser: browser)
 
   // He never hides in these.
   for room in ["Rudder room", "Bridge", "Library"] { open_locker(tab, room) }
@@ -72,8 +72,8 @@ fn diary_after_losing(number: Int) -> List<Text> {
 
 test "a voyage that's opened twice has the same diary, line for line" {
   set_time_limit(120s)
-  diary = diary_after_losing(77)
-  expect diary.size == 21 and diary == diary_after_losing(77)
+  diary = diary_after_losing(77, "one")
+  expect diary.size == 21 and diary == diary_after_losing(77, "other")
 }
 
 test "leaving during the reveal or the replay gives an ordinary day, with him hidden" {

@@ -1,6 +1,6 @@
 // The moments between the end of a search and its replay. On voyage 77 he's in the cargo hold at
 // 16:50.
-import test_tabs { BrowserTab, css, open_tab, role, wait }
+import test_tabs { BrowserTab, css, role, wait }
 import ./driving { clock_text, open_locker, open_voyage, wind_to }
 import ./rules/clock { all_ticks, previous, tick_at }
 import ./rules/voyage { Voyage }
@@ -65,7 +65,7 @@ fn carry_out(tab: BrowserTab, use: Use) {
 test "whatever is done with the clock or a sheet in the reveal, it does as it would in a search" {
   set_time_limit(300s)
   use = each(all_uses)
-  searching = open_tab("/?voyage=77", browser: "other")
+  searching = open_voyage(77, browser: "other")
   searching.set_frame_rate(10)
   wind_to(searching, tick_at(16, minute: 50))
   revealing = catch_him()

@@ -1,6 +1,8 @@
 // On voyage 77 he's in the cargo hold at 16:50, and hides in the promenade at night.
-import test_tabs { BrowserTab, css, role }
-import ./driving { choose, inspect, keys, open_locker, open_voyage, stars, wind_to }
+import test_tabs { BrowserTab, css, open_tab, role, wait }
+import ./driving {
+  choose, clock_text, inspect, keys, open_locker, open_voyage, stars, the_nine, wind_to,
+}
 import ./rules/clock { Tick, tick_at }
 
 with test_tabs
@@ -49,4 +51,131 @@ test "a lost search stays lost, and the next voyage has its own keys" {
   expect tab.is_visible("Voyage 78") and is_untouched(tab)
   tab.visit("/?voyage=77")
   expect tab.is_visible("He got away")
+}
+
+test "the cat is kept, and a won search opens on its ending, with the replay waiting" {
+  set_time_limit(120s)
+  tab = open_at_teatime()
+  inspect(tab, the_nine)
+  tab.click("Ask the cat")
+  tab.reload()
+  wind_to(tab, teatime)
+  expect tab.attribute(css(".paw"), "data-room") == "cargo_hold"
+
+  open_locker(tab, "Cargo hold")
+  tab.visit("/")
+  expect tab.is_visible("Voyage 77") and tab.is_visible("Found him!")
+  expect stars(tab) == ["Earned: Within 9 inspections", "Earned: With the first key"]
+  expect tab.texts(css("#diary button")).size == 21
+  wait(5s)
+  expect clock_text(tab) == "16:50"
+  tab.click("Replay")
+  expect clock_text(tab) == "06:00" and tab.count(role(:button, "Pause")) == 1
+}
+
+test "going on to a voyage that has ended doesn't start its replay either" {
+  set_time_limit(120s)
+  tab = open_at_teatime()
+  open_locker(tab, "Cargo hold")
+  tab.visit("/?voyage=76")
+  wind_to(tab, 0)
+  for room in ["Rudder room", "Bridge", "Library"] { open_locker(tab, room) }
+  wait(each(1s, 4s))
+  tab.click("Next voyage")
+  wait(5s)
+  expect tab.is_visible("Found him!") and clock_text(tab) == "16:50"
+}
+
+test "two tabs share the keys, and only the one that ends the search plays the replay" {
+  set_time_limit(120s)
+  (one, other) = (open_at_teatime(), open_at_teatime())
+  open_locker(one, "Library")
+  open_locker(other, "Galley")
+  expect (keys(one), keys(other)) == ("1 key left", "1 key left")
+
+  open_locker(one, "Cargo hold")
+  wait(5s)
+  expect other.is_visible("Found him!") and clock_text(other) == "16:50"
+  expect clock_text(one) < "12:00"
+}
+
+// A saved search in which these lockers were opened in vain at 16:50.
+fn with_misses(rooms: [Str]) -> Text {
+  misses = rooms.map(room => `{"room":"` + room + `","tick":130}`)
+  `{"inspected":["promenade"],"misses":[` + misses.join(",") + `],"has_had_help":false}`
+}
+
+test "a tab that slept through another's moves has no keys of its own" {
+  set_time_limit(120s)
+  tab = open_at_teatime()
+  tab.store(:local, "search/77", with_misses(["library"]), is_heard: false)
+  open_locker(tab, "Galley")
+  expect keys(tab) == "1 key left"
+
+  tab.store(:local, "search/77", with_misses(["library", "galley", "bridge"]), is_heard: false)
+  open_locker(tab, "Cargo hold")
+  expect tab.is_visible("He got away") and stars(tab) == []
+}
+
+test "a tab catches up as it wakes" {
+  tab = open_at_teatime()
+  tab.hide()
+  tab.store(:local, "search/77", with_misses(["library"]), is_heard: false)
+  tab.show()
+  expect keys(tab) == "2 keys left"
+}
+
+test "the browser keeps only the player's moves and the voyage's number" {
+  set_time_limit(120s)
+  tab = open_at_teatime()
+  inspect(tab, ["Promenade"])
+  open_locker(tab, "Promenade")
+  saved = tab.stored_keys(:local).map(key => "{key} {tab.stored(:local, key) else ""}")
+  expect saved == ["last-played 77", "search/77 {with_misses(["promenade"])}"]
+}
+
+test "a saved search that's nonsense, or that couldn't have happened, starts afresh" {
+  set_time_limit(120s)
+  tab = open_at_teatime()
+  inspect(tab, ["Promenade"])
+  text: Text = each(
+    "nonsense",
+    with_misses(["library", "galley", "bridge", "pantry"]),
+    with_misses(["library", "library"]),
+    with_misses(["cargo_hold"]),
+    with_misses([]).replace("false", "true"),
+    `{"capture":{"room":"galley","tick":130}}`,
+  )
+  for key in tab.stored_keys(:local) { tab.store(:local, key, text, is_heard: false) }
+  tab.reload()
+  expect tab.is_visible("Voyage 77") and is_untouched(tab)
+
+  inspect(tab, ["Galley"])
+  tab.reload()
+  expect tab.is_visible("1 inspected, par 9")
+}
+
+test "a search that's wiped during its ending starts afresh, with nothing following him" {
+  set_time_limit(120s)
+  tab = open_at_teatime()
+  tab.set_frame_rate(10)
+  open_locker(tab, "Cargo hold")
+  wait(each(1s, 4s))
+  tab.store(:local, "search/77", none)
+  wait(4s)
+  expect is_untouched(tab) and tab.count(css(".culprit")) == 0
+  expect tab.bounding_box(css(".picture")).width <= tab.bounding_box(css(".stage")).width
+}
+
+test "an address with no voyage opens the one last played, or any one if that isn't known" {
+  tab = open_tab("/")
+  first = tab.address()
+  tab.click("New voyage")
+  second = tab.address()
+  tab.visit("/")
+  expect tab.address() == second and second != first
+
+  tab.store(:local, "last-played", each("nonsense", "1000"))
+  tab.visit("/")
+  expect is_untouched(tab) and tab.address() != "/?voyage=1000"
 }

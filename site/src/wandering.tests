@@ -1,7 +1,7 @@
 // A player wanders between two tabs and a few voyages, and each tab has to agree at every step with
 // a plain tally of what was done on its voyage.
 import random
-import test_tabs { BrowserTab, css, open_tab }
+import test_tabs { BrowserTab, css, open_tab, wait }
 import ./driving { choose, keys, wind_to }
 import ./rules/ship { Room }
 import ./rules/voyage { Voyage }
@@ -49,6 +49,8 @@ test "however the player reloads, or switches tabs and voyages, each search is a
   set_time_limit(300s)
   var rng = random.new(each(1..=6))
   tabs = [open_tab("/?voyage=77"), open_tab("/?voyage=77")]
+  for tab in tabs { tab.set_frame_rate(10) }
+
   var numbers = [77, 77], last_played = 77
   var tallies = Map<Int, Tally>()
   for _ in 0..40 {
@@ -86,6 +88,8 @@ test "however the player reloads, or switches tabs and voyages, each search is a
       else => continue
     }
 
+    // This lets the camera settle, and keeps two clicks on a room from being a double tap.
+    wait(1s)
     last_played = numbers[which]
     for i, number in numbers {
       expect_shown(tabs[i], number, tallies.get(number) else Tally {})

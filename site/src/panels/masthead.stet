@@ -1,6 +1,5 @@
 // The title, the score so far, and a line that says what to do next.
 import icons { Icon }
-import widgets/dialog
 import ../rules/search { key_count }
 import ../state/day
 import ../state/game
@@ -48,7 +47,7 @@ pub view Masthead() {
       <button class="ghost" aria-label="How to play" on.click={open(:help)}>
         <Icon name={icons.book_open}/><span class="wide-only">"How to play"</span>
       </button>
-      <button class="ghost" aria-label="New voyage" on.click={await leave_voyage()}>
+      <button class="ghost" aria-label="New voyage" on.click={game.start_next_voyage()}>
         <Icon name={icons.refresh_cw}/><span class="wide-only">"New voyage"</span>
       </button>
     </nav>
@@ -58,20 +57,6 @@ pub view Masthead() {
     some(:help) => <Help on.close={@open_sheet = none}/>
     none => {}
   }
-}
-
-fn leave_voyage() {
-  if game.search.has_begun() and not game.search.is_over() {
-    is_sure = await dialog.confirm(
-      "Give up this search?",
-      detail: "The next voyage has a different stowaway.",
-      accept: "Give up",
-      decline: "Keep looking",
-    )
-    if not is_sure { return }
-  }
-
-  game.start_next_voyage()
 }
 
 pub view Advice() {

@@ -47,7 +47,12 @@ pub fn Search.is_over(self) -> Bool {
   @capture is not none or @keys_left() == 0
 }
 
-pub fn Search.has_begun(self) -> Bool { @inspected.size > 0 or @misses.size > 0 }
+// The opening that ended the search, or none while it's still on.
+pub fn Search.ending(self) -> Opening? {
+  claim (result is not none) == @is_over()
+
+  if @keys_left() == 0 { @misses.last() } else { @capture }
+}
 
 // Whether the rules could have led to this search on this voyage.
 pub fn Search.is_possible(self, voyage: Voyage) -> Bool {

@@ -82,7 +82,6 @@ test "a search agrees with a plain tally, whatever order the moves come in" (
     expect few_rooms.map(room => search.inspected.has(room)) == seen
     expect search.keys_left() == 3 - tried.size
     expect search.is_over() == (is_caught or tried.size == 3)
-    expect search.has_begun() == (inspections > 0 or tried.size > 0)
     expect Medal.all.map(medal => search.has_earned(medal, 1)) == [
       is_caught and inspections <= 1,
       is_caught and tried.is_empty(),

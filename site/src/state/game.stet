@@ -1,18 +1,25 @@
 // The voyage that's being played, and how the search is going.
 import router
+import storage
+import tab
 import ../rules/balance { known_loads, take_reading }
 import ../rules/clock { all_ticks }
 import ../rules/deduction
 import ../rules/disclosure { KnownStores }
-import ../rules/search { Opening, Search }
+import ../rules/resuming { resume, saved_text }
+import ../rules/search { Move, Opening, Search }
 import ../rules/ship { Room }
 import ../rules/voyage { Voyage, VoyageNumber, voyage_count }
 import ./day
 import ./replay
+import ./saves
 
-pub var number = number_in_address() else (1 + Random.below(voyage_count))
+pub var number = number_in_address() else saves.last_played() else (1 + Random.below(voyage_count))
 pub var search = Search()
 pub var selected: Room? = none
+
+// The moves on each voyage that the browser couldn't save. They're tried again with the next one.
+var unsaved = Map<VoyageNumber, List<Move>>()
 
 // This is private, so that no view can give him away. They get it only once it's revealed.
 live voyage = Voyage(@number)
@@ -41,13 +48,49 @@ pub fn has_found_crumbs(room: Room) -> Bool { disclosure.has_found_crumbs(@voyag
 
 pub fn select(room: Room) { @selected = room }
 
-pub fn inspect(room: Room) { @search.inspect(room) }
+pub fn inspect(room: Room) { play(:inspect(room)) }
 
-pub fn ask_cat() { @search.take_help(@voyage) }
+pub fn ask_cat() { play(:ask_cat) }
 
 pub fn open_locker(room: Room) {
   day.stop()
-  @search.open_locker(@voyage, Opening { room, tick: day.tick })
+  play(:open(Opening { room, tick: day.tick }))
+}
+
+fn play(move: Move) {
+  // This tab may not have heard of another's moves yet.
+  catch_up()
+  if @search.is_over() { return }
+
+  @search.make(@voyage, move)
+  saves.note_played(@number)
+  if saves.write_search(@number, saved_text(@search)) {
+    _ = @unsaved.swap_remove(@number)
+  } else {
+    @unsaved.get_or_insert(@number, []).push(move)
+  }
+
+  if @search.is_over() { replay.start_reveal() }
+}
+
+// Takes up the search as the browser has it. If it ended out of sight, there's no reveal, and the
+// clock stops at its ending.
+fn catch_up() {
+  was_over = @search.is_over()
+  @search = resume(@voyage, saves.read_search(@number))
+  for move in @unsaved.get(@number) else [] { @search.make(@voyage, move) }
+
+  if not was_over and @search.ending() is some(ending) { day.stop_at(ending.tick) }
+  if was_over and not @search.is_over() { replay.finish() }
+}
+
+live other_tabs = storage.watch(saves.search_prefix, on.outside_change: catch_up())
+
+// A tab hears nothing while it's frozen, or kept for Back.
+task wake {
+  run while tab.visible
+
+  catch_up()
 }
 
 pub fn start_next_voyage() {
@@ -67,9 +110,12 @@ fn number_in_address() -> VoyageNumber? {
   VoyageNumber.of(try (try router.query("voyage")).to_int())
 }
 
-// The address names the voyage, so that it can be sent to a friend.
-task keep_address {
+task board {
   restart on @number
 
+  catch_up()
+  saves.note_played(@number)
+
+  // The address names the voyage, so that it can be sent to a friend.
   router.replace("?voyage={@number}")
 }

@@ -27,17 +27,17 @@ pub fn set_following(is_on: Bool) {
   if not is_on { camera.pull_back() }
 }
 
-task reveal_him {
-  run while game.search.is_over()
-
+pub fn start_reveal() {
   @act = :revealing
   @starts_by_itself = true
+}
+
+task reveal_him {
+  run while @act == :revealing
+
   camera.scroll_to_ship()
   camera.look_at(his_place(revealed_stowaway()))
   await sleep(reveal_time)
-
-  // The player may have started the replay already.
-  if @act != :revealing { return }
   if @starts_by_itself { play_from(0) } else { @act = :finished }
 }
 
