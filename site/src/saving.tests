@@ -1,5 +1,5 @@
 // On voyage 77 he's in the cargo hold at 16:50, and hides in the promenade at night.
-import test_tabs { BrowserTab, css, open_tab, role, wait }
+import test_tabs { BrowserTab, css, open_blank_tab, open_tab, role, wait }
 import ./driving {
   choose, clock_text, inspect, keys, open_locker, open_voyage, stars, the_nine, wind_to,
 }
@@ -178,4 +178,36 @@ test "an address with no voyage opens the one last played, or any one if that is
   tab.store(:local, "last-played", each("nonsense", "1000"))
   tab.visit("/")
   expect is_untouched(tab) and tab.address() != "/?voyage=1000"
+}
+
+fn is_warning(tab: BrowserTab) -> Bool { tab.has_text(css(".advice"), "isn't saving") }
+
+test "with the storage full, the page says that it isn't saving, and the game still plays" {
+  set_time_limit(120s)
+  tab = open_blank_tab()
+  tab.set_storage_full(true)
+  tab.visit("/?voyage=77")
+  expect is_warning(tab)
+  inspect(tab, ["Promenade"])
+  expect is_warning(tab)
+
+  wind_to(tab, teatime)
+  open_locker(tab, "Cargo hold")
+  expect stars(tab).size == 3 and tab.is_visible("1 inspected, par 9")
+  expect tab.is_visible("Oh, bother.") and is_warning(tab)
+}
+
+test "moves that couldn't be saved join another tab's, and are saved once there's room" {
+  set_time_limit(120s)
+  (one, other) = (open_at_teatime(), open_at_teatime())
+  expect not is_warning(one)
+  one.set_storage_full(true)
+  open_locker(one, "Library")
+  expect is_warning(one) and keys(one) == "2 keys left"
+
+  one.set_storage_full(false)
+  open_locker(other, "Galley")
+  expect is_warning(one) and keys(one) == "1 key left"
+  inspect(one, ["Promenade"])
+  expect not is_warning(one) and keys(other) == "1 key left"
 }

@@ -61,6 +61,11 @@ pub view Masthead() {
 
 pub view Advice() {
   <p id="advice" class="advice" role="status">
+    if not game.is_saving {
+      <span class="unsaved">
+        "This browser isn't saving your search, so a reload will lose your latest moves. "
+      </span>
+    }
     if game.revealed is some(voyage) {
       if replay.act == :revealing {
         <b>

@@ -21,6 +21,8 @@ pub var selected: Room? = none
 // The moves on each voyage that the browser couldn't save. They're tried again with the next one.
 var unsaved = Map<VoyageNumber, List<Move>>()
 
+pub live is_saving = saves.is_working and not @unsaved.has(@number)
+
 // This is private, so that no view can give him away. They get it only once it's revealed.
 live voyage = Voyage(@number)
 
@@ -64,7 +66,8 @@ fn play(move: Move) {
 
   @search.make(@voyage, move)
   saves.note_played(@number)
-  if saves.write_search(@number, saved_text(@search)) {
+  saves.write_search(@number, saved_text(@search))
+  if saves.is_working {
     _ = @unsaved.swap_remove(@number)
   } else {
     @unsaved.get_or_insert(@number, []).push(move)
