@@ -211,3 +211,30 @@ test "moves that couldn't be saved join another tab's, and are saved once there'
   inspect(one, ["Promenade"])
   expect not is_warning(one) and keys(other) == "1 key left"
 }
+
+test "Back and Forward return to the searches that were left, even with the storage full" {
+  set_time_limit(120s)
+  tab = open_at_teatime()
+  tab.set_storage_full(each(false, true))
+  open_locker(tab, "Library")
+  for _ in 0..2 { tab.press_in("New voyage", "enter") }
+  tab.back()
+  expect tab.is_visible("Voyage 78") and is_untouched(tab)
+  inspect(tab, ["Galley"])
+
+  tab.back()
+  expect tab.is_visible("Voyage 77") and keys(tab) == "2 keys left"
+  expect tab.count(css(".weight.inspected")) == 0
+  tab.forward()
+  expect tab.is_visible("Voyage 78") and keys(tab) == "3 keys left"
+  expect tab.count(css(".weight.inspected")) == 1
+}
+
+test "Back from another page goes on with the search" {
+  set_time_limit(120s)
+  tab = open_at_teatime()
+  open_locker(tab, "Library")
+  tab.visit("/?voyage=5")
+  tab.back()
+  expect tab.is_visible("Voyage 77") and keys(tab) == "2 keys left"
+}

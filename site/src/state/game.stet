@@ -97,7 +97,12 @@ task wake {
 }
 
 pub fn start_next_voyage() {
-  @number = @number % voyage_count + 1
+  leave_for(@number % voyage_count + 1)
+  router.step("?voyage={@number}")
+}
+
+fn leave_for(other: VoyageNumber) {
+  @number = other
   @search = Search()
   @selected = none
   replay.finish()
@@ -121,4 +126,10 @@ task board {
 
   // The address names the voyage, so that it can be sent to a friend.
   router.replace("?voyage={@number}")
+}
+
+task follow_back_and_forward {
+  restart on router.url
+
+  if number_in_address() is some(named) and named != @number { leave_for(named) }
 }
