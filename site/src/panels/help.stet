@@ -55,6 +55,11 @@ pub view Help(on.close) {
         "Do it at an hour when he's there. You have three keys. If you're stuck, ask the ship's cat. {cat_hint}"
       </li>
     </ol>
+    <p>
+      "This browser keeps each voyage's search, so you can leave it and come back, by Back or by its address. "
+      "Spent keys stay spent, and an ended search stays ended. "
+      "His day replays by itself once he's revealed, unless you use the clock, the manifest or this help first. Press Replay to see it at any time after that."
+    </p>
     <shortcuts.Sheet commands={commands}/>
   </dialog.Dialog>
 }
