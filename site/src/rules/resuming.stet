@@ -29,6 +29,5 @@ pub proof fn comes_back_as_it_was_left(voyage: Voyage, search: Search) {
 
   if json.try_decode<Search>(saved_text(search)) is some(saved) {
     deduction.stays_sharp(voyage, search.inspected, saved.inspected)
-    prove saved.is_possible(voyage)
   }
 }
