@@ -64,6 +64,8 @@ pub fn Search.is_possible(self, voyage: Voyage) -> Bool {
     and (not @has_had_help or is_sharp(voyage, @inspected))
 }
 
+pub proof fn a_new_search_is_possible(voyage: Voyage) { claim Search().is_possible(voyage) }
+
 pub fn Search.inspect(edit self, room: Room) {
   claim if old @is_over() { identical(self, old self) }
 
