@@ -1,10 +1,11 @@
 // What the player may be told of a voyage's secrets, which are his deck and the true weights of the
 // stores. With the balance and the cat's marks, this is all that the page is given.
 import ./balance { known_loads, take_reading }
-import ./clock { Tick, all_ticks, next, ticks_per_day }
+import ./clock { Tick, all_ticks, ticks_per_day }
 import ./manifest { Kilograms }
 import ./search { Search }
 import ./ship { Room }
+import ./spells { shifts_after }
 import ./voyage { Voyage }
 
 pub data KnownStores { booked: Kilograms, margin: Kilograms, actual: Kilograms? }
@@ -21,11 +22,6 @@ pub fn known_stores(voyage: Voyage, search: Search, room: Room) -> KnownStores {
   stores = voyage.stores_in(room)
   actual = if search.inspected.has(room) { some(stores.actual) } else { none }
   KnownStores { booked: stores.booked, margin: stores.margin, actual }
-}
-
-// Whether the leftover changes after this tick, which it does only when he changes frames.
-pub fn shifts_after(voyage: Voyage, tick: Tick) -> Bool {
-  voyage.stowaway.room_at(tick).frame != voyage.stowaway.room_at(next(tick)).frame
 }
 
 // A locker that he uses at another hour has crumbs in it, and it takes a key to see them.

@@ -3,12 +3,12 @@ import router
 import storage
 import tab
 import ../rules/balance { known_loads, take_reading }
-import ../rules/clock { all_ticks }
 import ../rules/deduction
 import ../rules/disclosure { KnownStores }
 import ../rules/resuming { resume, saved_text }
 import ../rules/search { Move, Opening, Search }
 import ../rules/ship { Room }
+import ../rules/spells { shifts_of }
 import ../rules/voyage { Voyage, VoyageNumber, voyage_count }
 import ./day
 import ./replay
@@ -33,7 +33,7 @@ pub live loads = known_loads(@voyage, @search.inspected, day.tick)
 pub live reading = take_reading(@voyage, @search.inspected, day.tick)
 pub live frames = @reading.frames()
 pub live is_sharp = deduction.is_sharp(@voyage, @search.inspected)
-pub live shifts = all_ticks.filter(tick => disclosure.shifts_after(@voyage, tick))
+pub live shifts = shifts_of(@voyage)
 
 // The rooms that the cat marks. She only comes out once she's been asked.
 live suspects_by_tick = deduction.suspects_by_tick(@voyage)

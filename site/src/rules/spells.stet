@@ -1,0 +1,62 @@
+// The red marks on the clock, and the spells that they cut the day into. A spell is worked out from
+// the marks alone, so it says nothing that the clock doesn't.
+import ./clock { Tick, next, previous, ticks_per_day, ticks_per_hour }
+import ./voyage { Voyage }
+
+// Whether the leftover changes after this tick, which it does only when he changes frames.
+pub fn shifts_after(voyage: Voyage, tick: Tick) -> Bool {
+  voyage.stowaway.room_at(tick).frame != voyage.stowaway.room_at(next(tick)).frame
+}
+
+// The ticks that have a red mark after them, in order.
+pub fn shifts_of(voyage: Voyage) -> List<Tick> {
+  claim every tick: Tick {
+    result.has(tick)
+      == (voyage.stowaway.room_at(tick).frame != voyage.stowaway.room_at(next(tick)).frame)
+  }
+
+  var shifts = List<Tick>()
+  for tick in 0..ticks_per_day {
+    invariant every other: Tick {
+      shifts.has(other) == (other < tick and shifts_after(voyage, other))
+    }
+
+    if shifts_after(voyage, tick) { shifts.push(tick) }
+  }
+
+  shifts
+}
+
+// The day repeats, so a spell's last tick may come before its first.
+pub data Spell { first: Tick, last: Tick }
+
+pub fn Spell.includes(self, tick: Tick) -> Bool {
+  if @first <= @last { @first <= tick <= @last } else { tick >= @first or tick <= @last }
+}
+
+pub fn Spell.is_rest(self) -> Bool {
+  claim result == ((@last - @first + 288) % 288 * 5 + 5 >= 60)
+
+  ticks = @last - @first + 1 + if @first <= @last { 0 } else { ticks_per_day }
+  ticks >= ticks_per_hour
+}
+
+pub fn spell_at(shifts: [Tick], tick: Tick) -> Spell {
+  claim result.includes(tick)
+
+  // It runs from one red mark to the next, and has none inside it.
+  claim shifts.is_empty() or (shifts.has(previous(result.first)) and shifts.has(result.last))
+  claim every shift in shifts { shift == result.last or not result.includes(shift) }
+
+  earliest = shifts.min() else return Spell { first: 0, last: ticks_per_day - 1 }
+  latest = shifts.max() else panic("a list with a least item has a greatest")
+  Spell {
+    first: next(shifts.filter(shift => shift < tick).max() else latest),
+    last: shifts.filter(shift => shift >= tick).min() else earliest,
+  }
+}
+
+// These begin with the one through six in the morning.
+pub fn rests_between(shifts: [Tick]) -> List<Spell> {
+  shifts.map(shift => spell_at(shifts, shift)).filter(spell => spell.is_rest())
+}
