@@ -69,3 +69,15 @@ pub fn rooms_without_people(voyage: Voyage, tick: Tick) -> List<Text> {
 }
 
 pub fn dark_rooms(tab: BrowserTab) -> List<Text> { tab.texts(css(".lighting.empty-room")) }
+
+// The rooms that have one of these, going by each one's `data-room`.
+pub fn rooms_with(tab: BrowserTab, selector: Str) -> List<Text> {
+  count = tab.count(css(selector))
+  var rooms = List<Text>()
+  for room in Room.all {
+    if rooms.size == count { break }
+    for _ in 0..tab.count(css("{selector}[data-room={room.name}]")) { rooms.push(room.label) }
+  }
+
+  rooms
+}

@@ -27,6 +27,9 @@
 
 @keyframes stamp { from { scale: 3; opacity: 0 } }
 
+.candle { fill: #f3e3b5 }
+.wisp { fill: none; stroke: #dfe0ec; stroke-width: 5; stroke-linecap: round }
+
 .paw { fill: var(--ink) }
 .paw .halo { fill: #fff6dcd0 }
 

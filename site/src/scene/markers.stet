@@ -1,5 +1,6 @@
 // What the player's search adds to the picture.
 import ../rules/ship { Room, frame_count }
+import ../rules/smoke { has_smoke }
 import ../state/camera
 import ../state/day
 import ../state/game
@@ -66,6 +67,18 @@ pub view Hotspot(room: Room) {
       </g>
     }
   </g>
+}
+
+// A snuffed candle in each room that has just gone dark. It stands between the paw print and the
+// locker, in front of any cargo that was left there.
+pub view Smoke() {
+  if day.is_running { return }
+  for room in Room.all if has_smoke(game.routines, room, day.tick) {
+    <g class="smoke" data-room={room.name} transform={on_floor(room, x: 119.0).translation()}>
+      <rect class="candle" x="-3.5" y="-10" width="7" height="10"/>
+      <path class="wisp" d="M 0 -15 q -9 -6 0 -12 t 2 -12 t 6 -10 q 10 -4 18 -1"/>
+    </g>
+  }
 }
 
 // Lockers that have just been opened in vain, and the cat's paw prints.

@@ -10,7 +10,7 @@ import ./culprit { Culprit }
 import ./decks { Interior, Structure }
 import ./hull { Hull }
 import ./layout { on_floor, picture_height, picture_left, picture_top, picture_width }
-import ./markers { Band, Clues, Hotspot }
+import ./markers { Band, Clues, Hotspot, Smoke }
 import ./sky { Sky }
 
 pub view Stage() {
@@ -30,6 +30,7 @@ pub view Stage() {
           for room in Room.all { <Lighting room={room}/> }
           <Structure/>
           <Crowd/>
+          <Smoke/>
           <Clues/>
           if game.revealed is some(voyage) {
             <Culprit stowaway={voyage.stowaway}/>
