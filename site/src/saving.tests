@@ -131,7 +131,8 @@ test "the browser keeps only the player's moves and the voyage's number" {
   inspect(tab, ["Promenade"])
   open_locker(tab, "Promenade")
   saved = tab.stored_keys(:local).map(key => "{key} {tab.stored(:local, key) else ""}")
-  expect saved == ["last-played 77", "search/77 {with_misses(["promenade"])}"]
+  search = with_misses(["promenade"]).replace("false", `false,"chalk":{"crosses":[],"rings":[]}`)
+  expect saved == ["last-played 77", "search/77 {search}"]
 }
 
 test "a saved search that's nonsense, or that couldn't have happened, starts afresh" {

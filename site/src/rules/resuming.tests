@@ -10,15 +10,32 @@ fn text_of(misses: [Str], capture: Str? = none) -> Text {
   "\{\"inspected\":[\"promenade\"],\"misses\":[{listed}],{ending}\"has_had_help\":false}"
 }
 
+// The spell that has tick 130 begins at 129.
+fn with_chalk(text: Str, crosses: Str = "", rings: Str = "") -> Text {
+  text.replace("false}", `false,"chalk":{"crosses":[` + crosses + `],"rings":[` + rings + "]}}")
+}
+
 test "what's saved is just what the player did" {
   voyage = Voyage(77)
   var search = Search()
   search.inspect(:promenade)
   search.open_locker(voyage, Opening { room: :galley, tick: 130 })
-  expect saved_text(search) == text_of(["galley"]) and resume(voyage, text_of(["galley"])) == search
+  expect saved_text(search) == with_chalk(text_of(["galley"]))
 
+  // Searches were saved like this before there was any chalk.
+  expect resume(voyage, text_of(["galley"])) == search
   search.open_locker(voyage, Opening { room: :cargo_hold, tick: 130 })
   expect resume(voyage, text_of(["galley"], capture: "cargo_hold")) == search
+}
+
+test "chalk is saved under the first tick of its spell" {
+  voyage = Voyage(77)
+  var search = Search()
+  search.inspect(:promenade)
+  search.mark(voyage, 130, :galley, :cross)
+  search.mark(voyage, 200, :bridge, :ring)
+  text = with_chalk(text_of([]), crosses: `[129,"galley"]`, rings: `[129,"bridge"]`)
+  expect saved_text(search) == text and resume(voyage, text) == search
 }
 
 test "a search that can't be read, or that couldn't have happened, starts afresh" {
@@ -35,6 +52,10 @@ test "a search that can't be read, or that couldn't have happened, starts afresh
     text_of(["cargo_hold"]),
     text_of([], capture: "galley"),
     text_of([]).replace("false", "true"),
+    with_chalk(text_of([]), crosses: `[130,"galley"]`),
+    with_chalk(text_of([]), rings: `[130,"galley"]`),
+    with_chalk(text_of([]), crosses: `[129,"galley"]`, rings: `[129,"galley"]`),
+    with_chalk(text_of([]), rings: `[129,"galley"],[129,"bridge"]`),
   )
 
   expect resume(Voyage(77), text) == Search()

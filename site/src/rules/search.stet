@@ -1,8 +1,10 @@
 // One player's search of the ship.
 import json { Json }
+import ./chalk { Chalk, Sign }
 import ./clock { Tick }
 import ./deduction { is_sharp, stays_sharp }
 import ./ship { Room }
+import ./spells { shifts_of, spell_at }
 import ./voyage { Voyage }
 
 pub const key_count = 3
@@ -14,6 +16,7 @@ pub type Search {
   pub readonly misses: List<Opening> = [],
   pub readonly capture: Opening? = none,
   pub readonly has_had_help: Bool = false,
+  pub readonly chalk: Chalk = Chalk(),
 }
   // Each opening uses a key, and there are only so many.
   claim @misses.size + (if @capture is none { 0 } else { 1 }) <= key_count
@@ -62,6 +65,7 @@ pub fn Search.is_possible(self, voyage: Voyage) -> Bool {
 
   @misses.all(miss => voyage.stowaway.room_at(miss.tick) != miss.room)
     and (not @has_had_help or is_sharp(voyage, @inspected))
+    and @chalk.fits(shifts_of(voyage))
 }
 
 pub proof fn a_new_search_is_possible(voyage: Voyage) { claim Search().is_possible(voyage) }
@@ -111,7 +115,20 @@ pub fn Search.open_locker(edit self, voyage: Voyage, opening: Opening) {
   }
 }
 
-pub type Move = inspect(Room) | ask_cat | open(Opening)
+// Leaves the room with this sign, or with none, for the spell that the tick is in.
+pub fn Search.mark(edit self, voyage: Voyage, tick: Tick, room: Room, sign: Sign?) {
+  spec spell = spell_at(shifts_of(voyage), tick)
+  claim if old @is_over() { identical(self, old self) } else { @chalk.sign_in(spell, room) == sign }
+
+  // It's free: the keys, the inspections and the cat stay as they were.
+  claim identical(self, Search { ..old self, chalk: @chalk })
+  claim if old @chalk.fits(shifts_of(voyage)) { @chalk.fits(shifts_of(voyage)) }
+
+  if not @is_over() { @chalk.put(spell_at(shifts_of(voyage), tick), room, sign) }
+}
+
+// A chalk move says what the room is left with, so making it twice can't rub it out by mistake.
+pub type Move = inspect(Room) | ask_cat | open(Opening) | chalk(tick: Tick, room: Room, sign: Sign?)
 
 pub fn Search.make(edit self, voyage: Voyage, move: Move) {
   // So no search that was really played is thrown away when the player comes back to it.
@@ -121,10 +138,18 @@ pub fn Search.make(edit self, voyage: Voyage, move: Move) {
   claim @keys_left() <= old @keys_left()
   claim if old @is_over() { identical(self, old self) }
 
+  // Chalking changes only the chalk, and nothing else changes that.
+  claim if move is :chalk(_, _, _) {
+    identical(self, Search { ..old self, chalk: @chalk })
+  } else {
+    identical(@chalk, old @chalk)
+  }
+
   match move {
     :inspect(room) => @inspect(room)
     :ask_cat => @take_help(voyage)
     :open(opening) => @open_locker(voyage, opening)
+    :chalk(tick, room, sign) => @mark(voyage, tick, room, sign)
   }
 
   proof stays_sharp(voyage, old @inspected, @inspected)

@@ -1,0 +1,79 @@
+// The player's chalk marks. Nothing here knows where he is, so a mark can be as wrong as it likes.
+import json { Json }
+import ./clock { Tick, previous }
+import ./ship { Room }
+import ./spells { Spell }
+
+// A cross says "not here", and a ring says "here".
+pub type Sign = cross | ring
+
+// Each spell is known by its first tick. Its one ring is an entry in a map, so it can't have two.
+pub type Chalk { crosses: Set<(Tick, Room)> = Set(), rings: Map<Tick, Room> = Map() }
+  // In one spell, no room has both.
+  claim every first, room in @rings { not @crosses.has((first, room)) }
+
+pub Chalk is Json
+
+pub fn Chalk.new() -> Chalk { Chalk {} }
+
+pub fn Chalk.ring_in(self, spell: Spell) -> Room? {
+  claim every room: Room {
+    (result == some(room)) == (@sign_in(spell, room) is some(:ring))
+  }
+
+  @rings.get(spell.first)
+}
+
+pub fn Chalk.sign_in(self, spell: Spell, room: Room) -> Sign? {
+  if @crosses.has((spell.first, room)) { return :cross }
+  if @rings.get(spell.first) is some(ringed) and ringed == room { :ring } else { none }
+}
+
+// What the room is left with when the player makes this mark in it. The same mark again rubs it
+// out.
+pub fn Chalk.sign_after(self, spell: Spell, room: Room, made: Sign) -> Sign? {
+  claim result == if @sign_in(spell, room) == some(made) { none } else { some(made) }
+
+  if @sign_in(spell, room) is some(sign) and sign == made { none } else { made }
+}
+
+// Leaves the room with this sign, or with none.
+pub fn Chalk.put(edit self, spell: Spell, room: Room, sign: Sign?) {
+  claim @sign_in(spell, room) == sign
+
+  // The spell's other rooms keep their marks, except that a new ring takes the old one away.
+  claim every other: Room {
+    if other != room {
+      @sign_in(spell, other)
+        == if sign is some(:ring) and old @sign_in(spell, other) is some(:ring) {
+          none
+        } else {
+          old @sign_in(spell, other)
+        }
+    }
+  }
+
+  claim every other: Spell {
+    every any_room: Room {
+      other.first == spell.first or @sign_in(other, any_room) == old @sign_in(other, any_room)
+    }
+  }
+
+  if @sign_in(spell, room) is some(:ring) { _ = @rings.swap_remove(spell.first) }
+  _ = @crosses.swap_remove((spell.first, room))
+  match sign {
+    some(:cross) => _ = @crosses.add((spell.first, room))
+    some(:ring) => @rings[spell.first] = room
+    none => {}
+  }
+}
+
+// Whether every mark belongs to a spell of the day that has these red marks.
+pub fn Chalk.fits(self, shifts: [Tick]) -> Bool {
+  @crosses.all(((first, _)) => begins_spell(shifts, first))
+    and @rings.all((first, _) => begins_spell(shifts, first))
+}
+
+fn begins_spell(shifts: [Tick], tick: Tick) -> Bool {
+  shifts.is_empty() or shifts.has(previous(tick))
+}
