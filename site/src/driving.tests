@@ -1,8 +1,11 @@
 // Steps and questions that the page tests share.
 import test_tabs { BrowserTab, css, open_tab, role }
-import ./rules/clock { Tick, all_ticks, time_text }
+import ./rules/clock { Tick, all_ticks, tick_at, time_text }
 import ./rules/ship { Room }
 import ./rules/voyage { Voyage }
+
+// On voyage 77 he's in the cargo hold at this time.
+pub const teatime: Tick = tick_at(16, minute: 50)
 
 // Opens a voyage, with the clock stopped at six in the morning.
 pub fn open_voyage(number: Int, browser: Str = "tab") -> BrowserTab {
@@ -59,6 +62,32 @@ pub fn stars(tab: BrowserTab) -> List<Text> { tab.texts(css(".medals .earned")) 
 pub fn open_locker(tab: BrowserTab, room: Str) {
   choose(tab, room)
   tab.click("Open the locker")
+}
+
+pub fn cross(tab: BrowserTab, room: Str, tick: Tick) {
+  wind_to(tab, tick)
+  choose(tab, room)
+  tab.click("Cross: not here")
+}
+
+pub fn ring(tab: BrowserTab, room: Str, tick: Tick) {
+  wind_to(tab, tick)
+  choose(tab, room)
+  tab.click("Ring: here")
+}
+
+// The chalk in the picture, such as "Galley: faint ring". This goes by the classes that draw it.
+pub fn marks(tab: BrowserTab) -> List<Text> {
+  kinds = [
+    ("faint cross", ".chalk-cross.faint"), ("faint ring", ".chalk-ring.faint"),
+    ("cross", ".chalk-cross:not(.faint)"), ("ring", ".chalk-ring:not(.faint)"),
+  ]
+  kinds.flat_map(((kind, selector)) => rooms_with(tab, selector).map(room => "{room}: {kind}"))
+}
+
+pub fn marks_at(tab: BrowserTab, tick: Tick) -> List<Text> {
+  wind_to(tab, tick)
+  marks(tab)
 }
 
 // This doesn't call `is_empty`, since the picture does.

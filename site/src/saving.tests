@@ -1,13 +1,10 @@
 // On voyage 77 he's in the cargo hold at 16:50, and hides in the promenade at night.
 import test_tabs { BrowserTab, css, open_blank_tab, open_tab, role, wait }
 import ./driving {
-  choose, clock_text, inspect, keys, open_locker, open_voyage, stars, the_nine, wind_to,
+  choose, clock_text, inspect, keys, open_locker, open_voyage, stars, teatime, the_nine, wind_to,
 }
-import ./rules/clock { Tick, tick_at }
 
 with test_tabs
-
-const teatime: Tick = tick_at(16, minute: 50)
 
 fn open_at_teatime() -> BrowserTab {
   tab = open_voyage(77)

@@ -64,6 +64,10 @@
 .contents b { font-weight: normal; white-space: nowrap }
 .contents small { color: #77654c }
 .moment { padding-top: 0.2rem; border-top: 1px solid var(--ink) }
+.chalk-box { display: flex; align-items: center; gap: 0.5rem }
+.chalk-box > span { flex: 1 }
+.chalk-box small { color: #77654c; white-space: nowrap }
+.chalk-box [aria-pressed="true"] { background: var(--night); color: white }
 .prompt { display: grid; justify-items: center; gap: 0.4rem; margin: auto; color: #77654c; text-align: center }
 .prompt svg { width: 2rem; height: 2rem }
 .miss { padding: 0.25rem 0.5rem; border-radius: var(--radius); background: #fbdccf; color: #8d2a17; line-height: 1.25 }

@@ -27,6 +27,11 @@
 
 @keyframes stamp { from { scale: 3; opacity: 0 } }
 
+.chalk { fill: none; stroke: white; stroke-width: 6; stroke-linecap: round }
+.chalk-ring { stroke: #9dfbb4 }
+.chalk-edge { stroke: #1d1720; stroke-width: 11 }
+.chalk.faint { opacity: 0.42 }
+
 .candle { fill: #f3e3b5 }
 .wisp { fill: none; stroke: #dfe0ec; stroke-width: 5; stroke-linecap: round }
 

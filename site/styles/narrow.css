@@ -23,7 +23,7 @@
 
   .desk { grid-template: none / minmax(0, 1fr) }
   .desk > section + section { border-top: 1px solid #ddceab; border-left: 0 }
-  .desk > .compartment { order: -1; height: 12.5rem }
+  .desk > .compartment { order: -1; height: 15rem }
   .desk > .secret-day { height: 16rem }
   .desk > .diagram { grid-area: auto; order: 1; padding-inline: 0.2rem }
   .diagram svg { font-size: 15px }

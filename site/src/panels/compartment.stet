@@ -6,7 +6,7 @@ import ../rules/ship { Room }
 import ../state/day
 import ../state/game
 import ./lore { locker_contents }
-import ./wording { activity_text, place_text, signed }
+import ./wording { activity_text, hours_text, place_text, signed }
 
 pub view Compartment() {
   <section class="compartment" aria-label="Compartment">
@@ -15,6 +15,7 @@ pub view Compartment() {
         <h2>{room.label}</h2>
         <span class="muted">"Frame {room.frame}, {place_text(room.arm())}"</span>
       </header>
+      <ChalkBox room={room}/>
       if game.search.misses.last_where(miss => miss.room == room) is some(miss) {
         <p class="miss" role="alert">{miss_text(miss)}</p>
       }
@@ -67,6 +68,31 @@ view Contents(room: Room) {
     <span>"{@load.kilograms} kg × {signed(room.arm())} m"</span>
     <b>"{signed(@load.moment())} kg·m"</b>
   </p>
+}
+
+// This is well away from "Open the locker", so that a slip of the thumb doesn't cost a key.
+view ChalkBox(room: Room) {
+  live sign = game.search.chalk.sign_in(game.spell, room)
+
+  <div class="chalk-box" role="group" aria-label="Chalk">
+    <span>"Chalk " <small>{hours_text(game.spell)}</small></span>
+    <button
+      class="small"
+      aria-label="Cross: not here"
+      aria-pressed={@sign is some(:cross)}
+      on.click={game.chalk(room, :cross)}
+    >
+      <Icon name={icons.x}/>"Not here"
+    </button>
+    <button
+      class="small"
+      aria-label="Ring: here"
+      aria-pressed={@sign is some(:ring)}
+      on.click={game.chalk(room, :ring)}
+    >
+      <Icon name={icons.circle}/>"Here"
+    </button>
+  </div>
 }
 
 view Actions(room: Room) {

@@ -8,7 +8,7 @@ import ../state/game
 pub const cat_hint =
   "Once you know his frame, she marks the rooms that he could be in. It costs a star."
 
-pub type Shortcut = play | earlier | later | next_move | inspect
+pub type Shortcut = play | earlier | later | next_move | inspect | cross | ring
 
 pub const commands = [
   Command { id: Shortcut.play, label: "Play or pause", keys: "p" },
@@ -16,6 +16,8 @@ pub const commands = [
   Command { id: Shortcut.later, label: "Five minutes later", keys: "." },
   Command { id: Shortcut.next_move, label: "His next move", keys: "n" },
   Command { id: Shortcut.inspect, label: "Inspect the chosen room", keys: "i" },
+  Command { id: Shortcut.cross, label: "Chalk a cross in it: not here", keys: "x" },
+  Command { id: Shortcut.ring, label: "Chalk a ring in it: here", keys: "o" },
 ]
 
 pub fn run(shortcut: Shortcut) {
@@ -25,6 +27,8 @@ pub fn run(shortcut: Shortcut) {
     :later => day.step(1)
     :next_move => game.skip_to_shift()
     :inspect => if game.selected is some(room) { game.inspect(room) }
+    :cross => if game.selected is some(room) { game.chalk(room, :cross) }
+    :ring => if game.selected is some(room) { game.chalk(room, :ring) }
   }
 }
 

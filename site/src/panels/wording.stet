@@ -1,7 +1,8 @@
 // How figures are put into words.
-import ../rules/clock { Tick }
+import ../rules/clock { Tick, time_text }
 import ../rules/routine { Routine }
 import ../rules/ship { Frame }
+import ../rules/spells { Spell }
 
 pub fn signed(number: Int) -> Text {
   sign = if number > 0 { "+" } else if number < 0 { "−" } else { "" }
@@ -28,6 +29,11 @@ pub fn frames_text(frames: [Frame]) -> Text {
   }
 }
 
+pub fn hours_text(spell: Spell) -> Text {
+  if spell.first == spell.last { return time_text(spell.first) }
+  "{time_text(spell.first)} to {time_text(spell.last)}"
+}
+
 pub fn activity_text(routine: Routine, tick: Tick) -> Text {
   match routine.activity_at(tick) {
     some(:asleep) => "asleep"
@@ -44,3 +50,6 @@ expect [tilt_text(-105), tilt_text(0), tilt_text(7)]
   == ["1.05° tail down", "level", "0.07° nose down"]
 
 expect frames_text([4]) == "frame 4" and frames_text([4, 5, 6]) == "frames 4 to 6"
+
+expect [hours_text(Spell { first: 0, last: 0 }), hours_text(Spell { first: 287, last: 1 })]
+  == ["06:00", "05:55 to 06:05"]

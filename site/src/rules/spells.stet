@@ -56,6 +56,11 @@ pub fn spell_at(shifts: [Tick], tick: Tick) -> Spell {
   }
 }
 
+// The spell before, but only in the first five minutes of a new one.
+pub fn just_ended(shifts: [Tick], tick: Tick) -> Spell? {
+  if shifts.has(previous(tick)) { spell_at(shifts, previous(tick)) } else { none }
+}
+
 // These begin with the one through six in the morning.
 pub fn rests_between(shifts: [Tick]) -> List<Spell> {
   shifts.map(shift => spell_at(shifts, shift)).filter(spell => spell.is_rest())

@@ -5,6 +5,7 @@ import ../rules/ship { Room }
 import ../state/camera
 import ../state/day
 import ../state/game
+import ./chalk_marks { ChalkMarks }
 import ./crowd { Crowd }
 import ./culprit { Culprit }
 import ./decks { Interior, Structure }
@@ -31,6 +32,7 @@ pub view Stage() {
           <Structure/>
           <Crowd/>
           <Smoke/>
+          <ChalkMarks/>
           <Clues/>
           if game.revealed is some(voyage) {
             <Culprit stowaway={voyage.stowaway}/>

@@ -3,12 +3,13 @@ import router
 import storage
 import tab
 import ../rules/balance { known_loads, take_reading }
+import ../rules/chalk { Sign }
 import ../rules/deduction
 import ../rules/disclosure { KnownStores }
 import ../rules/resuming { resume, saved_text }
 import ../rules/search { Move, Opening, Search }
 import ../rules/ship { Room }
-import ../rules/spells { shifts_of }
+import ../rules/spells { just_ended, shifts_of, spell_at }
 import ../rules/voyage { Voyage, VoyageNumber, voyage_count }
 import ./day
 import ./replay
@@ -34,6 +35,8 @@ pub live reading = take_reading(@voyage, @search.inspected, day.tick)
 pub live frames = @reading.frames()
 pub live is_sharp = deduction.is_sharp(@voyage, @search.inspected)
 pub live shifts = shifts_of(@voyage)
+pub live spell = spell_at(@shifts, day.tick)
+pub live spell_just_ended = just_ended(@shifts, day.tick)
 
 // The rooms that the cat marks. She only comes out once she's been asked.
 live suspects_by_tick = deduction.suspects_by_tick(@voyage)
@@ -57,6 +60,15 @@ pub fn ask_cat() { play(:ask_cat) }
 pub fn open_locker(room: Room) {
   day.stop()
   play(:open(Opening { room, tick: day.tick }))
+}
+
+pub fn chalk(room: Room, sign: Sign) {
+  // The keys still work after the search, and mustn't stop the replay.
+  if @search.is_over() { return }
+
+  // Whether it makes a mark or rubs one out goes by what the player can see.
+  day.stop()
+  play(:chalk(day.tick, room, @search.chalk.sign_after(@spell, room, sign)))
 }
 
 fn play(move: Move) {
