@@ -39,7 +39,7 @@ test "the replay doesn't play behind the manifest" {
 }
 
 // Every way to use the clock, and every sheet.
-type Use = button(Str) | key(Str) | winding | holding_the_slider | glance_at(Str)
+type Use = button(Str) | key(Str) | winding | holding_the_slider | glance_at(Str) | choosing_a_rest
 
 const all_uses: List<Use> = [
   :button("Five minutes earlier"), :button("Play"), :button("Five minutes later"),
@@ -47,6 +47,7 @@ const all_uses: List<Use> = [
   :key(","), :key("p"), :key("."), :key("n"),
   :winding, :holding_the_slider,
   :button("Manifest"), :button("How to play"), :glance_at("Manifest"), :glance_at("How to play"),
+  :button("Notebook"), :glance_at("Notebook"), :choosing_a_rest,
 ]
 
 fn carry_out(tab: BrowserTab, use: Use) {
@@ -58,6 +59,10 @@ fn carry_out(tab: BrowserTab, use: Use) {
     :glance_at(sheet) => {
       tab.click(sheet)
       tab.click("Close")
+    }
+    :choosing_a_rest => {
+      tab.click("Notebook")
+      tab.click("14:50 to 16:00")
     }
   }
 }

@@ -1,12 +1,12 @@
-/* The manifest and the help, which open over the page. */
+/* The notebook, the manifest and the help, which open over the page. */
 
 dialog { background: #fffaf0; color: var(--ink) }
 dialog h2 { font-family: var(--font-heading) }
 dialog.paper { width: min(52rem, 100vw - 1rem); max-width: none }
-dialog.help { width: min(40rem, 100vw - 1rem) }
+dialog.help, dialog.notebook { width: min(40rem, 100vw - 1rem) }
 .paper > header { display: flex; align-items: center; justify-content: space-between; gap: 1rem }
 .paper h2 { margin: 0; font-size: 1.5rem }
-.manifest { --background: #fffaf0; --card: #fffaf0 }
+.manifest, .notebook { --background: #fffaf0; --card: #fffaf0 }
 .manifest td { height: auto; padding-block: 0.25rem; white-space: nowrap }
 .manifest td button { white-space: inherit }
 .help li + li { margin-top: 0.5rem }

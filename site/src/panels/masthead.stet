@@ -6,9 +6,10 @@ import ../state/game
 import ../state/replay
 import ./help { Help }
 import ./manifest_sheet { ManifestSheet }
+import ./notebook_sheet { NotebookSheet }
 import ./secret_day { Caption }
 
-type Sheet = manifest | help
+type Sheet = notebook | manifest | help
 
 pub view Masthead() {
   var open_sheet: Sheet? = none
@@ -36,6 +37,16 @@ pub view Masthead() {
     <nav>
       <button
         class="ghost"
+        aria-label="Notebook"
+        on.click={
+          day.stop()
+          open(:notebook)
+        }
+      >
+        <Icon name={icons.notebook_pen}/><span class="wide-only">"Notebook"</span>
+      </button>
+      <button
+        class="ghost"
         aria-label="Manifest"
         on.click={
           day.stop()
@@ -53,6 +64,7 @@ pub view Masthead() {
     </nav>
   </header>
   match @open_sheet {
+    some(:notebook) => <NotebookSheet on.close={@open_sheet = none}/>
     some(:manifest) => <ManifestSheet on.close={@open_sheet = none}/>
     some(:help) => <Help on.close={@open_sheet = none}/>
     none => {}

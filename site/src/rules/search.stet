@@ -4,7 +4,7 @@ import ./chalk { Chalk, Sign }
 import ./clock { Tick }
 import ./deduction { is_sharp, stays_sharp }
 import ./ship { Room }
-import ./spells { shifts_of, spell_at }
+import ./spells { Spell, shifts_of, spell_at }
 import ./voyage { Voyage }
 
 pub const key_count = 3
@@ -153,6 +153,20 @@ pub fn Search.make(edit self, voyage: Voyage, move: Move) {
   }
 
   proof stays_sharp(voyage, old @inspected, @inspected)
+}
+
+pub type Verdict = right | wrong | blank
+
+// Whether the player had his room for this rest. Catching him during it outranks any chalk.
+pub fn Search.verdict_on(self, voyage: Voyage, rest: Spell) -> Verdict {
+  spec is_caught_then = @capture is some(capture) and rest.includes(capture.tick)
+  spec his_room = voyage.stowaway.room_at(rest.first)
+  claim (result == :right) == (is_caught_then or @chalk.sign_in(rest, his_room) is some(:ring))
+  claim (result == :blank) == (not is_caught_then and @chalk.ring_in(rest) is none)
+
+  if @capture is some(capture) and rest.includes(capture.tick) { return :right }
+  ringed = @chalk.ring_in(rest) else return :blank
+  if ringed == voyage.stowaway.room_at(rest.first) { :right } else { :wrong }
 }
 
 pub type Medal = within_par | first_key | unaided

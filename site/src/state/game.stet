@@ -6,6 +6,7 @@ import ../rules/balance { known_loads, take_reading }
 import ../rules/chalk { Sign }
 import ../rules/deduction
 import ../rules/disclosure { KnownStores }
+import ../rules/notebook
 import ../rules/resuming { resume, saved_text }
 import ../rules/search { Move, Opening, Search }
 import ../rules/ship { Room }
@@ -37,6 +38,7 @@ pub live is_sharp = deduction.is_sharp(@voyage, @search.inspected)
 pub live shifts = shifts_of(@voyage)
 pub live spell = spell_at(@shifts, day.tick)
 pub live spell_just_ended = just_ended(@shifts, day.tick)
+pub live notes = notebook.notes(@voyage, @search)
 
 // The rooms that the cat marks. She only comes out once she's been asked.
 live suspects_by_tick = deduction.suspects_by_tick(@voyage)
