@@ -25,7 +25,7 @@ view Page() {
     <div class="desk">
       <Diagram/>
       if game.revealed is some(voyage) {
-        <Outcome/>
+        <Outcome voyage={voyage}/>
         <SecretDay voyage={voyage}/>
       } else {
         <Reckoning/>

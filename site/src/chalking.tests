@@ -159,8 +159,9 @@ test "a search from before there was chalk opens as it was left, and can be chal
   expect tab.is_visible("1 inspected, par 9")
 }
 
-test "a win from before there was chalk keeps its three stars" {
+test "a win from before there was chalk keeps its three stars, and hasn't the fourth" {
   tab = open_saved(old_win)
   expect stars(tab)
     == ["Earned: Within 9 inspections", "Earned: With the first key", "Earned: Without the cat"]
+  expect tab.texts(css(".medals li:not(.earned)")) == ["Missed: His whole day"]
 }

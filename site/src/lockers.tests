@@ -8,7 +8,7 @@ import ./rules/voyage { Voyage }
 
 with test_tabs
 
-test "the right locker, after par inspections, earns every star" {
+test "the right locker, after par inspections, earns every star that needs no chalk" {
   set_time_limit(120s)
   tab = open_voyage(1)
   inspect(tab, worst_rooms)

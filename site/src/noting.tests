@@ -1,7 +1,9 @@
 // On voyage 77 he rests in the observatory, the lookout, the galley, the cargo hold and the
 // promenade.
 import test_tabs { BrowserTab, css, open_tab, role, wait }
-import ./driving { clock_text, cross, open_locker, open_voyage, ring, teatime, wind_to }
+import ./driving {
+  clock_text, cross, inspect, open_locker, open_voyage, ring, stars, teatime, the_nine, wind_to,
+}
 import ./rules/clock { tick_at }
 
 with test_tabs
@@ -26,6 +28,14 @@ fn with_three_rings(afternoon: Str = "Galley") -> BrowserTab {
   wind_to(tab, teatime)
   tab
 }
+
+const old_stars: List<Text> = [
+  "Earned: Within 9 inspections",
+  "Earned: With the first key",
+  "Earned: Without the cat",
+]
+
+const all_stars: List<Text> = old_stars + ["Earned: His whole day"]
 
 test "the notebook lists the five rests, and names no room until one is ringed" {
   set_time_limit(120s)
@@ -70,6 +80,7 @@ test "after a catch it names his rooms, and the rest of the catch is right whate
   ring(tab, "Palm court", tick_at(6))
   ring(tab, "Rose cabin", teatime)
   open_locker(tab, "Cargo hold")
+  expect stars(tab) == all_stars
   expect read_notebook(tab, [2, 3, 4]) == [
     ["Palm court", "Lookout", "Galley", "Rose cabin", "Promenade"],
     ["Observatory", "Lookout", "Galley", "Cargo hold", "Promenade"],
@@ -77,19 +88,71 @@ test "after a catch it names his rooms, and the rest of the catch is right whate
   ]
 }
 
-test "a wrong ring is shown beside his room" {
+test "a wrong ring costs the fourth star, and is shown beside his room" {
   set_time_limit(120s)
   tab = with_three_rings(afternoon: "Workshop")
   open_locker(tab, "Cargo hold")
+  expect stars(tab) == old_stars
   expect read_notebook(tab, [2, 3, 4]).map(column => column[2]) == ["Workshop", "Galley", "Wrong"]
 }
 
-test "a lost search has its answers too" {
+test "a lost search has its answers too, but no star" {
   set_time_limit(120s)
   tab = with_three_rings()
   ring(tab, "Cargo hold", teatime)
   for room in ["Library", "Galley"] { open_locker(tab, room) }
   expect verdicts(tab) == []
   open_locker(tab, "Workshop")
-  expect verdicts(tab) == ["Blank", "Right", "Right", "Right", "Right"]
+  expect stars(tab) == [] and verdicts(tab) == ["Blank", "Right", "Right", "Right", "Right"]
+}
+
+test "three rings and a catch in the fourth rest win four stars, which last through a reload" {
+  set_time_limit(120s)
+  tab = with_three_rings()
+  open_locker(tab, "Cargo hold")
+  expect stars(tab) == all_stars
+  tab.reload()
+  expect stars(tab) == all_stars and verdicts(tab) == ["Blank", "Right", "Right", "Right", "Right"]
+}
+
+test "a catch on his way, or in the rest through six, leaves all four rests to be ringed" {
+  set_time_limit(120s)
+  (room, tick, dawn) =
+    each(("Workshop", tick_at(16, minute: 40), "Blank"), ("Observatory", tick_at(6), "Right"))
+  is_ringed = each(false, true)
+  tab = with_three_rings()
+  if is_ringed { ring(tab, "Cargo hold", teatime) }
+  wind_to(tab, tick)
+  open_locker(tab, room)
+  expect stars(tab) == if is_ringed { all_stars } else { old_stars }
+  expect verdicts(tab)
+    == [dawn, "Right", "Right", if is_ringed { "Right" } else { "Blank" }, "Right"]
+}
+
+test "a wrong key costs only its own star" {
+  set_time_limit(120s)
+  tab = with_three_rings()
+  for room in ["Library", "Cargo hold"] { open_locker(tab, room) }
+  expect stars(tab) == all_stars.filter(star => star != "Earned: With the first key")
+}
+
+test "the cat costs two stars, as her hint says" {
+  set_time_limit(120s)
+  tab = with_three_rings()
+
+  // The promenade is next again, and a double click on it would zoom in.
+  wait(1s)
+  inspect(tab, the_nine)
+  expect (tab.attribute("Ask the cat", "title") else "").contains("She costs two stars")
+  tab.click("Ask the cat")
+  open_locker(tab, "Cargo hold")
+  expect stars(tab) == ["Earned: Within 9 inspections", "Earned: With the first key"]
+}
+
+test "the notebook explains the fourth star" {
+  tab = open_voyage(77)
+  tab.click("Notebook")
+  for words in ["His whole day", "so it doesn't count", "before you open his locker"] {
+    expect tab.has_text(role(:dialog), words)
+  }
 }

@@ -61,5 +61,12 @@ pub view NotebookSheet(on.close) {
         }
       }
     </data_table.Table>
+    <p>
+      <b>"The fourth star, “His whole day”, "</b>
+      "is for catching him without the cat, with the right room ringed in each of the last four rests. "
+      "The one through 06:00 can't always be worked out, so it doesn't count. "
+      "The rest that you catch him in is right, whatever is chalked in it."
+    </p>
+    <p><b>"Ring your rooms before you open his locker, "</b>"since the chalk can't be changed after that."</p>
   </dialog.Dialog>
 }

@@ -2,11 +2,12 @@
 import icons { Icon }
 import ../rules/clock { time_text }
 import ../rules/search { Medal }
+import ../rules/voyage { Voyage }
 import ../state/game
 import ../state/replay
 import ./lore { motive, stowaway_name }
 
-pub view Outcome() {
+pub view Outcome(voyage: Voyage) {
   live name = stowaway_name(game.number)
 
   <section class="outcome" aria-label="Outcome">
@@ -21,7 +22,7 @@ pub view Outcome() {
     }
     <ul class="medals">
       for medal in Medal.all {
-        is_earned = game.search.has_earned(medal, game.par)
+        is_earned = game.search.has_earned(medal, voyage, game.par)
         <li class.earned={is_earned}>
           <Icon name={icons.star}/>
           <span class="sr-only">
@@ -51,5 +52,6 @@ fn medal_text(medal: Medal) -> Text {
     :within_par => "Within {game.par} inspections"
     :first_key => "With the first key"
     :unaided => "Without the cat"
+    :whole_day => "His whole day"
   }
 }

@@ -1,4 +1,6 @@
 import ./clock { all_ticks, next, tick_at, wrap }
+import ./notebook { notes }
+import ./search { Medal, Opening, Search }
 import ./voyage { voyage_count }
 
 // The rooms, with the greatest doubt first.
@@ -79,4 +81,25 @@ test "par inspections leave one frame however ties are broken, and one fewer may
   }
 
   expect (too_low, too_high) == ([], [])
+}
+
+test "on every voyage, a player who rings only what has been worked out wins all four stars" {
+  set_time_limit(600s)
+  for number in 1..=voyage_count {
+    voyage = Voyage(number)
+    (allowed, suspects) = (par(voyage), suspects_by_tick(voyage))
+    var search = Search()
+    for room in worst_first(voyage)[..allowed] { search.inspect(room) }
+
+    // That gives his frame all day, which with the lamps is all that the suspects come from.
+    expect is_sharp(voyage, search.inspected)
+    starts = notes(voyage, search)[1..].map(note => note.rest.first)
+    for start in starts {
+      expect suspects[start].size == 1
+      search.mark(voyage, start, suspects[start][0], :ring)
+    }
+
+    search.open_locker(voyage, Opening { room: suspects[starts[0]][0], tick: starts[0] })
+    expect Medal.all.all(medal => search.has_earned(medal, voyage, allowed))
+  }
 }

@@ -4,7 +4,7 @@ import ./chalk { Chalk, Sign }
 import ./clock { Tick }
 import ./deduction { is_sharp, stays_sharp }
 import ./ship { Room }
-import ./spells { Spell, shifts_of, spell_at }
+import ./spells { Spell, rests_between, shifts_of, spell_at }
 import ./voyage { Voyage }
 
 pub const key_count = 3
@@ -169,12 +169,19 @@ pub fn Search.verdict_on(self, voyage: Voyage, rest: Spell) -> Verdict {
   if ringed == voyage.stowaway.room_at(rest.first) { :right } else { :wrong }
 }
 
-pub type Medal = within_par | first_key | unaided
+pub type Medal = within_par | first_key | unaided | whole_day
 
-pub fn Search.has_earned(self, medal: Medal, par: Int) -> Bool {
+pub fn Search.has_earned(self, medal: Medal, voyage: Voyage, par: Int) -> Bool {
   @capture is not none and match medal {
     :within_par => @inspected.size <= par
     :first_key => @misses.is_empty()
     :unaided => not @has_had_help
+    :whole_day => not @has_had_help and @has_his_rests_right(voyage)
   }
+}
+
+// The rest through six in the morning can't always be worked out, so it doesn't count.
+fn Search.has_his_rests_right(self, voyage: Voyage) -> Bool {
+  rests = rests_between(shifts_of(voyage))
+  rests.all(rest => rest.includes(0) or @verdict_on(voyage, rest) == :right)
 }
