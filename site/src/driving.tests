@@ -76,6 +76,12 @@ pub fn ring(tab: BrowserTab, room: Str, tick: Tick) {
   tab.click("Ring: here")
 }
 
+// Saves a search of voyage 77 with a cross in every room, in the spells that begin at these ticks.
+pub fn cross_every_room(tab: BrowserTab, firsts: [Tick]) {
+  crosses = Room.all.flat_map(room => firsts.map(first => "[{first},\"{room.name}\"]"))
+  tab.store(:local, "search/77", `{"chalk":{"crosses":[` + crosses.join(",") + "]}}")
+}
+
 // The chalk in the picture, such as "Galley: faint ring". This goes by the classes that draw it.
 pub fn marks(tab: BrowserTab) -> List<Text> {
   kinds = [

@@ -3,7 +3,8 @@
 import json { Json }
 import test_tabs { BrowserTab, css, wait }
 import ./driving {
-  choose, clock_tick, inspect, open_voyage, rooms_without_people, the_nine, wind_to,
+  choose, clock_tick, cross_every_room, inspect, open_voyage, ring, rooms_without_people, the_nine,
+  wind_to,
 }
 import ./rules/blueprint { partition_between }
 import ./rules/clock { all_ticks, tick_at, time_text }
@@ -104,4 +105,34 @@ pub fn outlines() -> Text {
   }
 
   json.encode(photos)
+}
+
+// These are all at 14:50: with no chalk, a cross in every room, a faint cross in every room, a ring
+// in a dark room, and a ring in a lit one.
+pub fn chalk() -> Text {
+  (tab, tick) = (open_window(), tick_at(14, minute: 50))
+  wind_to(tab, tick)
+  var photos: List<Photo> = [photograph(tab, "no-chalk")]
+  for first in [tick, tick_at(14, minute: 35)] {
+    cross_every_room(tab, [first])
+    photos.push(photograph(tab, "crosses-{first}"))
+  }
+
+  cross_every_room(tab, [])
+  for room in [Room.galley, :washroom] {
+    ring(tab, room.label, tick)
+    photos.push(photograph(tab, "ring-{room.name}"))
+  }
+
+  json.encode(photos)
+}
+
+// The music room and the sail loft are lit in the first, smoky in the next, and just dark in the
+// last.
+pub fn smoke() -> Text {
+  tab = open_window()
+  json.encode([40, 45, 50].map(minute => {
+    wind_to(tab, tick_at(14, minute: minute))
+    photograph(tab, "smoke-{minute}")
+  }))
 }

@@ -12,7 +12,7 @@
   .masthead { flex-wrap: wrap; gap: 0 0.5rem; padding-inline: 0.7rem }
   .masthead h1 { flex: 1; font-size: 1.15rem }
   .masthead nav button { padding-inline: 0.5rem }
-  .score { flex-basis: 100%; justify-content: space-between; order: 1 }
+  .score { flex-basis: 100%; justify-content: space-between; gap: 0.5rem; order: 1 }
   .advice { font-size: 0.9rem; line-height: 1.3 }
   .game { grid-template-rows: auto auto clamp(15rem, 34dvh, 24rem) auto auto }
 
@@ -23,11 +23,16 @@
 
   .desk { grid-template: none / minmax(0, 1fr) }
   .desk > section + section { border-top: 1px solid #ddceab; border-left: 0 }
-  .desk > .compartment { order: -1; height: 15rem }
+  .desk > .compartment { order: -1; min-height: 15.5rem }
+  /* A long list scrolls, so the card grows only if the news of a locker needs it to. */
+  .contents { contain: size }
   .desk > .secret-day { height: 16rem }
   .desk > .diagram { grid-area: auto; order: 1; padding-inline: 0.2rem }
   .diagram svg { font-size: 15px }
   .station { font-size: 18px }
   .station .note { display: none }
   .diagram .note { font-size: 13px }
+
+  dialog.notebook { padding-inline: 0.75rem }
+  .notebook :is(th, td, td button) { font-size: 0.875rem }
 }

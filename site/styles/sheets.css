@@ -9,4 +9,5 @@ dialog.help, dialog.notebook { width: min(40rem, 100vw - 1rem) }
 .manifest, .notebook { --background: #fffaf0; --card: #fffaf0 }
 .manifest td { height: auto; padding-block: 0.25rem; white-space: nowrap }
 .manifest td button { white-space: inherit }
+.notebook :is(th, td) { padding-inline: 0 0.5rem; white-space: normal }
 .help li + li { margin-top: 0.5rem }

@@ -67,6 +67,9 @@ pub view NotebookSheet(on.close) {
       "The one through 06:00 can't always be worked out, so it doesn't count. "
       "The rest that you catch him in is right, whatever is chalked in it."
     </p>
-    <p><b>"Ring your rooms before you open his locker, "</b>"since the chalk can't be changed after that."</p>
+    <p>
+      <b>"Ring your rooms before you open his locker, "</b>
+      "since the chalk can't be changed after that."
+    </p>
   </dialog.Dialog>
 }

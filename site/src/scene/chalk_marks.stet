@@ -16,8 +16,14 @@ table path_of(sign: Sign) -> Str {
 pub view ChalkMarks() {
   for room in Room.all {
     current = game.search.chalk.sign_in(game.spell, room)
-    if game.spell_just_ended is some(ended) and game.search.chalk.sign_in(ended, room) is some(sign) {
-      <Mark room={room} sign={sign} y={if current is none { usual_y } else { lower_y }} is_faint={true}/>
+    if game.spell_just_ended is some(ended)
+        and game.search.chalk.sign_in(ended, room) is some(sign) {
+      <Mark
+        room={room}
+        sign={sign}
+        y={if current is none { usual_y } else { lower_y }}
+        is_faint={true}
+      />
     }
     if current is some(sign) { <Mark room={room} sign={sign} y={usual_y}/> }
   }

@@ -1,0 +1,80 @@
+// The chalk, the notebook and the fourth star have to fit in among what was there.
+import test_tabs { BoundingBox, BrowserTab, css, open_blank_tab, wait }
+import ./driving { cross_every_room, inspect, open_locker, open_voyage, ring, teatime, the_nine }
+import ./rules/clock { tick_at }
+
+with test_tabs
+
+fn ship_size(tab: BrowserTab) -> (F64, F64) {
+  picture = tab.bounding_box(css(".picture"))
+  (picture.width, picture.height)
+}
+
+test "at 1440×900 the ship is as wide as the window, with chalk or without" {
+  set_time_limit(120s)
+  tab = open_voyage(77)
+  tab.resize(1440, 900)
+  expect ship_size(tab) == (1440.0, 480.0)
+  inspect(tab, the_nine)
+  ring(tab, "Cargo hold", teatime)
+  expect ship_size(tab) == (1440.0, 480.0)
+  tab.click("Open the locker")
+  tab.reload()
+  expect ship_size(tab) == (1440.0, 480.0)
+}
+
+fn bottom(box: BoundingBox) -> F64 { box.y + box.height }
+
+fn expect_footer_inside(tab: BrowserTab, panel: Str) {
+  expect bottom(tab.bounding_box(css("{panel} footer"))) <= bottom(tab.bounding_box(css(panel)))
+}
+
+test "the card, the four stars and the notebook fit a phone, a tablet and a laptop" {
+  set_time_limit(180s)
+  (width, height) = each((320, 568), (360, 740), (900, 1000), (1180, 740), (1280, 720))
+  tab = open_blank_tab()
+  if width < 1200 { tab.add_touch_screen() }
+  tab.visit("/?voyage=77")
+  tab.resize(width, height)
+  tab.set_frame_rate(4)
+
+  // These have the longest word in a name, and the longest news of a locker.
+  ring(tab, "Observatory", tick_at(6))
+  open_locker(tab, "Galley")
+  expect_footer_inside(tab, ".compartment")
+  expect not tab.overflows_horizontally(css("html, .masthead, .chalk-box"))
+
+  open_locker(tab, "Observatory")
+  expect_footer_inside(tab, ".outcome")
+  tab.click("Notebook")
+  expect not tab.overflows_horizontally(css(".notebook :is(th, td, button, :has(table))"))
+}
+
+// A box leaves out the width of a shape's line, which for a mark is 7 pixels at this size.
+fn with_its_line(mark: BoundingBox) -> BoundingBox {
+  BoundingBox {
+    x: mark.x - 3.5,
+    y: mark.y - 3.5,
+    width: mark.width + 7.0,
+    height: mark.height + 7.0,
+  }
+}
+
+test "no mark, faint or not, touches a name, a tag, a paw print, a bulkhead, smoke or another mark" {
+  set_time_limit(120s)
+  tab = open_voyage(77)
+  tab.resize(1440, 900)
+  tab.set_frame_rate(2)
+  cross_every_room(tab, [tick_at(14, minute: 35), tick_at(14, minute: 50)])
+  inspect(tab, the_nine)
+  tab.click("Ask the cat")
+  ring(tab, "Galley", tick_at(14, minute: 50))
+  wait(2s)
+
+  marks = tab.bounding_boxes(css(".chalk"))
+  others = tab.bounding_boxes(css(".room-name, .tag, .seal, .paw, .bulkhead, .smoke"))
+  expect marks.size == 64 and tab.count(css(".paw")) > 0 and tab.count(css(".smoke")) > 0
+  for i, mark in marks {
+    expect (others + marks[..i]).filter(other => other.overlaps(with_its_line(mark))) == []
+  }
+}
