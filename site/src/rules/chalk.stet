@@ -37,27 +37,28 @@ pub fn Chalk.sign_after(self, spell: Spell, room: Room, made: Sign) -> Sign? {
   if @sign_in(spell, room) is some(sign) and sign == made { none } else { made }
 }
 
-// Leaves the room with this sign, or with none.
-pub fn Chalk.put(edit self, spell: Spell, room: Room, sign: Sign?) {
-  claim @sign_in(spell, room) == sign
-
-  // The spell's other rooms keep their marks, except that a new ring takes the old one away.
-  claim every other: Room {
-    if other != room {
-      @sign_in(spell, other)
-        == if sign is some(:ring) and old @sign_in(spell, other) is some(:ring) {
+// Whether this is the chalk of `before`, but with one room given a sign, or none, in one spell.
+pub spec fn Chalk.follows(self, before: Chalk, spell: Spell, room: Room, sign: Sign?) -> Bool {
+  every any_spell: Spell {
+    every any_room: Room {
+      earlier = before.sign_in(any_spell, any_room)
+      @sign_in(any_spell, any_room)
+        == if any_spell.first != spell.first {
+          earlier
+        } else if any_room == room {
+          sign
+        } else if sign is some(:ring) and earlier is some(:ring) {
+          // A new ring takes the old one away.
           none
         } else {
-          old @sign_in(spell, other)
+          earlier
         }
     }
   }
+}
 
-  claim every other: Spell {
-    every any_room: Room {
-      other.first == spell.first or @sign_in(other, any_room) == old @sign_in(other, any_room)
-    }
-  }
+pub fn Chalk.put(edit self, spell: Spell, room: Room, sign: Sign?) {
+  claim @follows(old self, spell, room, sign)
 
   if @sign_in(spell, room) is some(:ring) { _ = @rings.swap_remove(spell.first) }
   _ = @crosses.swap_remove((spell.first, room))

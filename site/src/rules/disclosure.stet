@@ -3,9 +3,11 @@
 import ./balance { known_loads, take_reading }
 import ./clock { Tick, all_ticks, ticks_per_day }
 import ./manifest { Kilograms }
+import ./notebook { notes }
 import ./search { Search }
 import ./ship { Room }
-import ./spells { shifts_after }
+import ./smoke { has_smoke }
+import ./spells { shifts_after, shifts_of }
 import ./voyage { Voyage }
 
 pub data KnownStores { booked: Kilograms, margin: Kilograms, actual: Kilograms? }
@@ -55,4 +57,23 @@ pub proof fn figures_hide_his_deck(one: Voyage, other: Voyage, inspected: Set<Ro
   claim take_reading(one, inspected, tick) == take_reading(other, inspected, tick)
   claim known_loads(one, inspected, tick) == known_loads(other, inspected, tick)
   claim shifts_after(one, tick) == shifts_after(other, tick)
+}
+
+// Nor, while the search is on, does it change the smoke, the notebook or the spell that a mark goes
+// in, which is all that `Search.mark` takes from a voyage. So chalk is never a free key.
+pub proof fn chalk_hides_his_deck(
+  one: Voyage,
+  other: Voyage,
+  search: Search,
+  tick: Tick,
+  room: Room,
+) {
+  require identical(one.routines, other.routines) and not search.is_over()
+  require every any_tick in 0..ticks_per_day {
+    one.stowaway.room_at(any_tick).frame == other.stowaway.room_at(any_tick).frame
+  }
+
+  claim shifts_of(one) == shifts_of(other)
+  claim has_smoke(one.routines, room, tick) == has_smoke(other.routines, room, tick)
+  claim notes(one, search) == notes(other, search)
 }

@@ -59,3 +59,15 @@ test "crumbs show only in a locker that he uses, and that has been opened" {
   for room in [Room.laundry, :pantry] { search.open_locker(voyage, Opening { room, tick: 0 }) }
   expect Room.all.filter(room => has_found_crumbs(voyage, search, room)) == [Room.laundry]
 }
+
+test "a ring in his room is saved and noted like a wrong one, until the search ends" {
+  (above, below) =
+    (night_walker(:pigeon_loft, :observatory), night_walker(:music_room, :palm_court))
+  var right = Search(), wrong = Search()
+  right.mark(above, 0, :pigeon_loft, :ring)
+  wrong.mark(below, 0, :pigeon_loft, :ring)
+  expect right == wrong and notes(above, right) == notes(below, wrong)
+
+  for tick in 0..3 { right.open_locker(above, Opening { room: :bridge, tick }) }
+  expect notes(above, right) != notes(below, right)
+}

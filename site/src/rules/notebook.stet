@@ -16,6 +16,10 @@ pub fn notes(voyage: Voyage, search: Search) -> List<Note> {
 fn note_on(voyage: Voyage, search: Search, rest: Spell) -> Note {
   claim result.rest == rest and result.ringed == search.chalk.ring_in(rest)
   claim (result.answer is none) == not search.is_over()
+  claim if result.answer is some(answer) {
+    answer.room == voyage.stowaway.room_at(rest.first)
+      and answer.verdict == search.verdict_on(voyage, rest)
+  }
 
   answer = Answer {
     room: voyage.stowaway.room_at(rest.first),

@@ -33,6 +33,9 @@ pub Opening is Json
 pub fn Search.new() -> Search {
   claim result.inspected.size == 0 and result.misses.is_empty()
   claim result.capture is none and not result.has_had_help
+  claim every spell: Spell {
+    every room: Room { result.chalk.sign_in(spell, room) is none }
+  }
 
   Search {}
 }
@@ -118,7 +121,8 @@ pub fn Search.open_locker(edit self, voyage: Voyage, opening: Opening) {
 // Leaves the room with this sign, or with none, for the spell that the tick is in.
 pub fn Search.mark(edit self, voyage: Voyage, tick: Tick, room: Room, sign: Sign?) {
   spec spell = spell_at(shifts_of(voyage), tick)
-  claim if old @is_over() { identical(self, old self) } else { @chalk.sign_in(spell, room) == sign }
+  claim if old @is_over() { identical(self, old self) }
+  claim if not old @is_over() { @chalk.follows(old @chalk, spell, room, sign) }
 
   // It's free: the keys, the inspections and the cat stay as they were.
   claim identical(self, Search { ..old self, chalk: @chalk })
@@ -172,12 +176,35 @@ pub fn Search.verdict_on(self, voyage: Voyage, rest: Spell) -> Verdict {
 pub type Medal = within_par | first_key | unaided | whole_day
 
 pub fn Search.has_earned(self, medal: Medal, voyage: Voyage, par: Int) -> Bool {
+  claim if medal == :whole_day {
+    result
+      == (@capture is some(capture) and not @has_had_help and every tick: Tick {
+        @is_settled(voyage, spell_at(shifts_of(voyage), tick), capture.tick)
+      })
+  }
+
+  // Chalk, right or wrong, has no say in the other three.
+  claim match medal {
+    :within_par => result == (@capture is not none and @inspected.size <= par)
+    :first_key => result == (@capture is not none and @keys_left() == 3)
+    :unaided => result == (@capture is not none and not @has_had_help)
+    :whole_day => true
+  }
+
   @capture is not none and match medal {
     :within_par => @inspected.size <= par
     :first_key => @misses.is_empty()
     :unaided => not @has_had_help
     :whole_day => not @has_had_help and @has_his_rests_right(voyage)
   }
+}
+
+// Whether this spell is no bar to the fourth star.
+spec fn Search.is_settled(self, voyage: Voyage, spell: Spell, caught_at: Tick) -> Bool {
+  not spell.is_rest()
+    or spell.includes(0)
+    or spell.includes(caught_at)
+    or @chalk.sign_in(spell, voyage.stowaway.room_at(spell.first)) is some(:ring)
 }
 
 // The rest through six in the morning can't always be worked out, so it doesn't count.

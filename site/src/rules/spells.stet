@@ -10,6 +10,7 @@ pub fn shifts_after(voyage: Voyage, tick: Tick) -> Bool {
 
 // The ticks that have a red mark after them, in order.
 pub fn shifts_of(voyage: Voyage) -> List<Tick> {
+  claim result == range_list(0, ticks_per_day).filter(tick => shifts_after(voyage, tick))
   claim every tick: Tick {
     result.has(tick)
       == (voyage.stowaway.room_at(tick).frame != voyage.stowaway.room_at(next(tick)).frame)
@@ -17,6 +18,7 @@ pub fn shifts_of(voyage: Voyage) -> List<Tick> {
 
   var shifts = List<Tick>()
   for tick in 0..ticks_per_day {
+    invariant shifts == range_list(0, tick).filter(other => shifts_after(voyage, other))
     invariant every other: Tick {
       shifts.has(other) == (other < tick and shifts_after(voyage, other))
     }
@@ -56,6 +58,29 @@ pub fn spell_at(shifts: [Tick], tick: Tick) -> Spell {
   }
 }
 
+// Every tick of a spell finds the same spell, so a mark shows all through it.
+pub proof fn spells_never_overlap(shifts: [Tick], tick: Tick, other: Tick) {
+  claim spell_at(shifts, tick).includes(other)
+    == (spell_at(shifts, other) == spell_at(shifts, tick))
+}
+
+pub proof fn he_keeps_to_one_frame(voyage: Voyage, spell: Spell, tick: Tick) {
+  require spell == spell_at(shifts_of(voyage), tick)
+
+  claim voyage.stowaway.room_at(tick).frame == voyage.stowaway.room_at(spell.first).frame
+
+  decreases if tick >= spell.first {
+    tick - spell.first
+  } else {
+    tick + ticks_per_day - spell.first
+  }
+
+  if tick != spell.first {
+    spells_never_overlap(shifts_of(voyage), tick, previous(tick))
+    he_keeps_to_one_frame(voyage, spell, previous(tick))
+  }
+}
+
 // The spell before, but only in the first five minutes of a new one.
 pub fn just_ended(shifts: [Tick], tick: Tick) -> Spell? {
   if shifts.has(previous(tick)) { spell_at(shifts, previous(tick)) } else { none }
@@ -63,5 +88,12 @@ pub fn just_ended(shifts: [Tick], tick: Tick) -> Spell? {
 
 // These begin with the one through six in the morning.
 pub fn rests_between(shifts: [Tick]) -> List<Spell> {
+  claim every rest in result { rest.is_rest() and rest == spell_at(shifts, rest.first) }
+  claim every tick: Tick {
+    if not shifts.is_empty() and spell_at(shifts, tick).is_rest() {
+      result.has(spell_at(shifts, tick))
+    }
+  }
+
   shifts.map(shift => spell_at(shifts, shift)).filter(spell => spell.is_rest())
 }
