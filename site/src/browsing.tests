@@ -60,6 +60,19 @@ test "the help says when the cat will come" {
   expect tab.has_text(role(:dialog), "Once you know his frame")
 }
 
+test "the help explains the smoke, the chalk and its keys, and the fourth star" {
+  tab = open_voyage(1)
+  tab.click("How to play")
+  for words in [
+    "candle smoke",
+    "Chalk a cross in it",
+    "Chalk a ring in it",
+    "For the fourth star",
+  ] {
+    expect tab.has_text(role(:dialog), words)
+  }
+}
+
 test "whatever hovering says, the help says too" {
   tab = open_voyage(1)
   choose(tab, "Galley")
