@@ -75,10 +75,7 @@ pub proof fn he_keeps_to_one_frame(voyage: Voyage, spell: Spell, tick: Tick) {
     tick + ticks_per_day - spell.first
   }
 
-  if tick != spell.first {
-    spells_never_overlap(shifts_of(voyage), tick, previous(tick))
-    he_keeps_to_one_frame(voyage, spell, previous(tick))
-  }
+  if tick != spell.first { he_keeps_to_one_frame(voyage, spell, previous(tick)) }
 }
 
 // The spell before, but only in the first five minutes of a new one.
