@@ -23,6 +23,18 @@ test "at 1440×900 the ship is as wide as the window, with chalk or without" {
   expect ship_size(tab) == (1440.0, 480.0)
 }
 
+test "once his frame is known, the advice puts his rests before his locker, and is still one line" {
+  set_time_limit(120s)
+  tab = open_voyage(77)
+  tab.resize(1440, 900)
+  stage = tab.bounding_box(css(".stage"))
+  expect not tab.has_text(css(".advice"), "notebook")
+
+  inspect(tab, the_nine)
+  advice = "Ring his rests, which the notebook lists, before you open his locker."
+  expect tab.has_text(css(".advice"), advice) and tab.bounding_box(css(".stage")) == stage
+}
+
 fn bottom(box: BoundingBox) -> F64 { box.y + box.height }
 
 fn expect_footer_inside(tab: BrowserTab, panel: Str) {

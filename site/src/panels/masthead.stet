@@ -92,7 +92,7 @@ pub view Advice() {
       "Wind the clock to a time when there's only one, and open that room's locker."
     } else if game.is_sharp {
       <b>"That's his frame, but which deck? "</b>
-      "He moves only through dark, empty rooms. Go to his next move, step the clock, and see which way was clear. Then open his locker."
+      "He moves only through dark rooms, so step the clock through his moves. Ring his rests, which the notebook lists, before you open his locker."
     } else {
       <b>
         "Someone aboard isn't on the manifest, and his {game.reading.stowaway_weight} kg is tilting the ship. "
