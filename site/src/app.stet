@@ -9,7 +9,10 @@ import ./panels/reckoning { Reckoning }
 import ./panels/secret_day { SecretDay }
 import ./panels/timeline { Timeline }
 import ./scene/stage { Stage }
+import ./state/copier { BrowserCopier, Copier }
 import ./state/game
+
+with Copier = BrowserCopier {}
 
 view Page() {
   var listener = shortcuts.Listener()

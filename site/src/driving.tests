@@ -76,6 +76,18 @@ pub fn ring(tab: BrowserTab, room: Str, tick: Tick) {
   tab.click("Ring: here")
 }
 
+// Copies the link from the notebook, and returns it less its site, which is how a tab takes it.
+pub fn copy_link(tab: BrowserTab) -> Text {
+  tab.click("Notebook")
+  tab.click("Copy a link to my search")
+  tab.click("Close")
+  without_site(tab.copied() else panic("nothing was copied"))
+}
+
+pub fn without_site(link: Str) -> Text {
+  link.strip_prefix("https://page.test") else panic("it isn't a whole link to this site")
+}
+
 // Saves a search of voyage 77 with a cross in every room, in the spells that begin at these ticks.
 pub fn cross_every_room(tab: BrowserTab, firsts: [Tick]) {
   crosses = Room.all.flat_map(room => firsts.map(first => "[{first},\"{room.name}\"]"))

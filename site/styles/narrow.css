@@ -34,5 +34,5 @@
   .diagram .note { font-size: 13px }
 
   dialog.notebook { padding-inline: 0.75rem }
-  .notebook :is(th, td, td button) { font-size: 0.875rem }
+  .notebook :is(p, th, td, td button) { font-size: 0.875rem }
 }

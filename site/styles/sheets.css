@@ -10,4 +10,7 @@ dialog.help, dialog.notebook { width: min(40rem, 100vw - 1rem) }
 .manifest td { height: auto; padding-block: 0.25rem; white-space: nowrap }
 .manifest td button { white-space: inherit }
 .notebook :is(th, td) { padding-inline: 0 0.5rem; white-space: normal }
+.copy-link { display: flex; flex-wrap: wrap; align-items: center; gap: 0.5rem 0.75rem }
+.copy-link p { margin: 0 }
+.copy-link input { flex-basis: 100%; min-width: 0 }
 .help li + li { margin-top: 0.5rem }

@@ -7,6 +7,7 @@ import ../rules/notebook { Note }
 import ../rules/search { Verdict }
 import ../state/day
 import ../state/game
+import ./copy_link { CopyLink }
 import ./wording { hours_text }
 
 data Line { start: Tick, hours: Text, ringed: Text, room: Text, verdict: Text }
@@ -71,5 +72,6 @@ pub view NotebookSheet(on.close) {
       <b>"Ring your rooms before you open his locker, "</b>
       "since the chalk can't be changed after that."
     </p>
+    <CopyLink/>
   </dialog.Dialog>
 }
