@@ -69,6 +69,12 @@ pub fn Chalk.put(edit self, spell: Spell, room: Room, sign: Sign?) {
   }
 }
 
+// Whether `other` has every mark that this has.
+pub fn Chalk.is_within(self, other: Chalk) -> Bool {
+  @crosses.all(cross => other.crosses.has(cross))
+    and @rings.all((first, room) => other.rings.get(first) == room)
+}
+
 // Whether every mark belongs to a spell of the day that has these red marks.
 pub fn Chalk.fits(self, shifts: [Tick]) -> Bool {
   @crosses.all(((first, _)) => begins_spell(shifts, first))

@@ -1,5 +1,6 @@
+import ./samples { alone_in }
 import ./search { Move, Opening }
-import ./voyage { Voyage, voyage_count }
+import ./voyage { voyage_count }
 
 fn after(moves: [Move]) -> Search {
   voyage = Voyage(77)
@@ -54,4 +55,82 @@ test "a link holds the saved text and its seal, and nothing else" {
     + "IjoxMzB9XSwiaGFzX2hhZF9oZWxwIjpmYWxzZSwiY2hhbGsiOnsiY3Jvc3NlcyI6W1sxMjksInJvc2Vf"
     + "Y2FiaW4iXV0sInJpbmdzIjpbWzEwNiwiZ2FsbGV5Il1dfX0.77.1369699537"
   expect link_text(77, half_done()) == text and read_link(77, text) == half_done()
+}
+
+test "a link to a search that couldn't have happened isn't read, or taken up" {
+  (voyage, elsewhere) = (Voyage(77), alone_in(:galley))
+  var forged = Search(), own = Search()
+  forged.make(
+    elsewhere,
+    each(
+      Move.ask_cat,
+      :open(Opening { room: :galley, tick: 130 }),
+      :open(Opening { room: :cargo_hold, tick: 130 }),
+      :chalk(0, :bridge, :ring),
+    ),
+  )
+
+  expect judge_link(voyage, 77, link_text(77, forged), own) == :unreadable
+  own.make(voyage, :take_up(forged))
+  expect own == Search()
+}
+
+// A deed is a move that can't be undone. On this ship he's in the galley, and the cat always comes.
+const deeds: List<Move> = [
+  :inspect(:pantry),
+  :inspect(:bridge),
+  :ask_cat,
+  :open(Opening { room: :library, tick: 0 }),
+  :open(Opening { room: :library, tick: 1 }),
+  :open(Opening { room: :bridge, tick: 0 }),
+  :open(Opening { room: :galley, tick: 0 }),
+]
+
+// Every search that makes some of those, in that order, with those that came before its end.
+fn small_searches(voyage: Voyage) -> List<(Search, List<Int>)> {
+  var searches: List<(Search, List<Int>)> = [(Search(), [])]
+  for i, deed in deeds {
+    for (earlier, done) in copy searches {
+      var search = earlier
+      search.make(voyage, deed)
+      if not earlier.is_over() { searches.push((search, done + [i])) }
+    }
+  }
+
+  searches
+}
+
+test "a link is taken up just when it has all that was done here, and an ending stays" {
+  set_time_limit(120s)
+  voyage = alone_in(:galley)
+  searches = small_searches(voyage)
+  for (linked, done_there) in searches {
+    text = link_text(1, linked)
+    for (own, done_here) in searches {
+      is_welcome = done_here.all(deed => done_there.has(deed))
+        and (not own.is_over() or done_here == done_there)
+      expect judge_link(voyage, 1, text, own)
+        == if is_welcome { :lacks_nothing(linked) } else { :lacks_moves }
+
+      var search = copy own
+      search.make(voyage, :take_up(linked))
+      expect search == if is_welcome { linked } else { own }
+    }
+  }
+}
+
+test "a link lacks chalk if any mark made here is missing from it, changed, or in another spell" {
+  (voyage, linked) = (Voyage(77), half_done())
+  (mark, is_in_link) = each(
+    (Move.chalk(120, :galley, :ring), true),
+    (Move.chalk(200, :rose_cabin, :cross), true),
+    (Move.chalk(120, :galley, :cross), false),
+    (Move.chalk(120, :workshop, :ring), false),
+    (Move.chalk(200, :rose_cabin, :ring), false),
+    (Move.chalk(200, :galley, :ring), false),
+    (Move.chalk(0, :rose_cabin, :cross), false),
+  )
+
+  expect judge_link(voyage, 77, link_text(77, linked), after([mark]))
+    == if is_in_link { :lacks_nothing(linked) } else { :lacks_chalk(linked) }
 }

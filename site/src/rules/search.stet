@@ -131,8 +131,28 @@ pub fn Search.mark(edit self, voyage: Voyage, tick: Tick, room: Room, sign: Sign
   if not @is_over() { @chalk.put(spell_at(shifts_of(voyage), tick), room, sign) }
 }
 
+// Whether `later` could take this search's place, and undo nothing but chalk. Counting the keys
+// wouldn't do, since two searches could each spend one on a different locker.
+pub fn Search.leads_to(self, later: Search) -> Bool {
+  if @is_over() { return later == self }
+
+  @inspected.all(room => later.inspected.has(room))
+    and @misses.all(miss => later.misses.has(miss))
+    and (later.has_had_help or not @has_had_help)
+}
+
+// Goes on from a link's search, unless that would be a way round the rules.
+pub fn Search.take_up(edit self, voyage: Voyage, linked: Search) {
+  if not @is_over() and @leads_to(linked) and linked.is_possible(voyage) { self = linked }
+}
+
 // A chalk move says what the room is left with, so making it twice can't rub it out by mistake.
-pub type Move = inspect(Room) | ask_cat | open(Opening) | chalk(tick: Tick, room: Room, sign: Sign?)
+pub type Move =
+  | inspect(Room)
+  | ask_cat
+  | open(Opening)
+  | chalk(tick: Tick, room: Room, sign: Sign?)
+  | take_up(Search)
 
 pub fn Search.make(edit self, voyage: Voyage, move: Move) {
   // So no search that was really played is thrown away when the player comes back to it.
@@ -142,11 +162,11 @@ pub fn Search.make(edit self, voyage: Voyage, move: Move) {
   claim @keys_left() <= old @keys_left()
   claim if old @is_over() { identical(self, old self) }
 
-  // Chalking changes only the chalk, and nothing else changes that.
-  claim if move is :chalk(_, _, _) {
-    identical(self, Search { ..old self, chalk: @chalk })
-  } else {
-    identical(@chalk, old @chalk)
+  // Chalking changes only the chalk, and nothing else changes that but a link.
+  claim match move {
+    :chalk(_, _, _) => identical(self, Search { ..old self, chalk: @chalk })
+    :take_up(linked) => identical(self, linked) or identical(self, old self)
+    else => identical(@chalk, old @chalk)
   }
 
   match move {
@@ -154,6 +174,7 @@ pub fn Search.make(edit self, voyage: Voyage, move: Move) {
     :ask_cat => @take_help(voyage)
     :open(opening) => @open_locker(voyage, opening)
     :chalk(tick, room, sign) => @mark(voyage, tick, room, sign)
+    :take_up(linked) => @take_up(voyage, linked)
   }
 
   proof stays_sharp(voyage, old @inspected, @inspected)
