@@ -16,7 +16,7 @@ fn all_saved(tab: BrowserTab) -> List<Text> {
 }
 
 fn link_to_saved_search(tab: BrowserTab) -> Text {
-  "/?voyage=77#" + link_text(77, resume(Voyage(77), tab.stored(:local, "search/77") else ""))
+  "/?search&voyage=77#" + link_text(77, resume(Voyage(77), tab.stored(:local, "search/77") else ""))
 }
 
 fn news(tab: BrowserTab) -> Text { tab.texts(css(".copy-link")).join("") }

@@ -21,4 +21,4 @@
 
 .advice { max-width: none; margin: 0; padding: 0.35rem 1rem; background: #2c3a55; color: #e6e2d6; text-align: center }
 .advice b { color: #ffd777 }
-.unsaved { display: block; margin: -0.35rem -1rem 0.35rem; padding: 0.2rem 1rem; background: #fbdccf; color: #8d2a17 }
+.notice { display: block; margin: -0.35rem -1rem 0.35rem; padding: 0.2rem 1rem; background: #fbdccf; color: #8d2a17 }

@@ -2,7 +2,6 @@
 import browser
 import icons { Icon }
 import router
-import ../rules/linking { link_text }
 import ../state/copier { Copier }
 import ../state/game
 
@@ -11,20 +10,17 @@ type Attempt = copied | refused(link: Text)
 pub view CopyLink() {
   var attempt: Attempt? = none
 
-  // The search follows the "#", since that's never sent to the server, which would limit its size.
-  live query = "?voyage={game.number}#{link_text(game.number, game.search)}"
-
   action copy_link() {
     restart if running
 
     @attempt = none
-    link = "{window.origin}{router.url.cut('?').0}{@query}"
+    link = "{window.origin}{router.url.cut('?').0}{game.link_query}"
     @attempt = if await Copier.copy_text(link) is :copied { :copied } else { :refused(link) }
   }
 
   // Another tab, or Back, can change the search while the notebook is open.
   task forget_old_link {
-    restart on @query
+    restart on game.link_query
 
     @attempt = none
   }

@@ -74,9 +74,14 @@ pub view Masthead() {
 pub view Advice() {
   <p id="advice" class="advice" role="status">
     if not game.is_saving {
-      <span class="unsaved">
+      <span class="notice">
         "This browser isn't saving your search, so a reload will lose your latest moves. "
       </span>
+    }
+    match game.untaken_link {
+      some(:unreadable) => <span class="notice">"That link couldn't be read, and may have been cut short. This is just its voyage. "</span>
+      some(_) => <span class="notice">"This browser has kept its own search, since the link would undo some of it. To see the link's, open it in a private window. "</span>
+      none => {}
     }
     if game.revealed is some(voyage) {
       if replay.act == :revealing {

@@ -6,6 +6,7 @@ import ../rules/balance { known_loads, take_reading }
 import ../rules/chalk { Sign }
 import ../rules/deduction
 import ../rules/disclosure { KnownStores }
+import ../rules/linking { Link, judge_link, link_text }
 import ../rules/notebook
 import ../rules/resuming { resume, saved_text }
 import ../rules/search { Move, Opening, Search }
@@ -19,6 +20,9 @@ import ./saves
 pub var number = number_in_address() else saves.last_played() else (1 + Random.below(voyage_count))
 pub var search = Search()
 pub var selected: Room? = none
+
+// A link that was opened but not taken up. The page says why until the next move.
+pub var untaken_link: Link? = none
 
 // The moves on each voyage that the browser couldn't save. They're tried again with the next one.
 var unsaved = Map<VoyageNumber, List<Move>>()
@@ -78,6 +82,12 @@ fn play(move: Move) {
   catch_up()
   if @search.is_over() { return }
 
+  make_and_save(move)
+  if @search.is_over() { replay.start_reveal() }
+}
+
+fn make_and_save(move: Move) {
+  @untaken_link = none
   @search.make(@voyage, move)
   saves.note_played(@number)
   saves.write_search(@number, saved_text(@search))
@@ -86,8 +96,17 @@ fn play(move: Move) {
   } else {
     @unsaved.get_or_insert(@number, []).push(move)
   }
+}
 
-  if @search.is_over() { replay.start_reveal() }
+// A link's search ended out of sight, if at all, so there's no reveal.
+fn open_link(text: Str) {
+  match judge_link(@voyage, @number, text, @search) {
+    :lacks_nothing(linked) => {
+      make_and_save(:take_up(linked))
+      if @search.ending() is some(ending) { day.stop_at(ending.tick) }
+    }
+    link => @untaken_link = link
+  }
 }
 
 // Takes up the search as the browser has it. If it ended out of sight, there's no reveal, and the
@@ -119,6 +138,7 @@ fn leave_for(other: VoyageNumber) {
   @number = other
   @search = Search()
   @selected = none
+  @untaken_link = none
   replay.finish()
   day.run_from(day.opening_tick)
 }
@@ -132,13 +152,19 @@ fn number_in_address() -> VoyageNumber? {
   VoyageNumber.of(try (try router.query("voyage")).to_int())
 }
 
+// The search follows the "#", since that's never sent to the server, which would limit its size.
+// The word comes first, so that a link is still known for one if it has lost all of that.
+pub live link_query = "?search&voyage={@number}#{link_text(@number, @search)}"
+
 task board {
   restart on @number
 
   catch_up()
   saves.note_played(@number)
+  if router.query("search") is not none { open_link(router.fragment()) }
 
-  // The address names the voyage, so that it can be sent to a friend.
+  // The address names only the voyage, so that a friend can be sent a fresh puzzle, and so that a
+  // reload doesn't open the link again.
   router.replace("?voyage={@number}")
 }
 

@@ -1,0 +1,196 @@
+// A search goes by a link from the laptop to the phone. On voyage 77 he's in the cargo hold at
+// 16:50.
+import test_tabs { BrowserTab, css, open_blank_tab, open_tab, wait }
+import ./driving {
+  clock_text, copy_link, cross, cross_every_room, inspect, keys, marks, marks_at, open_locker,
+  open_voyage, ring, rooms_with, stars, teatime, the_nine, wind_to,
+}
+import ./rules/clock { next, tick_at }
+import ./rules/spells { shifts_of }
+import ./rules/voyage { Voyage }
+
+with test_tabs
+
+pub fn on_phone(address: Str) -> BrowserTab {
+  tab = open_tab(address, browser: "phone")
+  tab.set_frame_rate(4)
+  tab
+}
+
+pub fn score(tab: BrowserTab) -> Text {
+  tab.texts(css(".score > span"))[..2].join(", ") + ", " + keys(tab)
+}
+
+pub fn notices(tab: BrowserTab) -> Text { tab.texts(css(".notice")).join(" ") }
+
+pub fn half_done_on_laptop() -> BrowserTab {
+  laptop = open_voyage(77)
+  laptop.set_frame_rate(4)
+  inspect(laptop, ["Promenade"])
+  wind_to(laptop, teatime)
+  open_locker(laptop, "Library")
+  ring(laptop, "Galley", tick_at(15))
+  cross(laptop, "Rose cabin", teatime)
+  laptop
+}
+
+pub fn expect_half_done(tab: BrowserTab) {
+  expect score(tab) == "Voyage 77, 1 inspected, par 9, 2 keys left"
+  expect marks_at(tab, tick_at(14, minute: 50)) == ["Galley: ring"]
+  expect marks_at(tab, tick_at(23, minute: 55)) == ["Rose cabin: cross"]
+  expect marks_at(tab, tick_at(12)) == [] and tab.count(css(".outcome, .culprit")) == 0
+}
+
+fn expect_no_chalk(tab: BrowserTab) {
+  for tick in [0, tick_at(15), teatime] { expect marks_at(tab, tick) == [] }
+}
+
+test "a link brings the search to the phone, which keeps it, and leaves the laptop's alone" {
+  set_time_limit(120s)
+  laptop = half_done_on_laptop()
+  phone = on_phone(copy_link(laptop))
+  expect_half_done(phone)
+  expect phone.address() == "/?voyage=77" and notices(phone) == ""
+  expect_half_done(on_phone("/?voyage=77"))
+
+  ring(phone, "Lookout", tick_at(12))
+  ring(phone, "Promenade", tick_at(1))
+  wind_to(phone, teatime)
+  open_locker(phone, "Cargo hold")
+  won: List<Text> = [
+    "Earned: Within 9 inspections",
+    "Earned: Without the cat",
+    "Earned: His whole day",
+  ]
+  expect stars(phone) == won and phone.has_text(css(".advice"), "Got him!")
+  phone.reload()
+  expect stars(phone) == won and notices(phone) == ""
+  expect_half_done(laptop)
+}
+
+test "the cat comes with the link" {
+  set_time_limit(120s)
+  laptop = open_voyage(77)
+  inspect(laptop, the_nine)
+  expect laptop.has_text(css(".advice"), "notebook")
+  laptop.click("Ask the cat")
+  phone = on_phone(copy_link(laptop))
+  wind_to(phone, tick_at(14, minute: 50))
+  expect rooms_with(phone, ".paw") == ["Galley"]
+  wind_to(phone, teatime)
+  open_locker(phone, "Cargo hold")
+  expect stars(phone) == ["Earned: Within 9 inspections", "Earned: With the first key"]
+}
+
+test "a search that was won or lost opens on its ending, with no reveal" {
+  set_time_limit(120s)
+  is_won = each(true, false)
+  laptop = open_voyage(77)
+  for (room, hour) in [("Lookout", 12), ("Galley", 15), ("Promenade", 1)] {
+    ring(laptop, room, tick_at(hour))
+  }
+
+  wind_to(laptop, teatime)
+  rooms: List<Str> = if is_won { ["Cargo hold"] } else { ["Library", "Galley", "Workshop"] }
+  for room in rooms { open_locker(laptop, room) }
+  expect laptop.has_text(css(".advice"), "Now see how")
+
+  phone = on_phone(copy_link(laptop))
+  expect phone.texts(css(".outcome h2")) == [if is_won { "Found him!" } else { "He got away" }]
+  expect stars(phone).size == if is_won { 4 } else { 0 }
+  expect not phone.has_text(css(".advice"), "Now see how")
+  wait(5s)
+  expect clock_text(phone) == "16:50"
+}
+
+test "a link that's copied before any move opens a blank ship" {
+  set_time_limit(120s)
+  phone = on_phone(copy_link(open_voyage(1)))
+  expect score(phone) == "Voyage 1, 0 inspected, par 10, 3 keys left" and notices(phone) == ""
+  expect_no_chalk(phone)
+}
+
+test "a link holds a cross in every room in every spell" {
+  set_time_limit(120s)
+  firsts = shifts_of(Voyage(77)).map(next)
+  laptop = open_voyage(77)
+  cross_every_room(laptop, firsts)
+  phone = on_phone(copy_link(laptop))
+  for first in firsts {
+    wind_to(phone, first)
+    expect phone.count(css(".chalk-cross:not(.faint)")) == 32
+  }
+}
+
+test "a link that's cut short or garbled opens just its voyage, and the page says so" {
+  set_time_limit(120s)
+  link = copy_link(half_done_on_laptop())
+  for spoiled in [
+    link.first_bytes(link.size - 5),
+    link.first_bytes(60),
+    link.cut('#').0 + "#",
+    link.cut('#').0,
+    link + "%E0%A",
+  ] {
+    phone = on_phone(spoiled)
+    expect score(phone) == "Voyage 77, 0 inspected, par 9, 3 keys left"
+    expect notices(phone).contains("link couldn't be read") and phone.address() == "/?voyage=77"
+    expect_no_chalk(phone)
+    phone.close()
+  }
+
+  // The ordinary address would go on from the phone's own search.
+  phone = on_phone(link)
+  phone.visit(link.first_bytes(link.size - 5))
+  expect_half_done(phone)
+  expect notices(phone).contains("link couldn't be read")
+  inspect(phone, ["Galley"])
+  expect notices(phone) == ""
+}
+
+test "a link changes no other voyage, even if its number is changed" {
+  set_time_limit(120s)
+  link = copy_link(half_done_on_laptop())
+  phone = on_phone("/?voyage=78")
+  inspect(phone, ["Galley"])
+  before = (score(phone), phone.stored(:local, "search/78"))
+  expect before.0.starts_with("Voyage 78, 1 inspected") and keys(phone) == "3 keys left"
+
+  for number in ["78", "soon"] {
+    phone.visit(link.replace("voyage=77", "voyage={number}"))
+    expect score(phone) == before.0 and notices(phone).contains("link couldn't be read")
+  }
+
+  phone.visit(link)
+  expect_half_done(phone)
+  phone.back()
+  expect (score(phone), phone.stored(:local, "search/78")) == before
+  expect phone.stored_keys(:local) == ["last-played", "search/77", "search/78"]
+  expect_no_chalk(phone)
+}
+
+test "a link can be pasted into a tab that's on its voyage, and another such tab hears of it" {
+  set_time_limit(120s)
+  link = copy_link(half_done_on_laptop())
+  (one, other) = (on_phone("/?voyage=77"), on_phone("/?voyage=77"))
+  one.visit(link)
+  expect one.address() == "/?voyage=77"
+  for tab in [one, other] { expect_half_done(tab) }
+}
+
+test "with the storage full, a link's search still plays, and is saved once there's room" {
+  set_time_limit(120s)
+  link = copy_link(half_done_on_laptop())
+  phone = open_blank_tab(browser: "phone")
+  phone.set_storage_full(true)
+  phone.visit(link)
+  cross(phone, "Bridge", 0)
+  expect_half_done(phone)
+  expect notices(phone).contains("isn't saving")
+
+  phone.set_storage_full(false)
+  cross(phone, "Pantry", 0)
+  phone.reload()
+  expect_half_done(phone)
+  expect marks_at(phone, 0) == ["Pantry: cross", "Bridge: cross"] and notices(phone) == ""
+}
