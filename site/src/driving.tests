@@ -84,8 +84,11 @@ pub fn copy_link(tab: BrowserTab) -> Text {
   without_site(tab.copied() else panic("nothing was copied"))
 }
 
+// In Chromium, a second browser has the site at a host such as browser-2.page.test.
 pub fn without_site(link: Str) -> Text {
-  link.strip_prefix("https://page.test") else panic("it isn't a whole link to this site")
+  (start, address) = link.cut_text("page.test")
+  expect start.starts_with("https://")
+  address else panic("it isn't a link to this site")
 }
 
 // Saves a search of voyage 77 with a cross in every room, in the spells that begin at these ticks.

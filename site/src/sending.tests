@@ -1,45 +1,16 @@
 // A search goes by a link from the laptop to the phone. On voyage 77 he's in the cargo hold at
 // 16:50.
-import test_tabs { BrowserTab, css, open_blank_tab, open_tab, wait }
+import test_tabs { BrowserTab, css, open_blank_tab, wait }
 import ./driving {
-  clock_text, copy_link, cross, cross_every_room, inspect, keys, marks, marks_at, open_locker,
-  open_voyage, ring, rooms_with, stars, teatime, the_nine, wind_to,
+  clock_text, copy_link, cross, cross_every_room, inspect, keys, marks_at, open_locker, open_voyage,
+  ring, rooms_with, stars, teatime, the_nine, wind_to,
 }
+import ./linked_browsers { expect_half_done, half_done_on_laptop, notices, on_phone, score }
 import ./rules/clock { next, tick_at }
 import ./rules/spells { shifts_of }
 import ./rules/voyage { Voyage }
 
 with test_tabs
-
-pub fn on_phone(address: Str) -> BrowserTab {
-  tab = open_tab(address, browser: "phone")
-  tab.set_frame_rate(4)
-  tab
-}
-
-pub fn score(tab: BrowserTab) -> Text {
-  tab.texts(css(".score > span"))[..2].join(", ") + ", " + keys(tab)
-}
-
-pub fn notices(tab: BrowserTab) -> Text { tab.texts(css(".notice")).join(" ") }
-
-pub fn half_done_on_laptop() -> BrowserTab {
-  laptop = open_voyage(77)
-  laptop.set_frame_rate(4)
-  inspect(laptop, ["Promenade"])
-  wind_to(laptop, teatime)
-  open_locker(laptop, "Library")
-  ring(laptop, "Galley", tick_at(15))
-  cross(laptop, "Rose cabin", teatime)
-  laptop
-}
-
-pub fn expect_half_done(tab: BrowserTab) {
-  expect score(tab) == "Voyage 77, 1 inspected, par 9, 2 keys left"
-  expect marks_at(tab, tick_at(14, minute: 50)) == ["Galley: ring"]
-  expect marks_at(tab, tick_at(23, minute: 55)) == ["Rose cabin: cross"]
-  expect marks_at(tab, tick_at(12)) == [] and tab.count(css(".outcome, .culprit")) == 0
-}
 
 fn expect_no_chalk(tab: BrowserTab) {
   for tick in [0, tick_at(15), teatime] { expect marks_at(tab, tick) == [] }

@@ -5,6 +5,7 @@ import ../state/day
 import ../state/game
 import ../state/replay
 import ./help { Help }
+import ./link_news { LinkNotice }
 import ./manifest_sheet { ManifestSheet }
 import ./notebook_sheet { NotebookSheet }
 import ./secret_day { Caption }
@@ -78,11 +79,7 @@ pub view Advice() {
         "This browser isn't saving your search, so a reload will lose your latest moves. "
       </span>
     }
-    match game.untaken_link {
-      some(:unreadable) => <span class="notice">"That link couldn't be read, and may have been cut short. This is just its voyage. "</span>
-      some(_) => <span class="notice">"This browser has kept its own search, since the link would undo some of it. To see the link's, open it in a private window. "</span>
-      none => {}
-    }
+    <LinkNotice/>
     if game.revealed is some(voyage) {
       if replay.act == :revealing {
         <b>

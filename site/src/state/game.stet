@@ -98,15 +98,28 @@ fn make_and_save(move: Move) {
   }
 }
 
-// A link's search ended out of sight, if at all, so there's no reveal.
 fn open_link(text: Str) {
   match judge_link(@voyage, @number, text, @search) {
-    :lacks_nothing(linked) => {
-      make_and_save(:take_up(linked))
-      if @search.ending() is some(ending) { day.stop_at(ending.tick) }
-    }
+    :lacks_nothing(linked) => take_up(linked)
     link => @untaken_link = link
   }
+}
+
+// This is the player's answer about a link that lacks some of their chalk.
+pub fn settle_chalk(takes_link: Bool) {
+  some(:lacks_chalk(linked)) = @untaken_link else return
+  @untaken_link = none
+  if not takes_link { return }
+
+  // Another tab may have made a move while the question was open.
+  catch_up()
+  if @search.leads_to(linked) { take_up(linked) } else { @untaken_link = :lacks_moves }
+}
+
+// A link's search ended out of sight, if at all, so there's no reveal.
+fn take_up(linked: Search) {
+  make_and_save(:take_up(linked))
+  if @search.ending() is some(ending) { day.stop_at(ending.tick) }
 }
 
 // Takes up the search as the browser has it. If it ended out of sight, there's no reveal, and the

@@ -1,0 +1,119 @@
+// A link is opened in a browser that already has a search of its voyage.
+import test_tabs { BrowserTab, css, role, wait }
+import ./driving {
+  clock_text, copy_link, cross, inspect, keys, marks_at, open_locker, open_voyage, ring, stars,
+  teatime, wind_to,
+}
+import ./linked_browsers { expect_half_done, half_done_on_laptop, notices, on_phone, score }
+import ./rules/clock { tick_at }
+
+with test_tabs
+
+fn has_kept_its_own(tab: BrowserTab) -> Bool { notices(tab).contains("kept its own search") }
+
+fn is_asking(tab: BrowserTab) -> Bool { tab.is_visible("Replace your chalk?") }
+
+test "a search goes to the phone and comes back, with no question" {
+  set_time_limit(120s)
+  laptop = half_done_on_laptop()
+  link = copy_link(laptop)
+  laptop.visit(link)
+  expect notices(laptop) == "" and not is_asking(laptop)
+
+  phone = on_phone(link)
+  ring(phone, "Lookout", tick_at(12))
+  wind_to(phone, teatime)
+  open_locker(phone, "Cargo hold")
+  laptop.visit(copy_link(phone))
+  expect stars(laptop) == stars(phone) and stars(laptop).size == 2
+  expect marks_at(laptop, tick_at(12)) == ["Lookout: ring"] and notices(laptop) == ""
+}
+
+test "an old link gives back no key, forgets no inspection, and undoes no ending" {
+  set_time_limit(180s)
+  tab = open_voyage(77)
+  blank = copy_link(tab)
+  wind_to(tab, teatime)
+  match each("key", "inspection", "ending") {
+    "key" => open_locker(tab, "Library")
+    "inspection" => inspect(tab, ["Galley"])
+    else => open_locker(tab, "Cargo hold")
+  }
+
+  before = (score(tab), stars(tab), tab.stored(:local, "search/77"))
+  tab.visit(blank)
+  expect (score(tab), stars(tab), tab.stored(:local, "search/77")) == before
+  expect has_kept_its_own(tab) and tab.address() == "/?voyage=77"
+  tab.click("New voyage")
+  expect notices(tab) == ""
+}
+
+test "a link that spent its key on another locker doesn't replace the phone's search" {
+  set_time_limit(120s)
+  link = copy_link(half_done_on_laptop())
+  phone = on_phone("/?voyage=77")
+  wind_to(phone, teatime)
+  open_locker(phone, "Galley")
+  phone.visit(link)
+  expect score(phone) == "Voyage 77, 0 inspected, par 9, 2 keys left" and has_kept_its_own(phone)
+
+  phone.resize(1440, 900)
+  expect phone.bounding_box(css(".picture")).height == 480.0
+}
+
+test "a reload, Back and Forward don't open the link again" {
+  set_time_limit(120s)
+  phone = on_phone(copy_link(half_done_on_laptop()))
+  cross(phone, "Rose cabin", teatime)
+  phone.reload()
+  expect marks_at(phone, teatime) == []
+  phone.click("New voyage")
+  phone.back()
+  expect marks_at(phone, teatime) == []
+  phone.forward()
+  expect phone.is_visible("Voyage 78") and notices(phone) == ""
+}
+
+fn phone_with_its_own_chalk(link: Str) -> BrowserTab {
+  phone = on_phone("/?voyage=77")
+  ring(phone, "Workshop", tick_at(15))
+  phone.visit(link)
+  expect is_asking(phone) and keys(phone) == "3 keys left"
+  phone
+}
+
+test "a link that lacks only some chalk asks first, and is then taken whole or not at all" {
+  set_time_limit(180s)
+  link = copy_link(half_done_on_laptop())
+  phone = phone_with_its_own_chalk(link)
+  saved = phone.stored(:local, "search/77")
+  if each(true, false) { phone.click("Keep my search") } else { phone.press("escape") }
+  expect phone.count(role(:dialog)) == 0 and phone.stored(:local, "search/77") == saved
+  expect marks_at(phone, tick_at(15)) == ["Workshop: ring"] and keys(phone) == "3 keys left"
+
+  phone.visit(link)
+  phone.click("Go on from the link")
+  expect_half_done(phone)
+  expect not is_asking(phone) and notices(phone) == ""
+  expect_half_done(on_phone("/?voyage=77"))
+}
+
+test "an ended search that's taken up after the question has no reveal either" {
+  set_time_limit(120s)
+  laptop = half_done_on_laptop()
+  open_locker(laptop, "Cargo hold")
+  phone = phone_with_its_own_chalk(copy_link(laptop))
+  phone.click("Go on from the link")
+  wait(5s)
+  expect phone.is_visible("Found him!") and clock_text(phone) == "16:50"
+}
+
+test "a key that another tab spends while the question is open stays spent" {
+  set_time_limit(120s)
+  phone = phone_with_its_own_chalk(copy_link(half_done_on_laptop()))
+  spent = `{"misses":[{"room":"galley","tick":130}]}`
+  phone.store(:local, "search/77", spent, is_heard: each(true, false))
+  phone.click("Go on from the link")
+  expect has_kept_its_own(phone) and phone.stored(:local, "search/77") == spent
+  expect score(phone) == "Voyage 77, 0 inspected, par 9, 2 keys left"
+}

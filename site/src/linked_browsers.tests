@@ -1,0 +1,34 @@
+// The laptop and the phone, which the tests of links share.
+import test_tabs { BrowserTab, css, open_tab }
+import ./driving { cross, inspect, keys, marks_at, open_locker, open_voyage, ring, teatime, wind_to }
+import ./rules/clock { tick_at }
+
+pub fn on_phone(address: Str) -> BrowserTab {
+  tab = open_tab(address, browser: "phone")
+  tab.set_frame_rate(4)
+  tab
+}
+
+pub fn score(tab: BrowserTab) -> Text {
+  tab.texts(css(".score > span"))[..2].join(", ") + ", " + keys(tab)
+}
+
+pub fn notices(tab: BrowserTab) -> Text { tab.texts(css(".notice")).join(" ") }
+
+pub fn half_done_on_laptop() -> BrowserTab {
+  laptop = open_voyage(77)
+  laptop.set_frame_rate(4)
+  inspect(laptop, ["Promenade"])
+  wind_to(laptop, teatime)
+  open_locker(laptop, "Library")
+  ring(laptop, "Galley", tick_at(15))
+  cross(laptop, "Rose cabin", teatime)
+  laptop
+}
+
+pub fn expect_half_done(tab: BrowserTab) {
+  expect score(tab) == "Voyage 77, 1 inspected, par 9, 2 keys left"
+  expect marks_at(tab, tick_at(14, minute: 50)) == ["Galley: ring"]
+  expect marks_at(tab, tick_at(23, minute: 55)) == ["Rose cabin: cross"]
+  expect marks_at(tab, tick_at(12)) == [] and tab.count(css(".outcome, .culprit")) == 0
+}
