@@ -1,6 +1,8 @@
 // The laptop and the phone, which the tests of links share.
 import test_tabs { BrowserTab, css, open_tab }
-import ./driving { cross, inspect, keys, marks_at, open_locker, open_voyage, ring, teatime, wind_to }
+import ./driving {
+  cross, inspect, keys, marks_at, open_locker, open_voyage, ring, teatime, wind_to,
+}
 import ./rules/clock { tick_at }
 
 pub fn on_phone(address: Str) -> BrowserTab {

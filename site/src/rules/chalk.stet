@@ -71,6 +71,18 @@ pub fn Chalk.put(edit self, spell: Spell, room: Room, sign: Sign?) {
 
 // Whether `other` has every mark that this has.
 pub fn Chalk.is_within(self, other: Chalk) -> Bool {
+  claim result == every spell: Spell {
+    every room: Room {
+      @sign_in(spell, room) is none or other.sign_in(spell, room) == @sign_in(spell, room)
+    }
+  }
+
+  prove every (first, room) in @crosses {
+    @sign_in(Spell { first, last: first }, room) is some(:cross)
+  }
+
+  prove every first, room in @rings { @sign_in(Spell { first, last: first }, room) is some(:ring) }
+
   @crosses.all(cross => other.crosses.has(cross))
     and @rings.all((first, room) => other.rings.get(first) == room)
 }

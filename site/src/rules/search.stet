@@ -134,6 +134,8 @@ pub fn Search.mark(edit self, voyage: Voyage, tick: Tick, room: Room, sign: Sign
 // Whether `later` could take this search's place, and undo nothing but chalk. Counting the keys
 // wouldn't do, since two searches could each spend one on a different locker.
 pub fn Search.leads_to(self, later: Search) -> Bool {
+  claim result == if @is_over() { later == self } else { later.has_the_moves_of(self) }
+
   if @is_over() { return later == self }
 
   @inspected.all(room => later.inspected.has(room))
@@ -141,8 +143,20 @@ pub fn Search.leads_to(self, later: Search) -> Bool {
     and (later.has_had_help or not @has_had_help)
 }
 
+pub spec fn Search.has_the_moves_of(self, earlier: Search) -> Bool {
+  (every room: Room {
+    if earlier.inspected.has(room) { @inspected.has(room) }
+  })
+    and (every miss in earlier.misses { @misses.has(miss) })
+    and (if earlier.has_had_help { @has_had_help })
+}
+
 // Goes on from a link's search, unless that would be a way round the rules.
 pub fn Search.take_up(edit self, voyage: Voyage, linked: Search) {
+  spec is_allowed =
+    not old @is_over() and linked.has_the_moves_of(old self) and linked.is_possible(voyage)
+  claim identical(self, if is_allowed { linked } else { old self })
+
   if not @is_over() and @leads_to(linked) and linked.is_possible(voyage) { self = linked }
 }
 
@@ -161,6 +175,9 @@ pub fn Search.make(edit self, voyage: Voyage, move: Move) {
   // No move gives back a key, or undoes an ending.
   claim @keys_left() <= old @keys_left()
   claim if old @is_over() { identical(self, old self) }
+
+  // Nor does one forget an inspection, an opened locker or the cat.
+  claim @has_the_moves_of(old self)
 
   // Chalking changes only the chalk, and nothing else changes that but a link.
   claim match move {
