@@ -76,6 +76,11 @@ pub view Help(on.close) {
       "Spent keys stay spent, and an ended search stays ended, with its chalk as it was. "
       "His day replays by itself once he's revealed, unless you use the clock, the notebook, the manifest or this help first. Press Replay to see it at any time after that."
     </p>
+    <p>
+      "To go on in another browser, or show a friend your chalk, press “Copy a link to my search” in the notebook. The page's own address is still a fresh puzzle for them. "
+      "A link never undoes an inspection, a key, the cat or an ending: a browser that has one which the link lacks keeps its own search. "
+      "If the link lacks only some chalk, you're asked first."
+    </p>
     <shortcuts.Sheet commands={commands}/>
   </dialog.Dialog>
 }
