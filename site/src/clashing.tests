@@ -4,14 +4,10 @@ import ./driving {
   clock_text, copy_link, cross, inspect, keys, marks_at, open_locker, open_voyage, ring, stars,
   teatime, wind_to,
 }
-import ./linked_browsers { expect_half_done, half_done_on_laptop, notices, on_phone, score }
+import ./linked_browsers { expect_half_done, half_done_on_laptop, has_kept_its_own, is_asking, notices, on_phone, score }
 import ./rules/clock { tick_at }
 
 with test_tabs
-
-fn has_kept_its_own(tab: BrowserTab) -> Bool { notices(tab).contains("kept its own search") }
-
-fn is_asking(tab: BrowserTab) -> Bool { tab.is_visible("Replace your chalk?") }
 
 test "a search goes to the phone and comes back, with no question" {
   set_time_limit(120s)

@@ -1,5 +1,5 @@
 // The laptop and the phone, which the tests of links share.
-import test_tabs { BrowserTab, css, open_tab }
+import test_tabs { BrowserTab, css, open_tab, role }
 import ./driving {
   cross, inspect, keys, marks_at, open_locker, open_voyage, ring, teatime, wind_to,
 }
@@ -16,6 +16,10 @@ pub fn score(tab: BrowserTab) -> Text {
 }
 
 pub fn notices(tab: BrowserTab) -> Text { tab.texts(css(".notice")).join(" ") }
+
+pub fn has_kept_its_own(tab: BrowserTab) -> Bool { notices(tab).contains("kept its own search") }
+
+pub fn is_asking(tab: BrowserTab) -> Bool { tab.count(role(:dialog)) > 0 }
 
 pub fn half_done_on_laptop() -> BrowserTab {
   laptop = open_voyage(77)

@@ -1,0 +1,130 @@
+// A link that would cost the player something asks first. On voyage 77 he's in the cargo hold at
+// 16:50.
+import test_tabs { BrowserTab, css }
+import ./driving {
+  copy_link, inspect, marks_at, open_locker, open_voyage, ring, stars, teatime, the_nine, wind_to,
+}
+import ./linked_browsers { has_kept_its_own, is_asking, notices, on_phone, score }
+import ./rules/clock { tick_at }
+
+with test_tabs
+
+fn after_inspecting(rooms: [Str], browser: Str = "mine") -> BrowserTab {
+  tab = open_voyage(77, browser: browser)
+  tab.set_frame_rate(4)
+  inspect(tab, rooms)
+  tab
+}
+
+fn friends_link(rooms: [Str], lockers: [Str]) -> Text {
+  friend = after_inspecting(rooms, browser: "friend")
+  wind_to(friend, teatime)
+  for room in lockers { open_locker(friend, room) }
+  copy_link(friend)
+}
+
+fn link_to_a_loss() -> Text {
+  friends_link(["Promenade", "Galley"], ["Library", "Galley", "Workshop"])
+}
+
+// This is all of the question's words, so it can't be naming a room, a time or another cost.
+fn expect_question(tab: BrowserTab, costs: Str) {
+  expect tab.texts(css("dialog :is(h2, p, button)")) == [
+    "Go on from this link?",
+    "You've already begun this voyage. The link {costs}.",
+    "Keep my search",
+    "Go on from the link",
+  ]
+}
+
+fn decline(tab: BrowserTab) {
+  match each("button", "escape", "reload") {
+    "button" => tab.click("Keep my search")
+    "escape" => tab.press("escape")
+    else => tab.reload()
+  }
+
+  expect not is_asking(tab) and notices(tab) == ""
+}
+
+fn expect_just_one_inspection(tab: BrowserTab) {
+  expect score(tab) == "Voyage 77, 1 inspected, par 9, 3 keys left"
+  expect tab.count(css(".outcome, .culprit")) == 0
+}
+
+test "a friend's lost search doesn't end mine until I've been told what it costs, and agreed" {
+  set_time_limit(180s)
+  (link, tab) = (link_to_a_loss(), after_inspecting(["Promenade"]))
+  saved = tab.stored(:local, "search/77")
+  tab.visit(link)
+  expect_question(tab, "adds 1 inspection, spends 3 keys and ends your search")
+  expect tab.stored(:local, "search/77") == saved and tab.count(css(".outcome, .culprit")) == 0
+
+  decline(tab)
+  expect_just_one_inspection(tab)
+  tab.reload()
+  expect_just_one_inspection(tab)
+  expect tab.stored(:local, "search/77") == saved
+
+  tab.visit(link)
+  tab.click("Go on from the link")
+  expect score(tab) == "Voyage 77, 2 inspected, par 9, 0 keys left" and not is_asking(tab)
+  expect tab.is_visible("He got away") and not tab.has_text(css(".advice"), "Now see how")
+}
+
+test "one question names both the ending and the chalk, and doesn't give him away" {
+  set_time_limit(180s)
+  (link, tab) = (friends_link(["Promenade"], ["Cargo hold"]), after_inspecting(["Promenade"]))
+  ring(tab, "Galley", tick_at(15))
+  tab.visit(link)
+  expect_question(tab, "ends your search and rubs out chalk of yours")
+  expect tab.count(css(".outcome, .culprit")) == 0 and tab.texts(css(".clock")) != ["16:50"]
+
+  decline(tab)
+  expect_just_one_inspection(tab)
+  expect marks_at(tab, tick_at(15)) == ["Galley: ring"]
+}
+
+test "a link that would only bring in the cat says just that" {
+  set_time_limit(180s)
+  (friend, tab) = (after_inspecting(the_nine, browser: "friend"), after_inspecting(the_nine))
+  friend.click("Ask the cat")
+  tab.visit(copy_link(friend))
+  expect_question(tab, "brings in the cat")
+  expect tab.count(css(".paw")) == 0
+
+  tab.click("Keep my search")
+  wind_to(tab, teatime)
+  open_locker(tab, "Cargo hold")
+  expect stars(tab)
+    == ["Earned: Within 9 inspections", "Earned: With the first key", "Earned: Without the cat"]
+}
+
+test "a link asks nothing if there's no search here, if it only adds chalk, or if it's refused" {
+  set_time_limit(180s)
+  link = link_to_a_loss()
+  phone = on_phone(link)
+  expect phone.is_visible("He got away") and not is_asking(phone)
+
+  (chalker, tab) =
+    (after_inspecting(["Promenade"], browser: "chalker"), after_inspecting(["Promenade"]))
+  ring(chalker, "Galley", tick_at(15))
+  tab.visit(copy_link(chalker))
+  expect not is_asking(tab) and marks_at(tab, tick_at(15)) == ["Galley: ring"]
+
+  stray = after_inspecting(["Bridge"], browser: "stray")
+  stray.visit(link)
+  expect has_kept_its_own(stray) and not is_asking(stray)
+  expect_just_one_inspection(stray)
+}
+
+test "a yes doesn't rub out a ring that another tab made while the question was open" {
+  set_time_limit(180s)
+  (link, tab) = (link_to_a_loss(), after_inspecting(["Promenade"]))
+  ring(tab, "Lookout", tick_at(12))
+  tab.visit(link)
+  ring(after_inspecting([]), "Galley", tick_at(15))
+  saved = tab.stored(:local, "search/77")
+  tab.click("Go on from the link")
+  expect tab.stored(:local, "search/77") == saved and is_asking(tab)
+}
