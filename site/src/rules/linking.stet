@@ -38,6 +38,11 @@ pub fn judge_link(voyage: Voyage, number: VoyageNumber, text: Str, own: Search) 
   // And no mark is lost without a question.
   claim if result is :lacks_nothing(linked) { own.chalk.is_within(linked.chalk) }
 
+  // Nor does a search that has begun gain an inspection, a spent key, the cat or an ending.
+  claim if result is :lacks_nothing(linked) and own != Search() {
+    own.has_the_moves_of(linked) and linked.is_over() == own.is_over()
+  }
+
   linked = read_link(number, text) else return :unreadable
   if not linked.is_possible(voyage) { return :unreadable }
   if not own.leads_to(linked) { return :lacks_moves }
