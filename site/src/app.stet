@@ -3,7 +3,7 @@ import widgets/shortcuts
 import ./panels/compartment { Compartment }
 import ./panels/diagram { Diagram }
 import ./panels/help
-import ./panels/link_news { ChalkQuestion }
+import ./panels/link_news { LinkQuestion }
 import ./panels/masthead { Advice, Masthead }
 import ./panels/outcome { Outcome }
 import ./panels/reckoning { Reckoning }
@@ -36,6 +36,6 @@ view Page() {
         <Compartment/>
       }
     </div>
-    <ChalkQuestion/>
+    <LinkQuestion/>
   </main>
 }

@@ -4,12 +4,14 @@ import ./driving {
   clock_text, copy_link, cross, inspect, keys, marks_at, open_locker, open_voyage, ring, stars,
   teatime, wind_to,
 }
-import ./linked_browsers { expect_half_done, half_done_on_laptop, has_kept_its_own, is_asking, notices, on_phone, score }
+import ./linked_browsers {
+  expect_half_done, half_done_on_laptop, has_kept_its_own, is_asking, notices, on_phone, score,
+}
 import ./rules/clock { tick_at }
 
 with test_tabs
 
-test "a search goes to the phone and comes back, with no question" {
+test "a search goes to the phone and comes back, with a question only about its ending" {
   set_time_limit(120s)
   laptop = half_done_on_laptop()
   link = copy_link(laptop)
@@ -21,6 +23,8 @@ test "a search goes to the phone and comes back, with no question" {
   wind_to(phone, teatime)
   open_locker(phone, "Cargo hold")
   laptop.visit(copy_link(phone))
+  expect laptop.has_text(role(:dialog), "The link ends your search.")
+  laptop.click("Go on from the link")
   expect stars(laptop) == stars(phone) and stars(laptop).size == 2
   expect marks_at(laptop, tick_at(12)) == ["Lookout: ring"] and notices(laptop) == ""
 }
@@ -78,7 +82,7 @@ fn phone_with_its_own_chalk(link: Str) -> BrowserTab {
   phone
 }
 
-test "a link that lacks only some chalk asks first, and is then taken whole or not at all" {
+test "a link that lacks some chalk asks first, and is then taken whole or not at all" {
   set_time_limit(180s)
   link = copy_link(half_done_on_laptop())
   phone = phone_with_its_own_chalk(link)

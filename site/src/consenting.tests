@@ -28,10 +28,10 @@ fn link_to_a_loss() -> Text {
 }
 
 // This is all of the question's words, so it can't be naming a room, a time or another cost.
-fn expect_question(tab: BrowserTab, costs: Str) {
+fn expect_question(tab: BrowserTab, costs: Str, reason: Str = "You've already begun this voyage.") {
   expect tab.texts(css("dialog :is(h2, p, button)")) == [
     "Go on from this link?",
-    "You've already begun this voyage. The link {costs}.",
+    "{reason} The link {costs}.",
     "Keep my search",
     "Go on from the link",
   ]
@@ -125,6 +125,46 @@ test "a yes doesn't rub out a ring that another tab made while the question was 
   tab.visit(link)
   ring(after_inspecting([]), "Galley", tick_at(15))
   saved = tab.stored(:local, "search/77")
-  tab.click("Go on from the link")
+  if each(true, false) {
+    tab.click("Go on from the link")
+  } else {
+    tab.double_click("Go on from the link")
+  }
+
   expect tab.stored(:local, "search/77") == saved and is_asking(tab)
+  tab.click("Go on from the link")
+  expect tab.is_visible("He got away") and not is_asking(tab)
+}
+
+test "a yes stands if the link has come to cost less, and is asked for again if it costs more" {
+  set_time_limit(180s)
+  (link, tab) = (link_to_a_loss(), after_inspecting(["Promenade"]))
+  tab.visit(link)
+  ringed = `{"inspected":["promenade"],"chalk":{"rings":[[106,"galley"]]}}`
+  tab.store(:local, "search/77", ringed, is_heard: each(true, false))
+  tab.click("Go on from the link")
+  expect_question(
+    tab,
+    "adds 1 inspection, spends 3 keys, ends your search and rubs out chalk of yours",
+    reason: "Another tab has just changed your search.",
+  )
+  expect tab.stored(:local, "search/77") == ringed
+
+  tab.store(:local, "search/77", ringed.replace(`"promenade"`, `"promenade","galley"`))
+  tab.click("Go on from the link")
+  expect tab.is_visible("He got away") and not is_asking(tab)
+}
+
+test "chalk that was rubbed out again has begun a search, and a blank link hasn't" {
+  set_time_limit(180s)
+  (link, tab) = (link_to_a_loss(), after_inspecting([]))
+  phone = on_phone(copy_link(tab))
+  phone.visit(link)
+  expect phone.is_visible("He got away") and not is_asking(phone)
+
+  ring(tab, "Galley", tick_at(15))
+  tab.click("Ring: here")
+  expect marks_at(tab, tick_at(15)) == []
+  tab.visit(link)
+  expect_question(tab, "adds 2 inspections, spends 3 keys and ends your search")
 }

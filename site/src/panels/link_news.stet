@@ -1,6 +1,7 @@
 // What the page says, or asks, about a link that it hasn't taken up.
 import widgets/dialog
 import ../state/game
+import ./wording { cost_text }
 
 pub view LinkNotice() {
   match game.untaken_link {
@@ -19,19 +20,24 @@ pub view LinkNotice() {
   }
 }
 
-pub view ChalkQuestion() {
+pub view LinkQuestion() {
   task ask {
-    run while game.untaken_link is some(:lacks_chalk(_))
+    run while game.untaken_link is some(:costly(_, _))
 
-    takes_link = await dialog.confirm(
-      "Replace your chalk?",
-      detail: "This browser has chalk on voyage {game.number} that isn't in the link. If you go on from the link, those marks are rubbed out.",
-      accept: "Go on from the link",
-      decline: "Keep my search",
-      is_destructive: true,
-    )
+    // It's asked again if a yes would by then cost more than the question said.
+    var reason = "You've already begun this voyage."
+    while game.untaken_link is some(:costly(_, cost)) {
+      is_agreed = await dialog.confirm(
+        "Go on from this link?",
+        detail: "{reason} The link {cost_text(cost)}.",
+        accept: "Go on from the link",
+        decline: "Keep my search",
+        is_destructive: true,
+      )
 
-    game.settle_chalk(takes_link)
+      game.settle_link(is_agreed)
+      reason = "Another tab has just changed your search."
+    }
   }
 
   <dialog.ConfirmDialog/>

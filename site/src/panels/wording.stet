@@ -1,5 +1,6 @@
 // How figures are put into words.
 import ../rules/clock { Tick, time_text }
+import ../rules/cost { Cost }
 import ../rules/routine { Routine }
 import ../rules/ship { Frame }
 import ../rules/spells { Spell }
@@ -42,6 +43,24 @@ pub fn activity_text(routine: Routine, tick: Tick) -> Text {
     none => "cargo"
   }
 }
+
+pub fn cost_text(cost: Cost) -> Text {
+  var parts = List<Text>()
+  if cost.inspections > 0 {
+    parts.push("adds {cost.inspections.with_noun("inspection", "inspections")}")
+  }
+
+  if cost.keys > 0 { parts.push("spends {cost.keys.with_noun("key", "keys")}") }
+  if cost.brings_cat { parts.push("brings in the cat") }
+  if cost.ends_search { parts.push("ends your search") }
+  if not cost.lost_chalk.is_empty() { parts.push("rubs out chalk of yours") }
+
+  last = parts.pop() else panic("a link that costs nothing was asked about")
+  if parts.is_empty() { last } else { "{parts.join(", ")} and {last}" }
+}
+
+expect cost_text(Cost { inspections: 12, keys: 1, brings_cat: true })
+  == "adds 12 inspections, spends 1 key and brings in the cat"
 
 expect [signed(-1250), signed(0), signed(35)] == ["−1,250", "0", "+35"]
 expect [place_text(-15), place_text(0), place_text(5)] == ["15 m aft", "amidships", "5 m fore"]

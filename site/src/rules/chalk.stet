@@ -87,6 +87,29 @@ pub fn Chalk.is_within(self, other: Chalk) -> Bool {
     and @rings.all((first, room) => other.rings.get(first) == room)
 }
 
+pub fn Chalk.is_empty(self) -> Bool {
+  claim result == every spell: Spell {
+    every room: Room { @sign_in(spell, room) is none }
+  }
+
+  @is_within(Chalk())
+}
+
+// The marks that this has and `other` hasn't.
+pub fn Chalk.without(self, other: Chalk) -> Chalk {
+  claim every spell: Spell {
+    every room: Room {
+      sign = @sign_in(spell, room)
+      result.sign_in(spell, room) == if other.sign_in(spell, room) == sign { none } else { sign }
+    }
+  }
+
+  var rest = self
+  rest.crosses.retain(cross => not other.crosses.has(cross))
+  rest.rings.retain((first, room) => other.rings.get(first) != room)
+  rest
+}
+
 // Whether every mark belongs to a spell of the day that has these red marks.
 pub fn Chalk.fits(self, shifts: [Tick]) -> Bool {
   @crosses.all(((first, _)) => begins_spell(shifts, first))

@@ -2,6 +2,7 @@
 import codec
 import crc { crc32 }
 import json
+import ./cost { Cost, cost_of }
 import ./deduction { stays_sharp }
 import ./resuming { saved_text }
 import ./search { Search }
@@ -22,31 +23,68 @@ fn read_link(number: VoyageNumber, text: Str) -> Search? {
   json.try_decode<Search>(try (try codec.from_base64(body)).utf8())
 }
 
-// A mark that a link lacks may have been rubbed out on purpose, or made here since. Only the player
-// knows which.
-pub type Link = unreadable | lacks_moves | lacks_chalk(Search) | lacks_nothing(Search)
+// A welcome link is taken up at once, and a costly one only if the player agrees.
+pub type Link = unreadable | lacks_moves | costly(linked: Search, cost: Cost) | welcome(Search)
 
-// How a link compares with `own`, which is this browser's search of that voyage.
-pub fn judge_link(voyage: Voyage, number: VoyageNumber, text: Str, own: Search) -> Link {
+// How a link compares with `own`, which is this browser's search of that voyage. A search can have
+// begun and still be blank, if all of its chalk was rubbed out again.
+pub fn judge_link(
+  voyage: Voyage,
+  number: VoyageNumber,
+  text: Str,
+  own: Search,
+  was_chalked: Bool = false,
+) -> Link {
   // No text brings in a search that couldn't have happened, or undoes a move or an ending.
-  claim if result is :lacks_chalk(linked) | :lacks_nothing(linked) {
+  claim if result is :costly(linked, _) | :welcome(linked) {
     linked.is_possible(voyage)
       and linked.has_the_moves_of(own)
       and (not own.is_over() or linked == own)
   }
 
   // And no mark is lost without a question.
-  claim if result is :lacks_nothing(linked) { own.chalk.is_within(linked.chalk) }
+  claim if result is :welcome(linked) { own.chalk.is_within(linked.chalk) }
 
   // Nor does a search that has begun gain an inspection, a spent key, the cat or an ending.
-  claim if result is :lacks_nothing(linked) and own != Search() {
+  claim if result is :welcome(linked) and (own != Search() or was_chalked) {
     own.has_the_moves_of(linked) and linked.is_over() == own.is_over()
+  }
+
+  // The question has the link's true cost, and isn't asked for nothing.
+  claim if result is :costly(linked, cost) {
+    cost == cost_of(own, linked) and not Cost {}.covers(own, linked)
   }
 
   linked = read_link(number, text) else return :unreadable
   if not linked.is_possible(voyage) { return :unreadable }
+  if own == Search() and not was_chalked { return :welcome(linked) }
+  weigh_link(linked, own, Cost {})
+}
+
+// How a link stands once the player has agreed to this much. Another tab may have changed `own`
+// since they were asked.
+pub fn weigh_link(linked: Search, own: Search, agreed: Cost) -> Link {
+  claim match result {
+    :unreadable => false
+    :lacks_moves => not own.leads_to(linked)
+    :costly(offered, cost) => own.leads_to(linked)
+      and not agreed.covers(own, linked)
+      and identical(offered, linked)
+      and cost == cost_of(own, linked)
+    :welcome(taken) =>
+      own.leads_to(linked) and agreed.covers(own, linked) and identical(taken, linked)
+  }
+
   if not own.leads_to(linked) { return :lacks_moves }
-  if own.chalk.is_within(linked.chalk) { :lacks_nothing(linked) } else { :lacks_chalk(linked) }
+  cost = cost_of(own, linked)
+  if cost.is_within(agreed) { :welcome(linked) } else { :costly(linked, cost) }
+}
+
+// So the player is asked only once, unless their search changes meanwhile.
+pub proof fn a_yes_is_enough(linked: Search, own: Search) {
+  require own.leads_to(linked)
+
+  claim weigh_link(linked, own, cost_of(own, linked)) is :welcome(_)
 }
 
 pub proof fn a_link_holds_its_search(number: VoyageNumber, search: Search) {
@@ -58,20 +96,22 @@ pub proof fn a_link_opens_as_it_was_copied(
   number: VoyageNumber,
   search: Search,
   own: Search,
+  was_chalked: Bool,
 ) {
   require search.is_possible(voyage)
 
-  claim match judge_link(voyage, number, link_text(number, search), own) {
+  claim match judge_link(voyage, number, link_text(number, search), own, was_chalked: was_chalked) {
     :unreadable => false
     :lacks_moves => not own.leads_to(search)
-    :lacks_chalk(linked) => linked == search and not own.chalk.is_within(search.chalk)
-    :lacks_nothing(linked) => linked == search
+    :costly(linked, _) => linked == search and (own != Search() or was_chalked)
+    :welcome(linked) => linked == search
   }
 
   a_link_holds_its_search(number, search)
   if read_link(number, link_text(number, search)) is some(linked) {
     stays_sharp(voyage, search.inspected, linked.inspected)
     prove linked.is_possible(voyage)
+    prove own.leads_to(linked) == own.leads_to(search)
   }
 }
 

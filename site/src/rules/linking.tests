@@ -100,21 +100,38 @@ fn small_searches(voyage: Voyage) -> List<(Search, List<Int>)> {
   searches
 }
 
-test "a link is taken up just when it has all that was done here, and an ending stays" {
+// What these deeds cost someone who hasn't made them.
+fn cost_of_deeds(added: [Int], ends_search: Bool) -> Cost {
+  Cost {
+    inspections: added.count(deed => deed is 0 | 1),
+    keys: added.count(deed => deed is 3 | 4 | 5),
+    brings_cat: added.has(2),
+    ends_search,
+  }
+}
+
+test "a link needs all that was done here, asks about all that it adds, and an ending stays" {
   set_time_limit(120s)
   voyage = alone_in(:galley)
   searches = small_searches(voyage)
   for (linked, done_there) in searches {
     text = link_text(1, linked)
     for (own, done_here) in searches {
-      is_welcome = done_here.all(deed => done_there.has(deed))
+      is_allowed = done_here.all(deed => done_there.has(deed))
         and (not own.is_over() or done_here == done_there)
+      added = done_there.filter(deed => not done_here.has(deed))
       expect judge_link(voyage, 1, text, own)
-        == if is_welcome { :lacks_nothing(linked) } else { :lacks_moves }
+        == if not is_allowed {
+          :lacks_moves
+        } else if done_here.is_empty() or added.is_empty() {
+          :welcome(linked)
+        } else {
+          :costly(linked, cost_of_deeds(added, linked.is_over()))
+        }
 
       var search = copy own
       search.make(voyage, :take_up(linked))
-      expect search == if is_welcome { linked } else { own }
+      expect search == if is_allowed { linked } else { own }
     }
   }
 }
@@ -131,6 +148,7 @@ test "a link lacks chalk if any mark made here is missing from it, changed, or i
     (Move.chalk(0, :rose_cabin, :cross), false),
   )
 
-  expect judge_link(voyage, 77, link_text(77, linked), after([mark]))
-    == if is_in_link { :lacks_nothing(linked) } else { :lacks_chalk(linked) }
+  own = after([:inspect(:promenade), :open(Opening { room: :library, tick: 130 }), mark])
+  expect judge_link(voyage, 77, link_text(77, linked), own)
+    == if is_in_link { :welcome(linked) } else { :costly(linked, Cost { lost_chalk: own.chalk }) }
 }

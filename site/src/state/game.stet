@@ -6,7 +6,7 @@ import ../rules/balance { known_loads, take_reading }
 import ../rules/chalk { Sign }
 import ../rules/deduction
 import ../rules/disclosure { KnownStores }
-import ../rules/linking { Link, judge_link, link_text }
+import ../rules/linking { Link, judge_link, link_text, weigh_link }
 import ../rules/notebook
 import ../rules/resuming { resume, saved_text }
 import ../rules/search { Move, Opening, Search }
@@ -99,25 +99,31 @@ fn make_and_save(move: Move) {
 }
 
 fn open_link(text: Str) {
-  match judge_link(@voyage, @number, text, @search) {
-    :lacks_nothing(linked) => take_up(linked)
-    link => @untaken_link = link
-  }
+  // Only chalk that's made and then rubbed out leaves a blank search saved.
+  was_chalked = saves.read_search(@number) == saved_text(Search())
+  follow(judge_link(@voyage, @number, text, @search, was_chalked: was_chalked))
 }
 
-// This is the player's answer about a link that lacks some of their chalk.
-pub fn settle_chalk(takes_link: Bool) {
-  some(:lacks_chalk(linked)) = @untaken_link else return
+// This is the player's answer about a costly link.
+pub fn settle_link(is_agreed: Bool) {
+  some(:costly(linked, told)) = @untaken_link else return
   @untaken_link = none
-  if not takes_link { return }
+  if not is_agreed { return }
 
   // Another tab may have made a move while the question was open.
   catch_up()
-  if @search.leads_to(linked) { take_up(linked) } else { @untaken_link = :lacks_moves }
+  follow(weigh_link(linked, @search, told))
+}
+
+fn follow(link: Link) {
+  if link is :welcome(linked) { take_up(linked) } else { @untaken_link = link }
 }
 
 // A link's search ended out of sight, if at all, so there's no reveal.
 fn take_up(linked: Search) {
+  // Saving a blank link would count as beginning a search.
+  if linked == @search { return }
+
   make_and_save(:take_up(linked))
   if @search.ending() is some(ending) { day.stop_at(ending.tick) }
 }
