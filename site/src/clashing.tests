@@ -1,5 +1,5 @@
 // A link is opened in a browser that already has a search of its voyage.
-import test_tabs { BrowserTab, css, role, wait }
+import test_tabs { BrowserTab, css, open_blank_tab, role, wait }
 import ./driving {
   clock_text, copy_link, cross, inspect, keys, marks_at, open_locker, open_voyage, ring, stars,
   teatime, wind_to,
@@ -116,4 +116,43 @@ test "a key that another tab spends while the question is open stays spent" {
   phone.click("Go on from the link")
   expect has_kept_its_own(phone) and phone.stored(:local, "search/77") == spent
   expect score(phone) == "Voyage 77, 0 inspected, par 9, 2 keys left"
+}
+
+test "a link that couldn't be saved keeps the ring that another tab then saves" {
+  set_time_limit(120s)
+  laptop = open_voyage(77)
+  inspect(laptop, ["Promenade"])
+
+  // The link's own ring, in the same spell, has to give way too.
+  if each(false, true) { ring(laptop, "Workshop", tick_at(15)) }
+  one = open_blank_tab(browser: "phone")
+  one.set_storage_full(true)
+  one.visit(copy_link(laptop))
+  expect one.is_visible("1 inspected, par 9") and notices(one).contains("isn't saving")
+
+  one.set_storage_full(false)
+  other = on_phone("/?voyage=77")
+  ring(other, "Galley", tick_at(15))
+  expect marks_at(one, tick_at(15)) == ["Galley: ring"]
+  inspect(one, ["Pantry"])
+  for tab in [one, other] {
+    tab.reload()
+    expect tab.is_visible("2 inspected, par 9") and marks_at(tab, tick_at(15)) == ["Galley: ring"]
+  }
+}
+
+test "an unsaved link rubs out just the chalk that was agreed, and gives way to a saved move" {
+  set_time_limit(120s)
+  one = phone_with_its_own_chalk(copy_link(half_done_on_laptop()))
+  one.set_storage_full(true)
+  one.click("Go on from the link")
+  one.set_storage_full(false)
+  other = on_phone("/?voyage=77")
+  cross(other, "Bridge", tick_at(15))
+  expect marks_at(one, tick_at(15)) == ["Bridge: cross", "Galley: ring"]
+  expect score(one) == "Voyage 77, 1 inspected, par 9, 2 keys left"
+
+  inspect(other, ["Pantry"])
+  expect marks_at(one, tick_at(15)) == ["Bridge: cross", "Workshop: ring"]
+  expect score(one) == "Voyage 77, 1 inspected, par 9, 3 keys left"
 }
