@@ -71,7 +71,7 @@ test "a link to a search that couldn't have happened isn't read, or taken up" {
   )
 
   expect judge_link(voyage, 77, link_text(77, forged), own) == :unreadable
-  own.make(voyage, :take_up(forged))
+  own.make(voyage, :take_up(forged, own.chalk))
   expect own == Search()
 }
 
@@ -130,7 +130,7 @@ test "a link needs all that was done here, asks about all that it adds, and an e
         }
 
       var search = copy own
-      search.make(voyage, :take_up(linked))
+      search.make(voyage, :take_up(linked, own.chalk))
       expect search == if is_allowed { linked } else { own }
     }
   }

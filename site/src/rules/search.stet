@@ -160,13 +160,14 @@ pub fn Search.take_up(edit self, voyage: Voyage, linked: Search) {
   if not @is_over() and @leads_to(linked) and linked.is_possible(voyage) { self = linked }
 }
 
-// A chalk move says what the room is left with, so making it twice can't rub it out by mistake.
+// A chalk move says what the room is left with, so making it twice can't rub it out by mistake. A
+// link's move has the chalk that was `seen` here when the link was accepted.
 pub type Move =
   | inspect(Room)
   | ask_cat
   | open(Opening)
   | chalk(tick: Tick, room: Room, sign: Sign?)
-  | take_up(Search)
+  | take_up(linked: Search, seen: Chalk)
 
 pub fn Search.make(edit self, voyage: Voyage, move: Move) {
   // So no search that was really played is thrown away when the player comes back to it.
@@ -182,8 +183,20 @@ pub fn Search.make(edit self, voyage: Voyage, move: Move) {
   // Chalking changes only the chalk, and nothing else changes that but a link.
   claim match move {
     :chalk(_, _, _) => identical(self, Search { ..old self, chalk: @chalk })
-    :take_up(linked) => identical(self, linked) or identical(self, old self)
+    :take_up(linked, _) => identical(self, linked) or identical(self, old self)
     else => identical(@chalk, old @chalk)
+  }
+
+  // A link never costs a mark that was made after it was accepted, or one that it has too.
+  claim if move is :take_up(linked, seen) {
+    every spell: Spell {
+      every room: Room {
+        mark = (old @chalk).sign_in(spell, room)
+        is_given_up =
+          seen.sign_in(spell, room) == mark and linked.chalk.sign_in(spell, room) != mark
+        mark is none or is_given_up or @chalk.sign_in(spell, room) == mark
+      }
+    }
   }
 
   match move {
@@ -191,7 +204,7 @@ pub fn Search.make(edit self, voyage: Voyage, move: Move) {
     :ask_cat => @take_help(voyage)
     :open(opening) => @open_locker(voyage, opening)
     :chalk(tick, room, sign) => @mark(voyage, tick, room, sign)
-    :take_up(linked) => @take_up(voyage, linked)
+    :take_up(linked, _) => @take_up(voyage, linked)
   }
 
   proof stays_sharp(voyage, old @inspected, @inspected)

@@ -124,7 +124,7 @@ fn take_up(linked: Search) {
   // Saving a blank link would count as beginning a search.
   if linked == @search { return }
 
-  make_and_save(:take_up(linked))
+  make_and_save(:take_up(linked, @search.chalk))
   if @search.ending() is some(ending) { day.stop_at(ending.tick) }
 }
 
