@@ -104,14 +104,71 @@ pub fn Chalk.without(self, other: Chalk) -> Chalk {
     }
   }
 
-  var rest = self
-  rest.crosses.retain(cross => not other.crosses.has(cross))
-  rest.rings.retain((first, room) => other.rings.get(first) != room)
-  rest
+  Chalk {
+    crosses: @crosses.difference(other.crosses),
+    rings: @rings.filter((first, room) => other.rings.get(first) != room),
+  }
+}
+
+// These marks, and those of `other` that there's room for.
+fn Chalk.joined_by(self, other: Chalk) -> Chalk {
+  claim every spell: Spell {
+    every room: Room {
+      (own, added) = (@sign_in(spell, room), other.sign_in(spell, room))
+      has_room = own is none and (added is not some(:ring) or @ring_in(spell) is none)
+      result.sign_in(spell, room) == if has_room { added } else { own }
+    }
+  }
+
+  var rings = @rings
+  for first, room in other.rings {
+    invariant every tick: Tick {
+      is_added = not _rest.has(tick)
+        and not @rings.has(tick)
+        and other.rings.get(tick) is some(ringed)
+        and not @crosses.has((tick, ringed))
+      rings.get(tick) == if is_added { other.rings.get(tick) } else { @rings.get(tick) }
+    }
+
+    if not @rings.has(first) and not @crosses.has((first, room)) { rings[first] = room }
+  }
+
+  crosses = other.crosses.filter(((first, room)) => @rings.get(first) != room)
+  Chalk { crosses: @crosses.union(crosses), rings }
+}
+
+// This chalk, which was once `before`, with the changes that lead from there to `after`. Where the
+// two have both marked a room or ringed a spell since then, this one's mark stays.
+pub fn Chalk.merge(self, before: Chalk, after: Chalk) -> Chalk {
+  claim every spell: Spell {
+    every room: Room {
+      mark = @sign_in(spell, room)
+      is_given_up = before.sign_in(spell, room) == mark and after.sign_in(spell, room) != mark
+      mark is none or is_given_up or result.sign_in(spell, room) == mark
+    }
+  }
+
+  claim every shifts: List<Tick> {
+    if @fits(shifts) and after.fits(shifts) { result.fits(shifts) }
+  }
+
+  @without(before.without(after)).joined_by(after.without(before))
 }
 
 // Whether every mark belongs to a spell of the day that has these red marks.
 pub fn Chalk.fits(self, shifts: [Tick]) -> Bool {
+  claim result == every spell: Spell {
+    every room: Room {
+      @sign_in(spell, room) is none or begins_spell(shifts, spell.first)
+    }
+  }
+
+  prove every (first, room) in @crosses {
+    @sign_in(Spell { first, last: first }, room) is some(:cross)
+  }
+
+  prove every first, room in @rings { @sign_in(Spell { first, last: first }, room) is some(:ring) }
+
   @crosses.all(((first, _)) => begins_spell(shifts, first))
     and @rings.all((first, _) => begins_spell(shifts, first))
 }

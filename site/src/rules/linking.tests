@@ -1,5 +1,8 @@
+import ./chalk { Sign }
 import ./samples { alone_in }
 import ./search { Move, Opening }
+import ./ship { Room }
+import ./spells { Spell }
 import ./voyage { voyage_count }
 
 fn after(moves: [Move]) -> Search {
@@ -151,4 +154,40 @@ test "a link lacks chalk if any mark made here is missing from it, changed, or i
   own = after([:inspect(:promenade), :open(Opening { room: :library, tick: 130 }), mark])
   expect judge_link(voyage, 77, link_text(77, linked), own)
     == if is_in_link { :welcome(linked) } else { :costly(linked, Cost { lost_chalk: own.chalk }) }
+}
+
+// On this ship the day is one spell. The rooms are few, so that the marks often clash.
+type Mark = cross | ring | rub_out
+type Place = Int where 0 <= it <= 2
+
+const places: List<Room> = [:galley, :pantry, :bridge]
+
+fn chalked(voyage: Voyage, take search: Search, marks: [(Place, Mark)]) -> Search {
+  for (place, mark) in marks {
+    search.mark(voyage, 0, places[place], Sign.from_name(mark.name))
+  }
+
+  search
+}
+
+test "a link that's taken up again keeps what was chalked since, and brings what there's room for" (
+  before: List<(Place, Mark)>,
+  there: List<(Place, Mark)>,
+  since: List<(Place, Mark)>,
+) {
+  (voyage, day) = (alone_in(:galley), Spell { first: 0, last: 287 })
+  (seen, linked) = (chalked(voyage, Search(), before), chalked(voyage, Search(), there))
+  saved = chalked(voyage, seen, since)
+  var search = copy saved
+  search.make(voyage, :take_up(linked, seen.chalk))
+
+  // Plainly: the link comes first, and then each room that the other tab changed.
+  var plain = copy linked
+  for room in places {
+    (was, now) = (seen.chalk.sign_in(day, room), saved.chalk.sign_in(day, room))
+    is_rubbed_out = now is none and plain.chalk.sign_in(day, room) == was
+    if now != was and (now is not none or is_rubbed_out) { plain.mark(voyage, 0, room, now) }
+  }
+
+  expect search == plain
 }

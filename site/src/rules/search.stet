@@ -151,13 +151,22 @@ pub spec fn Search.has_the_moves_of(self, earlier: Search) -> Bool {
     and (if earlier.has_had_help { @has_had_help })
 }
 
-// Goes on from a link's search, unless that would be a way round the rules.
-pub fn Search.take_up(edit self, voyage: Voyage, linked: Search) {
+// Goes on from a link's search, unless that would be a way round the rules. A link that couldn't be
+// saved is taken up again and again, so another tab may have changed the chalk since it was `seen`.
+pub fn Search.take_up(edit self, voyage: Voyage, linked: Search, seen: Chalk) {
   spec is_allowed =
     not old @is_over() and linked.has_the_moves_of(old self) and linked.is_possible(voyage)
-  claim identical(self, if is_allowed { linked } else { old self })
+  claim identical(self, if is_allowed { Search { ..linked, chalk: @chalk } } else { old self })
+  claim if is_allowed {
+    identical(
+      @chalk,
+      if old @chalk == seen { linked.chalk } else { (old @chalk).merge(seen, linked.chalk) },
+    )
+  }
 
-  if not @is_over() and @leads_to(linked) and linked.is_possible(voyage) { self = linked }
+  if @is_over() or not @leads_to(linked) or not linked.is_possible(voyage) { return }
+  chalk = if @chalk == seen { linked.chalk } else { @chalk.merge(seen, linked.chalk) }
+  self = Search { ..linked, chalk }
 }
 
 // A chalk move says what the room is left with, so making it twice can't rub it out by mistake. A
@@ -183,7 +192,11 @@ pub fn Search.make(edit self, voyage: Voyage, move: Move) {
   // Chalking changes only the chalk, and nothing else changes that but a link.
   claim match move {
     :chalk(_, _, _) => identical(self, Search { ..old self, chalk: @chalk })
-    :take_up(linked, _) => identical(self, linked) or identical(self, old self)
+    :take_up(linked, seen) => identical(self, old self)
+      or identical(
+        self,
+        if old @chalk == seen { linked } else { Search { ..linked, chalk: @chalk } },
+      )
     else => identical(@chalk, old @chalk)
   }
 
@@ -204,7 +217,7 @@ pub fn Search.make(edit self, voyage: Voyage, move: Move) {
     :ask_cat => @take_help(voyage)
     :open(opening) => @open_locker(voyage, opening)
     :chalk(tick, room, sign) => @mark(voyage, tick, room, sign)
-    :take_up(linked, _) => @take_up(voyage, linked)
+    :take_up(linked, seen) => @take_up(voyage, linked, seen)
   }
 
   proof stays_sharp(voyage, old @inspected, @inspected)
