@@ -1,0 +1,56 @@
+// The cat costs two stars, so she doesn't come until the player has agreed.
+import test_tabs { BrowserTab, css, open_blank_tab, role, wait }
+import ./driving { inspect, open_locker, rooms_with, stars, teatime, the_nine, wind_to }
+import ./rules/clock { tick_at }
+
+with test_tabs
+
+fn paw_prints(tab: BrowserTab) -> List<Text> {
+  wind_to(tab, tick_at(14, minute: 50))
+  rooms_with(tab, ".paw")
+}
+
+fn stars_for_a_catch(tab: BrowserTab) -> List<Text> {
+  wind_to(tab, teatime)
+  open_locker(tab, "Cargo hold")
+  stars(tab).map(star => star.replace("Earned: ", ""))
+}
+
+fn phone_that_knows_his_frame() -> BrowserTab {
+  tab = open_blank_tab()
+  tab.add_touch_screen()
+  tab.visit("/?voyage=77")
+  tab.set_frame_rate(4)
+  inspect(tab, the_nine)
+  tab.resize(390, 844)
+  tab
+}
+
+test "a tap on the cat asks first, names her two stars, and costs them only after a yes" {
+  set_time_limit(180s)
+  tab = phone_that_knows_his_frame()
+  saved = tab.stored(:local, "search/77")
+  tab.tap("Ask the cat")
+  expect tab.stored(:local, "search/77") == saved
+  expect tab.has_text(role(:dialog), "two stars: “Without the cat” and “His whole day”")
+  box = tab.bounding_box(role(:dialog))
+  expect box.x >= 0.0
+    and box.x + box.width <= 390.0
+    and box.y >= 0.0
+    and box.y + box.height <= 844.0
+  expect not tab.overflows_horizontally(role(:dialog))
+
+  wait(1s)
+  if each(true, false) {
+    tab.tap("Call her")
+    expect paw_prints(tab) == ["Galley"]
+    expect stars_for_a_catch(tab) == ["Within 9 inspections", "With the first key"]
+  } else {
+    tab.tap("Not now")
+    expect paw_prints(tab) == []
+    tab.reload()
+    expect paw_prints(tab) == [] and tab.stored(:local, "search/77") == saved
+    expect stars_for_a_catch(tab)
+      == ["Within 9 inspections", "With the first key", "Without the cat"]
+  }
+}
