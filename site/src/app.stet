@@ -1,4 +1,5 @@
 // The page: the ship above, and the player's desk below.
+import widgets/dialog
 import widgets/shortcuts
 import ./panels/compartment { Compartment }
 import ./panels/diagram { Diagram }
@@ -14,6 +15,9 @@ import ./state/copier { BrowserCopier, Copier }
 import ./state/game
 
 with Copier = BrowserCopier {}
+
+// No button, key or task brings the cat unless the player has just agreed to it.
+claim before game.ask_cat() { dialog.confirm returned true }
 
 view Page() {
   var listener = shortcuts.Listener()
