@@ -1,6 +1,8 @@
 // The cat costs two stars, so she doesn't come until the player has agreed.
 import test_tabs { BrowserTab, css, open_blank_tab, role, wait }
-import ./driving { inspect, open_locker, rooms_with, stars, teatime, the_nine, wind_to }
+import ./driving {
+  ask_cat, choose, inspect, open_locker, open_voyage, rooms_with, stars, teatime, the_nine, wind_to,
+}
 import ./rules/clock { tick_at }
 
 with test_tabs
@@ -53,4 +55,45 @@ test "a tap on the cat asks first, names her two stars, and costs them only afte
     expect stars_for_a_catch(tab)
       == ["Within 9 inspections", "With the first key", "Without the cat"]
   }
+}
+
+test "however the page is scrolled, more taps on the cat or her neighbor can't land on the yes" {
+  set_time_limit(180s)
+  tab = phone_that_knows_his_frame()
+  tab.tap("Ask the cat")
+  for width in [320, 390, 600, 759, 760, 820, 1100, 1440] {
+    tab.resize(width, 844)
+    yes = tab.bounding_box("Call her")
+    for button in tab.bounding_boxes(css(".timeline > button")) {
+      expect (width, yes.x + yes.width < button.x) == (width, true)
+    }
+  }
+}
+
+test "no key changes the search while she's asked about, and Escape, Enter and Back decline" {
+  set_time_limit(180s)
+  tab = open_voyage(76)
+  tab.set_frame_rate(4)
+  tab.click("New voyage")
+  inspect(tab, the_nine)
+  choose(tab, "Bridge")
+  saved = tab.stored(:local, "search/77")
+  for way_out in ["escape", "enter", "back"] {
+    tab.click("Ask the cat")
+    for key in ["i", "x", "o"] { tab.press(key) }
+    expect tab.count(role(:dialog)) == 1
+    if way_out == "back" { tab.back() } else { tab.press(way_out) }
+    expect tab.count(role(:dialog)) == 0 and tab.stored(:local, "search/77") == saved
+    wait(1s)
+  }
+
+  expect tab.is_visible("Voyage 76") and tab.stored(:local, "search/76") is none
+}
+
+test "the shortcuts still work once she has come" {
+  set_time_limit(180s)
+  tab = phone_that_knows_his_frame()
+  ask_cat(tab)
+  tab.press("x")
+  expect rooms_with(tab, ".chalk-cross") == ["Wireless room"]
 }

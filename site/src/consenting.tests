@@ -2,7 +2,8 @@
 // 16:50.
 import test_tabs { BrowserTab, css }
 import ./driving {
-  copy_link, inspect, marks_at, open_locker, open_voyage, ring, stars, teatime, the_nine, wind_to,
+  ask_cat, copy_link, inspect, marks_at, open_locker, open_voyage, ring, stars, teatime, the_nine,
+  wind_to,
 }
 import ./linked_browsers { has_kept_its_own, is_asking, notices, on_phone, score }
 import ./rules/clock { tick_at }
@@ -88,7 +89,7 @@ test "one question names both the ending and the chalk, and doesn't give him awa
 test "a link that would only bring in the cat says just that" {
   set_time_limit(180s)
   (friend, tab) = (after_inspecting(the_nine, browser: "friend"), after_inspecting(the_nine))
-  friend.click("Ask the cat")
+  ask_cat(friend)
   tab.visit(copy_link(friend))
   expect_question(tab, "brings in the cat")
   expect tab.count(css(".paw")) == 0

@@ -64,6 +64,11 @@ pub fn open_locker(tab: BrowserTab, room: Str) {
   tab.click("Open the locker")
 }
 
+pub fn ask_cat(tab: BrowserTab) {
+  tab.click("Ask the cat")
+  tab.click("Call her")
+}
+
 pub fn cross(tab: BrowserTab, room: Str, tick: Tick) {
   wind_to(tab, tick)
   choose(tab, room)

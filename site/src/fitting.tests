@@ -1,6 +1,8 @@
 // The chalk, the notebook and the fourth star have to fit in among what was there.
 import test_tabs { BoundingBox, BrowserTab, css, open_blank_tab, wait }
-import ./driving { cross_every_room, inspect, open_locker, open_voyage, ring, teatime, the_nine }
+import ./driving {
+  ask_cat, cross_every_room, inspect, open_locker, open_voyage, ring, teatime, the_nine,
+}
 import ./rules/clock { tick_at }
 
 with test_tabs
@@ -79,7 +81,7 @@ test "no mark, faint or not, touches a name, a tag, a paw print, a bulkhead, smo
   tab.set_frame_rate(2)
   cross_every_room(tab, [tick_at(14, minute: 35), tick_at(14, minute: 50)])
   inspect(tab, the_nine)
-  tab.click("Ask the cat")
+  ask_cat(tab)
   ring(tab, "Galley", tick_at(14, minute: 50))
   wait(2s)
 

@@ -1,7 +1,7 @@
 // On voyage 1 he hides in the sail loft until 08:35, and in the laundry from 09:15 until 14:45.
 import test_tabs { css, open_tab, role, wait }
 import ./driving {
-  choose, clock_text, inspect, keys, open_locker, open_voyage, stars, wind_to, worst_rooms,
+  ask_cat, choose, clock_text, inspect, keys, open_locker, open_voyage, stars, wind_to, worst_rooms,
 }
 import ./rules/clock { tick_at }
 import ./rules/voyage { Voyage }
@@ -62,7 +62,7 @@ test "the cat waits for a sharp reading, marks where he could be, and costs a st
   inspect(tab, worst_rooms[9..])
   expect tab.count(css(".paw")) == 0 and tab.has_text(css(".advice"), "which deck?")
 
-  tab.click("Ask the cat")
+  ask_cat(tab)
   expect tab.has_text(css(".advice"), "paw prints")
   wind_to(tab, tick_at(10))
   expect tab.attribute(css(".paw"), "data-room") == "laundry"

@@ -2,7 +2,8 @@
 // promenade.
 import test_tabs { BrowserTab, css, open_tab, role, wait }
 import ./driving {
-  clock_text, cross, inspect, open_locker, open_voyage, ring, stars, teatime, the_nine, wind_to,
+  ask_cat, clock_text, cross, inspect, open_locker, open_voyage, ring, stars, teatime, the_nine,
+  wind_to,
 }
 import ./rules/clock { tick_at }
 
@@ -144,7 +145,7 @@ test "the cat costs two stars, as her hint says" {
   wait(1s)
   inspect(tab, the_nine)
   expect (tab.attribute("Ask the cat", "title") else "").contains("She costs two stars")
-  tab.click("Ask the cat")
+  ask_cat(tab)
   open_locker(tab, "Cargo hold")
   expect stars(tab) == ["Earned: Within 9 inspections", "Earned: With the first key"]
 }

@@ -1,7 +1,8 @@
 // On voyage 77 he's in the cargo hold at 16:50, and hides in the promenade at night.
 import test_tabs { BrowserTab, css, open_blank_tab, open_tab, role, wait }
 import ./driving {
-  choose, clock_text, inspect, keys, open_locker, open_voyage, stars, teatime, the_nine, wind_to,
+  ask_cat, choose, clock_text, inspect, keys, open_locker, open_voyage, stars, teatime, the_nine,
+  wind_to,
 }
 
 with test_tabs
@@ -54,7 +55,7 @@ test "the cat is kept, and a won search opens on its ending, with the replay wai
   set_time_limit(120s)
   tab = open_at_teatime()
   inspect(tab, the_nine)
-  tab.click("Ask the cat")
+  ask_cat(tab)
   tab.reload()
   wind_to(tab, teatime)
   expect tab.attribute(css(".paw"), "data-room") == "cargo_hold"

@@ -1,7 +1,7 @@
 // No view is given the voyage during a search. These tests cover what the game's state could still
 // give away, by the cat, the camera or the clock.
 import test_tabs { BrowserTab, css, role, wait }
-import ./driving { choose, clock_tick, inspect, open_locker, open_voyage, wind_to }
+import ./driving { ask_cat, choose, clock_tick, inspect, open_locker, open_voyage, wind_to }
 import ./panels/lore { stowaway_name }
 import ./rules/blueprint { has_way_between }
 import ./rules/clock { Tick, all_ticks, previous }
@@ -118,7 +118,7 @@ test "the cat marks just what the player could have worked out, and only once sh
   (tab, voyage) = (open_voyage(number), Voyage(number))
   inspect(tab, voyage.stores.filter(stores => stores.margin > 1).map(stores => stores.room.label))
   expect paw_prints(tab) == []
-  tab.click("Ask the cat")
+  ask_cat(tab)
 
   suspects = plain_suspects(voyage)
   changes = all_ticks.filter(tick => suspects[tick] != suspects[previous(tick)])

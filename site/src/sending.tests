@@ -2,8 +2,8 @@
 // 16:50.
 import test_tabs { BrowserTab, css, open_blank_tab, wait }
 import ./driving {
-  clock_text, copy_link, cross, cross_every_room, inspect, keys, marks_at, open_locker, open_voyage,
-  ring, rooms_with, stars, teatime, the_nine, wind_to,
+  ask_cat, clock_text, copy_link, cross, cross_every_room, inspect, keys, marks_at, open_locker,
+  open_voyage, ring, rooms_with, stars, teatime, the_nine, wind_to,
 }
 import ./linked_browsers { expect_half_done, half_done_on_laptop, notices, on_phone, score }
 import ./rules/clock { next, tick_at }
@@ -44,7 +44,7 @@ test "the cat comes with the link" {
   laptop = open_voyage(77)
   inspect(laptop, the_nine)
   expect laptop.has_text(css(".advice"), "notebook")
-  laptop.click("Ask the cat")
+  ask_cat(laptop)
   phone = on_phone(copy_link(laptop))
   wind_to(phone, tick_at(14, minute: 50))
   expect rooms_with(phone, ".paw") == ["Galley"]

@@ -1,4 +1,4 @@
-/* The notebook, the manifest and the help, which open over the page. */
+/* The notebook, the manifest, the help and the questions, which open over the page. */
 
 dialog { background: #fffaf0; color: var(--ink) }
 dialog h2 { font-family: var(--font-heading) }
@@ -14,3 +14,6 @@ dialog.help, dialog.notebook { width: min(40rem, 100vw - 1rem) }
 .copy-link p { margin: 0 }
 .copy-link input { flex-basis: 100%; min-width: 0 }
 .help li + li { margin-top: 0.5rem }
+
+/* The cat's button is on the right, so a yes goes on the left, where no more taps of it can land. */
+dialog:not(.paper) :has(> button) { flex-direction: row-reverse; justify-content: space-between }

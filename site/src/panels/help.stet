@@ -4,8 +4,10 @@ import widgets/shortcuts { Command }
 import ../state/day
 import ../state/game
 
+pub const cat_price = "She costs two stars: “Without the cat” and “His whole day”."
+
 // The cat's button says this too, but only to a mouse.
-pub const cat_hint = "Once you know his frame, she marks the rooms that he could be in. She costs two stars: “Without the cat” and “His whole day”."
+pub const cat_hint = "Once you know his frame, she marks the rooms that he could be in. {cat_price}"
 
 pub type Shortcut = play | earlier | later | next_move | inspect | cross | ring
 

@@ -40,5 +40,6 @@ pub view LinkQuestion() {
     }
   }
 
+  // This draws the cat's question too.
   <dialog.ConfirmDialog/>
 }

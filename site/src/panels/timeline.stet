@@ -1,9 +1,24 @@
 // The clock, and the controls that wind it.
 import icons { Icon }
+import widgets/dialog
 import ../rules/clock { ticks_per_day, ticks_per_hour, time_text }
 import ../state/day { Speed }
 import ../state/game
-import ./help { cat_hint }
+import ./help { cat_hint, cat_price }
+
+action offer_cat() {
+  skip if running
+
+  is_agreed = await dialog.confirm(
+    "Ask the cat?",
+    detail: "She marks the rooms that he could be in. {cat_price}",
+    accept: "Call her",
+    decline: "Not now",
+    is_destructive: true,
+  )
+
+  if is_agreed { game.ask_cat() }
+}
 
 pub view Timeline() {
   <section class="timeline" aria-label="Time of day">
@@ -54,7 +69,7 @@ pub view Timeline() {
       aria-label="Ask the cat"
       title={cat_hint}
       disabled={not game.is_sharp or game.search.has_had_help or game.search.is_over()}
-      on.click={game.ask_cat()}
+      on.click={offer_cat()}
     >
       <Icon name={icons.cat}/><span class="wide-only">"Ask the cat"</span>
     </button>
