@@ -13,14 +13,17 @@ LEGIBLE = 4.5
 PLAIN = 0.5
 
 # On voyage 77, tick 130 is 16:50, when he's in the cargo hold.
-LAST_KEY = {"misses": [{"room": "library", "tick": 130}, {"room": "galley", "tick": 130}]}
+MISSES = [{"room": "library", "tick": 130}, {"room": "galley", "tick": 130}]
+THE_NINE = "promenade fore_catwalk rudder_room pantry engine_room tail_winch galley mooring_room wireless_room"
+LAST_KEY = {"misses": MISSES, "inspected": THE_NINE.split()}
 CAUGHT = {**LAST_KEY, "capture": {"room": "cargo_hold", "tick": 130}}
 
 faults = []
 
 
-def compare(tab, words, signs):
-    """Each sign is a selector, the attribute that draws it, and how many of it there are."""
+def compare(tab, signs=(), words="body"):
+    """Reads all of the text on show. Each sign is a selector, the class or attribute that draws
+    it, and how many of it there are."""
 
     def measure(theme):
         set_theme(tab, theme)
@@ -43,9 +46,27 @@ def compare(tab, words, signs):
 with open_tab() as tab:
     tab.resize(1440, 900)
     tab.open_search(77, LAST_KEY)
-    compare(tab, ".diagram", [(".keys .spent", "class", 2), (".shift", "class", 32)])
+    tab.click(".weight[data-room=library]")
+    tab.click("[aria-label='Ring: here']")
+    tab.wait_for(".chalk-ring")
+    signs = [
+        (".keys .spent", "spent", 2),
+        (".shift", "shift", 32),
+        ("button[aria-pressed=true]", "aria-pressed", 2),
+        (".station.allowed", "allowed", 1),
+        (".weight.inspected", "inspected", 9),
+        (".weight.chosen", "chosen", 1),
+        (".chalk-ring", "chalk-ring", 1),
+    ]
+    compare(tab, signs)
+
+    for sheet in ["Notebook", "Manifest", "How to play", "Ask the cat"]:
+        tab.click(f"[aria-label='{sheet}']")
+        tab.wait_for("dialog[open]")
+        compare(tab, words="dialog")
+        tab.open_search(77, LAST_KEY)
 
     tab.open_search(77, CAUGHT)
-    compare(tab, "#diary [aria-current]", [("#diary [aria-current]", "aria-current", 1)])
+    compare(tab, [("#diary [aria-current]", "aria-current", 1), (".earned", "earned", 2)])
 
 finish(faults)

@@ -32,11 +32,13 @@ WORDS = """selector => {
 
 BOXES = "selector => [...document.querySelectorAll(selector)].map(it => it.getBoundingClientRect().toJSON())"
 
-# This takes an attribute from each match, and leaves a function that gives it back.
+# This takes a class or an attribute from each match, and leaves a function that gives it back.
 STRIP = """(selector, name) => {
-  const had = [...document.querySelectorAll(selector)].map(it => [it, it.getAttribute(name)])
-  for (const [it] of had) it.removeAttribute(name)
-  window.restore = () => had.forEach(([it, value]) => it.setAttribute(name, value))
+  const matches = [...document.querySelectorAll(selector)]
+  const attribute = matches[0].hasAttribute(name) ? name : 'class'
+  const had = matches.map(it => it.getAttribute(attribute))
+  matches.forEach(it => (attribute == name ? it.removeAttribute(name) : it.classList.remove(name)))
+  window.restore = () => matches.forEach((it, i) => it.setAttribute(attribute, had[i]))
 }"""
 
 
@@ -66,12 +68,12 @@ def legibility(tab, selector):
     return [(piece["words"], contrast(min(shot), max(shot))) for piece, shot in zip(pieces, shots)]
 
 
-def plainness(tab, selector, attribute):
-    """How much each match changes if it loses an attribute: the sum of each pixel's contrast with
-    what it was, less 1."""
+def plainness(tab, selector, name):
+    """How much each match changes if it loses this class or attribute: the sum of each pixel's
+    contrast with what it was, less 1."""
     boxes = tab.run(BOXES, selector)
     shots = photograph(tab, boxes)
-    tab.run(STRIP, selector, attribute)
+    tab.run(STRIP, selector, name)
     bare_shots = photograph(tab, boxes)
     tab.run("() => restore()")
     return [sum(contrast(a, b) - 1 for a, b in zip(*pair)) for pair in zip(shots, bare_shots)]
