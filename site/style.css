@@ -7,6 +7,7 @@
 @import "./styles/desk.css";
 @import "./styles/sheets.css";
 @import "./styles/narrow.css";
+@import "./styles/contrast.css";
 
 @palette { color: #b5432e; gray: warm }
 

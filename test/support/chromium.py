@@ -81,6 +81,7 @@ class Tab:
           for (let tries = 0; tries < 600 && !document.querySelector(selector); tries++) {
             await new Promise(done => setTimeout(done, 50))
           }
+          for (const _ of [1, 2]) await new Promise(requestAnimationFrame)
           return document.querySelector(selector) != null
         }"""
         assert self.run(function, selector), f"nothing matches {selector}"
