@@ -2,6 +2,7 @@
 import test_tabs { BoundingBox, BrowserTab, css, open_blank_tab, wait }
 import ./driving {
   ask_cat, cross_every_room, inspect, open_locker, open_voyage, ring, teatime, the_nine,
+  worst_rooms,
 }
 import ./rules/clock { tick_at }
 
@@ -39,6 +40,8 @@ test "once his frame is known, the advice puts his rests before his locker, and 
 
 fn bottom(box: BoundingBox) -> F64 { box.y + box.height }
 
+fn right(box: BoundingBox) -> F64 { box.x + box.width }
+
 fn expect_footer_inside(tab: BrowserTab, panel: Str) {
   expect bottom(tab.bounding_box(css("{panel} footer"))) <= bottom(tab.bounding_box(css(panel)))
 }
@@ -62,6 +65,33 @@ test "the card, the four stars and the notebook fit a phone, a tablet and a lapt
   expect_footer_inside(tab, ".outcome")
   tab.click("Notebook")
   expect not tab.overflows_horizontally(css(".notebook :is(th, td, button, :has(table))"))
+}
+
+test "the clock's hours and the top bar fit tablets, and phones either way up" {
+  set_time_limit(300s)
+  tab = open_blank_tab()
+  if each(true, false) { tab.add_touch_screen() }
+  tab.visit("/?voyage=961")
+  tab.set_frame_rate(4)
+  inspect(tab, worst_rooms)
+  expect tab.texts(css(".inspections"))[0].starts_with("10 inspected")
+
+  var faults = List<Text>()
+  sizes = [(320, 568), (768, 1024), (800, 360), (820, 1180), (844, 390), (1100, 800), (1133, 744)]
+  for (width, height) in sizes {
+    tab.resize(width, height)
+    hours = tab.bounding_boxes(css(".hour")).filter(hour => hour.width > 0.0)
+    expect hours.size >= 4
+    for i in 1..hours.size {
+      if right(hours[i - 1]) >= hours[i].x { faults.push("{width}: hour {i} touches") }
+    }
+
+    button = tab.bounding_box("New voyage")
+    if button.x < 0.0 or right(button) > F64(width) { faults.push("{width}: the button is cut") }
+    if tab.overflows_horizontally(css("html")) { faults.push("{width}: it scrolls") }
+  }
+
+  expect faults == []
 }
 
 // A box leaves out the width of a shape's line, which for a mark is 7 pixels at this size.
