@@ -20,17 +20,14 @@ FAULTS = """() => {
     found.push("the hours don't stand apart")
   }
 
-  for (const button of all('button')) {
+  // On a phone the manifest's table scrolls within its sheet, and its headings go with it.
+  for (const button of all('button:not(.manifest th *)')) {
     const own = box(button), panel = box(button.closest('dialog, .masthead, section'))
     const is_cut = own.left < Math.max(panel.left, 0) || own.right > Math.min(panel.right, page.clientWidth)
     if (is_cut || button.scrollWidth > button.clientWidth) found.push(`“${name(button)}” doesn't fit`)
   }
 
-  const parts = all('.masthead :is(h1, .score > *, button), .timeline > *').map(it => {
-    const range = new Range()
-    range.selectNodeContents(it)
-    return it.matches('h1') ? range.getBoundingClientRect() : box(it)
-  })
+  const parts = all('.masthead :is(h1, .score > *, button), .timeline > *').map(box)
   const overlap = (a, b) => a.left < b.right && b.left < a.right && a.top < b.bottom && b.top < a.bottom
   if (parts.some((part, i) => parts.slice(0, i).some(other => overlap(part, other)))) {
     found.push('parts of a bar overlap')

@@ -2,15 +2,16 @@
 
 .masthead {
   display: flex;
+  flex-wrap: wrap;
   align-items: center;
-  gap: 0.5rem 1rem;
+  gap: 0 1rem;
   padding: 0.25rem 1rem;
   background: var(--night);
   color: var(--paper);
 }
 
 .masthead h1 { margin: 0; font-size: 1.4rem; color: inherit; white-space: nowrap }
-.masthead nav { display: flex; gap: 0.1rem }
+.masthead nav { display: flex; gap: 0.1rem; margin-left: auto }
 .masthead nav button { color: inherit }
 .masthead nav button:hover { background: #ffffff22 }
 

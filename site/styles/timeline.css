@@ -11,7 +11,7 @@
 
 .transport { display: flex; gap: 2px }
 .clock { min-width: 3.7rem; font: bold 1.5rem var(--font-heading); font-variant-numeric: tabular-nums }
-.day-strip { position: relative; flex: 1; height: 2.5rem }
+.day-strip { container-type: inline-size; position: relative; flex: 1; height: 2.5rem }
 
 .day-strip::before {
   content: "";
@@ -23,6 +23,10 @@
 }
 
 .hour { position: absolute; bottom: 0; font-size: 0.75rem; color: #6b5a44 }
+
+@container (max-width: 20rem) {
+  .hour:nth-child(even) { display: none }
+}
 
 /* The slider overhangs by half its thumb, so that the thumb lines up with the strip. */
 .day-strip input {
