@@ -70,7 +70,7 @@ pub view Help(on.close) {
       </li>
       <li>
         <b>"Open his locker. "</b>
-        "Do it at an hour when he's there. You have three keys. If you're stuck, ask the ship's cat. {cat_hint}"
+        "Do it at an hour when he's there. You have three keys. If you're stuck, ask the ship's cat. {cat_hint} You're asked before she comes."
       </li>
     </ol>
     <p>
@@ -81,7 +81,7 @@ pub view Help(on.close) {
     <p>
       "To go on in another browser, or show a friend your chalk, press “Copy a link to my search” in the notebook. The page's own address is still a fresh puzzle for them. "
       "A link never undoes an inspection, a key, the cat or an ending: a browser that has one which the link lacks keeps its own search. "
-      "If the link lacks only some chalk, you're asked first."
+      "Once you've made a move or a chalk mark, you're asked before a link adds an inspection, spends a key, brings in the cat, ends your search or rubs out your chalk."
     </p>
     <shortcuts.Sheet commands={commands}/>
   </dialog.Dialog>
