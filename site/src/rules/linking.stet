@@ -111,8 +111,14 @@ pub proof fn a_link_opens_as_it_was_copied(
   if read_link(number, link_text(number, search)) is some(linked) {
     stays_sharp(voyage, search.inspected, linked.inspected)
     prove linked.is_possible(voyage)
-    prove own.leads_to(linked) == own.leads_to(search)
+    leads_to_equals_alike(own, linked, search)
   }
+}
+
+proof fn leads_to_equals_alike(own: Search, one: Search, other: Search) {
+  require one == other
+
+  claim own.leads_to(one) == own.leads_to(other)
 }
 
 pub proof fn a_new_browser_takes_any_link(search: Search) {
