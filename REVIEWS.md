@@ -1,5 +1,7 @@
 # Reviews
 
+The bugs below have since been fixed, and the owner has settled the questions. README.md says what holds today.
+
 ## 2027-01-09, at 6b75dd8
 
 One bug, which needs full storage and two tabs. Nothing was found wrong in ordinary play.

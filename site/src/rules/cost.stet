@@ -18,6 +18,7 @@ pub fn cost_of(own: Search, linked: Search) -> Cost {
   claim if linked.has_the_moves_of(own) { result.keys == own.keys_left() - linked.keys_left() }
   claim result.brings_cat == (linked.has_had_help and not own.has_had_help)
   claim result.ends_search == (linked.is_over() and not own.is_over())
+  claim identical(result.lost_chalk, own.chalk.without(linked.chalk))
   claim result.lost_chalk.is_empty() == own.chalk.is_within(linked.chalk)
 
   Cost {
