@@ -1,4 +1,4 @@
-import test_tabs { css, open_tab, wait }
+import test_tabs { css, open_tab, role, wait }
 import ./driving { clock_text, open_voyage, position_of, wind_to }
 import ./rules/clock { tick_at }
 import ./rules/voyage { Voyage }
@@ -70,4 +70,20 @@ test "clicking about at random never breaks the page" {
   tab = open_voyage(each(3, 4))
   tab.set_frame_rate(2)
   tab.run_random_steps(60)
+}
+
+test "the help leaves the clock running, but the notebook and the manifest stop it" {
+  set_time_limit(120s)
+  tab = open_tab("/?voyage=77")
+  tab.set_frame_rate(10)
+  expect clock_text(tab) == "09:15"
+  for sheet in ["How to play", "Notebook", "Manifest"] {
+    if sheet == "Manifest" { tab.click("Play") }
+    expect tab.count(role(:button, "Pause")) == 1
+    tab.click(sheet)
+    wait(5s)
+    tab.click("Close")
+    expect clock_text(tab) == "09:35"
+    expect tab.count(role(:button, if sheet == "How to play" { "Pause" } else { "Play" })) == 1
+  }
 }

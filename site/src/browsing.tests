@@ -112,3 +112,19 @@ test "in any window and at any hour, no words of the manifest are cut off" {
 
   expect cut_at == []
 }
+
+test "the space bar chooses the room that has the focus" {
+  tab = open_voyage(77)
+  tab.press_in(role(:button, "Galley"), "space")
+  expect tab.texts(css(".compartment h2")) == ["Galley"]
+}
+
+test "the manifest sorts by weight, one way and then the other" {
+  tab = open_voyage(77)
+  tab.click("Manifest")
+  for (first, last) in [("Case of hats", "Steamer trunk"), ("Steamer trunk", "Case of hats")] {
+    tab.click(role(:button, "Kg"))
+    names = tab.texts(css(".manifest button.link"))
+    expect names.size == 21 and names[0] == first and names[20] == last
+  }
+}

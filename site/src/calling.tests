@@ -97,3 +97,18 @@ test "the shortcuts still work once she has come" {
   tab.press("x")
   expect rooms_with(tab, ".chalk-cross") == ["Wireless room"]
 }
+
+test "a yes to the cat costs nothing if another tab has caught him meanwhile" {
+  set_time_limit(180s)
+  (one, other) = (open_voyage(77), open_voyage(77))
+  inspect(one, the_nine)
+  one.click("Ask the cat")
+  wind_to(other, teatime)
+  open_locker(other, "Cargo hold")
+  one.click("Call her")
+  for tab in [one, other, one, other] {
+    expect stars(tab)
+      == ["Earned: Within 9 inspections", "Earned: With the first key", "Earned: Without the cat"]
+    tab.reload()
+  }
+}

@@ -156,3 +156,29 @@ test "an unsaved link rubs out just the chalk that was agreed, and gives way to 
   expect marks_at(one, tick_at(15)) == ["Bridge: cross", "Workshop: ring"]
   expect score(one) == "Voyage 77, 1 inspected, par 9, 3 keys left"
 }
+
+test "an ended search takes its own link without a word, and refuses one with other chalk" {
+  set_time_limit(120s)
+  (tab, friend) = (open_voyage(77), open_voyage(77, browser: "friend"))
+  cross(friend, "Bridge", tick_at(15))
+  for player in [tab, friend] {
+    inspect(player, ["Promenade"])
+    wind_to(player, teatime)
+    open_locker(player, "Cargo hold")
+  }
+
+  tab.visit(copy_link(tab))
+  expect tab.is_visible("Found him!") and notices(tab) == "" and not is_asking(tab)
+  tab.visit(copy_link(friend))
+  expect has_kept_its_own(tab) and marks_at(tab, tick_at(15)) == []
+}
+
+test "a link that's taken up is copied back the same, whatever order the chalk was made in" {
+  set_time_limit(120s)
+  (laptop, phone) = (open_voyage(77), on_phone("/?voyage=77"))
+  for room in ["Galley", "Bridge"] { cross(laptop, room, teatime) }
+  cross(phone, "Bridge", teatime)
+  link = copy_link(laptop)
+  phone.visit(link)
+  expect copy_link(phone) == link
+}

@@ -2,8 +2,8 @@
 // 16:50.
 import test_tabs { BrowserTab, css }
 import ./driving {
-  ask_cat, copy_link, inspect, marks_at, open_locker, open_voyage, ring, stars, teatime, the_nine,
-  wind_to,
+  ask_cat, copy_link, cross, inspect, marks_at, open_locker, open_voyage, ring, stars, teatime,
+  the_nine, wind_to,
 }
 import ./linked_browsers { has_kept_its_own, is_asking, notices, on_phone, score }
 import ./rules/clock { tick_at }
@@ -168,4 +168,35 @@ test "chalk that was rubbed out again has begun a search, and a blank link hasn'
   expect marks_at(tab, tick_at(15)) == []
   tab.visit(link)
   expect_question(tab, "adds 2 inspections, spends 3 keys and ends your search")
+}
+
+test "a yes is refused if another tab has caught him meanwhile" {
+  set_time_limit(180s)
+  (link, tab) = (friends_link(["Promenade", "Galley"], []), after_inspecting(["Promenade"]))
+  tab.visit(link)
+  expect_question(tab, "adds 1 inspection")
+  other = after_inspecting([])
+  wind_to(other, teatime)
+  open_locker(other, "Cargo hold")
+  tab.click("Go on from the link")
+  expect has_kept_its_own(tab) and not is_asking(tab)
+  expect tab.is_visible("1 inspected, par 9") and tab.is_visible("Found him!")
+}
+
+test "one cross begins a search, and a link's catch isn't counted among its keys" {
+  set_time_limit(180s)
+  (friend, tab) = (after_inspecting(["Galley"], browser: "friend"), after_inspecting([]))
+  for player in [friend, tab] { cross(player, "Bridge", tick_at(15)) }
+  wind_to(friend, teatime)
+  for room in ["Library", "Cargo hold"] { open_locker(friend, room) }
+  tab.visit(copy_link(friend))
+  expect_question(tab, "adds 1 inspection, spends 1 key and ends your search")
+}
+
+test "a saved text that the page didn't write, and that holds no move, hasn't begun a search" {
+  set_time_limit(180s)
+  (link, tab) = (link_to_a_loss(), after_inspecting([]))
+  tab.store(:local, "search/77", each("nonsense", `{}`))
+  tab.visit(link)
+  expect tab.is_visible("He got away") and not is_asking(tab)
 }

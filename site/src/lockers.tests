@@ -1,7 +1,8 @@
 // On voyage 1 he hides in the sail loft until 08:35, and in the laundry from 09:15 until 14:45.
 import test_tabs { css, open_tab, role, wait }
 import ./driving {
-  ask_cat, choose, clock_text, inspect, keys, open_locker, open_voyage, stars, wind_to, worst_rooms,
+  ask_cat, choose, clock_text, inspect, keys, open_locker, open_voyage, position_of, stars, wind_to,
+  worst_rooms,
 }
 import ./rules/clock { tick_at }
 import ./rules/voyage { Voyage }
@@ -94,4 +95,30 @@ test "a player who breaks a tie the other way is still within par" {
 
   open_locker(tab, voyage.stowaway.room_at(0).label)
   expect stars(tab).has("Earned: Within 10 inspections")
+}
+
+test "a locker's card tells of its latest opening, and it's drawn open at just those times" {
+  set_time_limit(120s)
+  tab = open_voyage(77)
+  for hour in [12, 1] {
+    wind_to(tab, tick_at(hour))
+    open_locker(tab, "Library")
+  }
+
+  for (tick, open_lockers) in [(tick_at(1), 1), (tick_at(12), 1), (tick_at(1, minute: 5), 0)] {
+    wind_to(tab, tick)
+    expect tab.texts(role(:alert)) == ["At 01:00 the locker held only overdue books."]
+    expect tab.count(css(".interior > path.locker")) == open_lockers
+
+    // The library's floor starts at (320, 106), and its locker is 141 along.
+    if open_lockers > 0 {
+      expect position_of(tab, ".interior:has(> path.locker)") == (461.0, 106.0)
+    }
+  }
+
+  wind_to(tab, tick_at(15))
+  open_locker(tab, "Bridge")
+  tab.reload()
+  expect tab.is_visible("He got away")
+  expect clock_text(tab) == "15:00" and tab.count(role(:button, "Play")) == 1
 }

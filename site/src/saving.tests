@@ -1,9 +1,10 @@
 // On voyage 77 he's in the cargo hold at 16:50, and hides in the promenade at night.
 import test_tabs { BrowserTab, css, open_blank_tab, open_tab, role, wait }
 import ./driving {
-  ask_cat, choose, clock_text, inspect, keys, open_locker, open_voyage, stars, teatime, the_nine,
-  wind_to,
+  ask_cat, choose, clock_text, cross, inspect, keys, marks_at, open_locker, open_voyage, rooms_with,
+  stars, teatime, the_nine, wind_to,
 }
+import ./rules/clock { tick_at }
 
 with test_tabs
 
@@ -236,4 +237,24 @@ test "Back from another page goes on with the search" {
   tab.visit("/?voyage=5")
   tab.back()
   expect tab.is_visible("Voyage 77") and keys(tab) == "2 keys left"
+}
+
+// Browsers already hold texts like this, so it's written out in full.
+const search_with_the_cat = `{"inspected":["promenade","fore_catwalk","rudder_room","pantry",`
+  + `"engine_room","tail_winch","galley","mooring_room","wireless_room"],`
+  + `"misses":[{"room":"library","tick":130}],"has_had_help":true,`
+  + `"chalk":{"crosses":[],"rings":[[106,"galley"]]}}`
+
+test "a saved search opens as it was left, and a move changes only its own part of the text" {
+  set_time_limit(120s)
+  tab = open_blank_tab()
+  tab.store(:local, "search/77", search_with_the_cat)
+  tab.visit("/?voyage=77")
+  expect tab.is_visible("9 inspected, par 9") and keys(tab) == "2 keys left"
+  expect marks_at(tab, tick_at(14, minute: 50)) == ["Galley: ring"]
+  expect rooms_with(tab, ".paw") == ["Galley"]
+
+  cross(tab, "Bridge", tick_at(15))
+  expect tab.stored(:local, "search/77")
+    == search_with_the_cat.replace(`"crosses":[]`, `"crosses":[[106,"bridge"]]`)
 }
