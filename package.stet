@@ -12,4 +12,7 @@ limits site
   // Outside the rules, only the code that runs after the search may call his methods.
   only site/src/rules/, site/src/scene/culprit, site/src/state/replay may use site/src/rules/stowaway.stet
 
+  // A made-up link would show whether he could have been caught in some room, and cost no key.
+  only site/src/state/links may use site/src/state/game.judge_link, site/src/state/game.take_up
+
 ui site/

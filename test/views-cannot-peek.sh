@@ -1,6 +1,7 @@
 #!/bin/sh
-# A voyage follows from its number, so a view that could make one could give him away. This adds
-# such views to a copy of the page, and expects the limits in package.stet to refuse each.
+# A voyage follows from its number, so a view that could make one, or try a made-up link on one,
+# could give him away. This adds such views to a copy of the page, and expects the limits in
+# package.stet to refuse each.
 
 copy=$(mktemp -d) || exit 1
 trap 'rm -rf "$copy"' EXIT
@@ -12,8 +13,19 @@ cd "$copy" || exit 1
 
 # The arguments are the view's imports, and the body of a function that gives away a secret.
 expect_refused() {
-  printf '%s\n\nfn secret() -> Int {\n%s\n}\n\npub view Peek() { <p>"{secret()}"</p> }\n' "$1" "$2" \
-    > site/src/panels/peek.stet
+  cat > site/src/panels/peek.stet <<END
+$1
+
+fn secret() -> Int {
+$2
+}
+
+pub view Peek() {
+  var told = secret()
+
+  <p>"{@told}"</p>
+}
+END
   { echo 'import ./panels/peek { Peek }'; echo "$page"; } | sed 's|<Stage/>|& <Peek/>|' \
     > site/src/app.stet
 
@@ -36,3 +48,5 @@ import ../rules/stores { load_stores }' '  var rng = random.new(1)
     him = scheme(routines, edit rng) else continue
     return him.track.room_at(0).deck
   }'
+
+expect_refused 'import ../state/game' '  if game.judge_link("made up") is :refused(_) { 0 } else { 1 }'

@@ -1,10 +1,10 @@
 // What the page says, or asks, about a link that it hasn't taken up.
 import widgets/dialog
-import ../state/game
+import ../state/links
 import ./wording { cost_text }
 
 pub view LinkNotice() {
-  match game.untaken_link {
+  match links.refusal {
     some(:unreadable) => {
       <span class="notice">
         "That link couldn't be read, so its search wasn't opened. It may have been cut short. "
@@ -16,17 +16,17 @@ pub view LinkNotice() {
         "To see the link's search, open it in a private window. "
       </span>
     }
-    else => {}
+    none => {}
   }
 }
 
 pub view LinkQuestion() {
   task ask {
-    run while game.untaken_link is some(:costly(_, _))
+    run while links.cost_in_question is not none
 
     // It's asked again if a yes would by then cost more than the question said.
     var reason = "You've already begun this voyage."
-    while game.untaken_link is some(:costly(_, cost)) {
+    while links.cost_in_question is some(cost) {
       is_agreed = await dialog.confirm(
         "Go on from this link?",
         detail: "{reason} The link {cost_text(cost)}.",
@@ -35,7 +35,7 @@ pub view LinkQuestion() {
         is_destructive: true,
       )
 
-      game.settle_link(is_agreed)
+      links.answer(is_agreed)
       reason = "Another tab has just changed your search."
     }
   }

@@ -23,17 +23,32 @@ fn read_link(number: VoyageNumber, text: Str) -> Search? {
   json.try_decode<Search>(try (try codec.from_base64(body)).utf8())
 }
 
-// A welcome link is taken up at once, and a costly one only if the player agrees.
-pub type Link = unreadable | lacks_moves | costly(linked: Search, cost: Cost) | welcome(Search)
+pub type Refusal = unreadable | lacks_moves
 
-// How a link compares with `own`, which is this browser's search of that voyage. A search can have
-// begun and still be blank, if all of its chalk was rubbed out again.
+// A welcome link is taken up at once, and a costly one only if the player agrees.
+pub type Link = refused(Refusal) | costly(linked: Search, cost: Cost) | welcome(Search)
+
+// A search has begun once it has had a move or a mark in it. Only those save it, so one that's
+// blank but saved has begun too, and its chalk was rubbed out again.
+fn has_begun(own: Search, is_saved: Bool) -> Bool {
+  claim result
+    == (is_saved
+      or own.inspected.size > 0
+      or own.keys_left() < 3
+      or own.is_over()
+      or own.has_had_help
+      or not own.chalk.is_empty())
+
+  is_saved or own != Search()
+}
+
+// How a link compares with `own`, which is this browser's search of that voyage.
 pub fn judge_link(
   voyage: Voyage,
   number: VoyageNumber,
   text: Str,
   own: Search,
-  was_chalked: Bool = false,
+  is_saved: Bool = false,
 ) -> Link {
   // No text brings in a search that couldn't have happened, or undoes a move or an ending.
   claim if result is :costly(linked, _) | :welcome(linked) {
@@ -46,7 +61,7 @@ pub fn judge_link(
   claim if result is :welcome(linked) { own.chalk.is_within(linked.chalk) }
 
   // Nor does a search that has begun gain an inspection, a spent key, the cat or an ending.
-  claim if result is :welcome(linked) and (own != Search() or was_chalked) {
+  claim if result is :welcome(linked) and has_begun(own, is_saved) {
     own.has_the_moves_of(linked) and linked.is_over() == own.is_over()
   }
 
@@ -55,9 +70,9 @@ pub fn judge_link(
     cost == cost_of(own, linked) and not Cost {}.covers(own, linked)
   }
 
-  linked = read_link(number, text) else return :unreadable
-  if not linked.is_possible(voyage) { return :unreadable }
-  if own == Search() and not was_chalked { return :welcome(linked) }
+  linked = read_link(number, text) else return :refused(:unreadable)
+  if not linked.is_possible(voyage) { return :refused(:unreadable) }
+  if not has_begun(own, is_saved) { return :welcome(linked) }
   weigh_link(linked, own, Cost {})
 }
 
@@ -65,8 +80,8 @@ pub fn judge_link(
 // since they were asked.
 pub fn weigh_link(linked: Search, own: Search, agreed: Cost) -> Link {
   claim match result {
-    :unreadable => false
-    :lacks_moves => not own.leads_to(linked)
+    :refused(:unreadable) => false
+    :refused(:lacks_moves) => not own.leads_to(linked)
     :costly(offered, cost) => own.leads_to(linked)
       and not agreed.covers(own, linked)
       and identical(offered, linked)
@@ -75,7 +90,7 @@ pub fn weigh_link(linked: Search, own: Search, agreed: Cost) -> Link {
       own.leads_to(linked) and agreed.covers(own, linked) and identical(taken, linked)
   }
 
-  if not own.leads_to(linked) { return :lacks_moves }
+  if not own.leads_to(linked) { return :refused(:lacks_moves) }
   cost = cost_of(own, linked)
   if cost.is_within(agreed) { :welcome(linked) } else { :costly(linked, cost) }
 }
@@ -96,14 +111,14 @@ pub proof fn a_link_opens_as_it_was_copied(
   number: VoyageNumber,
   search: Search,
   own: Search,
-  was_chalked: Bool,
+  is_saved: Bool,
 ) {
   require search.is_possible(voyage)
 
-  claim match judge_link(voyage, number, link_text(number, search), own, was_chalked: was_chalked) {
-    :unreadable => false
-    :lacks_moves => not own.leads_to(search)
-    :costly(linked, _) => linked == search and (own != Search() or was_chalked)
+  claim match judge_link(voyage, number, link_text(number, search), own, is_saved: is_saved) {
+    :refused(:unreadable) => false
+    :refused(:lacks_moves) => not own.leads_to(search)
+    :costly(linked, _) => linked == search and has_begun(own, is_saved)
     :welcome(linked) => linked == search
   }
 

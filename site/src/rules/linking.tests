@@ -73,7 +73,7 @@ test "a link to a search that couldn't have happened isn't read, or taken up" {
     ),
   )
 
-  expect judge_link(voyage, 77, link_text(77, forged), own) == :unreadable
+  expect judge_link(voyage, 77, link_text(77, forged), own) == :refused(:unreadable)
   own.make(voyage, :take_up(forged, own.chalk))
   expect own == Search()
 }
@@ -125,7 +125,7 @@ test "a link needs all that was done here, asks about all that it adds, and an e
       added = done_there.filter(deed => not done_here.has(deed))
       expect judge_link(voyage, 1, text, own)
         == if not is_allowed {
-          :lacks_moves
+          :refused(:lacks_moves)
         } else if done_here.is_empty() or added.is_empty() {
           :welcome(linked)
         } else {

@@ -6,7 +6,7 @@ import ../rules/balance { known_loads, take_reading }
 import ../rules/chalk { Sign }
 import ../rules/deduction
 import ../rules/disclosure { KnownStores }
-import ../rules/linking { Link, judge_link, link_text, weigh_link }
+import ../rules/linking { Link, link_text }
 import ../rules/notebook
 import ../rules/resuming { resume, saved_text }
 import ../rules/search { Move, Opening, Search }
@@ -14,15 +14,13 @@ import ../rules/ship { Room }
 import ../rules/spells { just_ended, shifts_of, spell_at }
 import ../rules/voyage { Voyage, VoyageNumber, voyage_count }
 import ./day
+import ./links
 import ./replay
 import ./saves
 
 pub var number = number_in_address() else saves.last_played() else (1 + Random.below(voyage_count))
 pub var search = Search()
 pub var selected: Room? = none
-
-// A link that was opened but not taken up. The page says why until the next move.
-pub var untaken_link: Link? = none
 
 // The moves on each voyage that the browser couldn't save. They're tried again with the next one.
 var unsaved = Map<VoyageNumber, List<Move>>()
@@ -82,12 +80,12 @@ fn play(move: Move) {
   catch_up()
   if @search.is_over() { return }
 
+  links.forget()
   make_and_save(move)
   if @search.is_over() { replay.start_reveal() }
 }
 
 fn make_and_save(move: Move) {
-  @untaken_link = none
   @search.make(@voyage, move)
   saves.note_played(@number)
   saves.write_search(@number, saved_text(@search))
@@ -98,29 +96,12 @@ fn make_and_save(move: Move) {
   }
 }
 
-fn open_link(text: Str) {
-  // Only chalk that's made and then rubbed out leaves a blank search saved.
-  was_chalked = saves.read_search(@number) == saved_text(Search())
-  follow(judge_link(@voyage, @number, text, @search, was_chalked: was_chalked))
-}
-
-// This is the player's answer about a costly link.
-pub fn settle_link(is_agreed: Bool) {
-  some(:costly(linked, told)) = @untaken_link else return
-  @untaken_link = none
-  if not is_agreed { return }
-
-  // Another tab may have made a move while the question was open.
-  catch_up()
-  follow(weigh_link(linked, @search, told))
-}
-
-fn follow(link: Link) {
-  if link is :welcome(linked) { take_up(linked) } else { @untaken_link = link }
+pub fn judge_link(text: Str) -> Link {
+  linking.judge_link(@voyage, @number, text, @search, is_saved: saves.holds(@number, @search))
 }
 
 // A link's search ended out of sight, if at all, so there's no reveal.
-fn take_up(linked: Search) {
+pub fn take_up(linked: Search) {
   // Saving a blank link would count as beginning a search.
   if linked == @search { return }
 
@@ -130,7 +111,7 @@ fn take_up(linked: Search) {
 
 // Takes up the search as the browser has it. If it ended out of sight, there's no reveal, and the
 // clock stops at its ending.
-fn catch_up() {
+pub fn catch_up() {
   was_over = @search.is_over()
   @search = resume(@voyage, saves.read_search(@number))
   for move in @unsaved.get(@number) else [] { @search.make(@voyage, move) }
@@ -157,7 +138,7 @@ fn leave_for(other: VoyageNumber) {
   @number = other
   @search = Search()
   @selected = none
-  @untaken_link = none
+  links.forget()
   replay.finish()
   day.run_from(day.opening_tick)
 }
@@ -180,7 +161,7 @@ task board {
 
   catch_up()
   saves.note_played(@number)
-  if router.query("search") is not none { open_link(router.fragment()) }
+  if router.query("search") is not none { links.open(router.fragment()) }
 
   // The address names only the voyage, so that a friend can be sent a fresh puzzle, and so that a
   // reload doesn't open the link again.

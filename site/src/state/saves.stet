@@ -1,5 +1,7 @@
 // What this browser keeps. Each voyage has its own key, so no search can spoil another. That rules
 // out a `storage.slot`, whose key can't change with the voyage.
+import ../rules/resuming { saved_text }
+import ../rules/search { Search }
 import ../rules/voyage { VoyageNumber }
 
 pub const search_prefix = "search/"
@@ -12,6 +14,10 @@ fn write(key: Str, text: Str) { @is_working = Storage.set(:local, key, text) }
 
 pub fn read_search(number: VoyageNumber) -> Text {
   Storage.get(:local, "{search_prefix}{number}") else ""
+}
+
+pub fn holds(number: VoyageNumber, search: Search) -> Bool {
+  read_search(number) == saved_text(search)
 }
 
 pub fn write_search(number: VoyageNumber, text: Str) { write("{search_prefix}{number}", text) }
