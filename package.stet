@@ -13,6 +13,10 @@ limits site
   only site/src/rules/, site/src/scene/culprit, site/src/state/replay may use site/src/rules/stowaway.stet
 
   // A made-up link would show whether he could have been caught in some room, and cost no key.
-  only site/src/state/links may use site/src/state/game.judge_link, site/src/state/game.take_up
+  only site/src/state/links may use site/src/state/game.judge_link
+
+  // No view can go round a question, or move the search to another voyage behind the address.
+  only site/src/state/player, site/src/state/links may use site/src/state/game.make
+  only site/src/state/address may use site/src/state/game.change_voyage
 
 ui site/

@@ -1,7 +1,7 @@
 #!/bin/sh
-# A voyage follows from its number, so a view that could make one, or try a made-up link on one,
-# could give him away. This adds such views to a copy of the page, and expects the limits in
-# package.stet to refuse each.
+# A view that could make a voyage from its number, try a made-up link or call the cat by itself could
+# give him away. This adds such views to a copy of the page, and expects the limits in package.stet
+# to refuse each.
 
 copy=$(mktemp -d) || exit 1
 trap 'rm -rf "$copy"' EXIT
@@ -21,9 +21,9 @@ $2
 }
 
 pub view Peek() {
-  var told = secret()
+  var told = 0
 
-  <p>"{@told}"</p>
+  <button on.click={@told = secret()}>"{@told}"</button>
 }
 END
   { echo 'import ./panels/peek { Peek }'; echo "$page"; } | sed 's|<Stage/>|& <Peek/>|' \
@@ -50,3 +50,6 @@ import ../rules/stores { load_stores }' '  var rng = random.new(1)
   }'
 
 expect_refused 'import ../state/game' '  if game.judge_link("made up") is :refused(_) { 0 } else { 1 }'
+
+expect_refused 'import ../state/game' '  game.make(:ask_cat)
+  game.cat_marks.size'

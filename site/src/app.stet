@@ -13,11 +13,13 @@ import ./panels/timeline { Timeline }
 import ./scene/stage { Stage }
 import ./state/copier { BrowserCopier, Copier }
 import ./state/game
+import ./state/other_tabs  // Nothing calls this, but importing it starts it.
+import ./state/player
 
 with Copier = BrowserCopier {}
 
 // No button, key or task brings the cat unless the player has just agreed to it.
-claim before game.ask_cat() { dialog.confirm returned true }
+claim before player.ask_cat() { dialog.confirm returned true }
 
 view Page() {
   var listener = shortcuts.Listener()

@@ -5,12 +5,13 @@ import ../rules/search { Opening }
 import ../rules/ship { Room }
 import ../state/day
 import ../state/game
+import ../state/player
 import ./lore { locker_contents }
 import ./wording { activity_text, hours_text, place_text, signed }
 
 pub view Compartment() {
   <section class="compartment" aria-label="Compartment">
-    if game.selected is some(room) {
+    if player.selected is some(room) {
       <header>
         <h2>{room.label}</h2>
         <span class="muted">"Frame {room.frame}, {place_text(room.arm())}"</span>
@@ -80,7 +81,7 @@ view ChalkBox(room: Room) {
       class="small"
       aria-label="Cross: not here"
       aria-pressed={@sign is some(:cross)}
-      on.click={game.chalk(room, :cross)}
+      on.click={player.chalk(room, :cross)}
     >
       <Icon name={icons.x}/>"Not here"
     </button>
@@ -88,7 +89,7 @@ view ChalkBox(room: Room) {
       class="small"
       aria-label="Ring: here"
       aria-pressed={@sign is some(:ring)}
-      on.click={game.chalk(room, :ring)}
+      on.click={player.chalk(room, :ring)}
     >
       <Icon name={icons.circle}/>"Here"
     </button>
@@ -99,13 +100,13 @@ view Actions(room: Room) {
   live is_inspected = game.search.inspected.has(room)
 
   <footer>
-    <button class="primary" disabled={@is_inspected} on.click={game.inspect(room)}>
+    <button class="primary" disabled={@is_inspected} on.click={player.inspect(room)}>
       <Icon name={icons.scale}/>
       if @is_inspected { "Inspected" } else { "Inspect" }
     </button>
     <button
       disabled={game.search.misses.has(Opening { room, tick: day.tick })}
-      on.click={game.open_locker(room)}
+      on.click={player.open_locker(room)}
     >
       <Icon name={icons.key_round}/>
       "Open the locker"

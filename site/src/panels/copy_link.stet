@@ -2,8 +2,8 @@
 import browser
 import icons { Icon }
 import router
+import ../state/address
 import ../state/copier { Copier }
-import ../state/game
 
 type Attempt = copied | refused(link: Text)
 
@@ -14,13 +14,13 @@ pub view CopyLink() {
     restart if running
 
     @attempt = none
-    link = "{window.origin}{router.url.cut('?').0}{game.link_query}"
+    link = "{window.origin}{router.url.cut('?').0}{address.link_query}"
     @attempt = if await Copier.copy_text(link) is :copied { :copied } else { :refused(link) }
   }
 
   // Another tab, or Back, can change the search while the notebook is open.
   task forget_old_link {
-    restart on game.link_query
+    restart on address.link_query
 
     @attempt = none
   }

@@ -4,6 +4,7 @@
 import ../rules/balance { Load }
 import ../rules/ship { arm_of, frame_count, rooms_in }
 import ../state/game
+import ../state/player
 import ./wording { frames_text }
 
 const pixels_per_meter = 6.6
@@ -83,11 +84,11 @@ view Weight(load: Load) {
     class="weight"
     class.inspected={@is_inspected}
     class.doubtful={not @is_inspected and @margin > 1}
-    class.chosen={game.selected is some(selected) and selected == load.room}
+    class.chosen={player.selected is some(selected) and selected == load.room}
     role="presentation"
     data-room={load.room.name}
     transform="translate({x_of(F64(load.room.arm()))} {12 + load.room.deck * row_height})"
-    on.click={game.select(load.room)}
+    on.click={player.select(load.room)}
   >
     <rect x="-30" width="60" height="22" rx="4"/>
     <text y="15">

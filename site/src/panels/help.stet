@@ -3,6 +3,7 @@ import widgets/dialog
 import widgets/shortcuts { Command }
 import ../state/day
 import ../state/game
+import ../state/player
 
 pub const cat_price = "She costs two stars: “Without the cat” and “His whole day”."
 
@@ -26,10 +27,10 @@ pub fn run(shortcut: Shortcut) {
     :play => day.toggle()
     :earlier => day.step(-1)
     :later => day.step(1)
-    :next_move => game.skip_to_shift()
-    :inspect => if game.selected is some(room) { game.inspect(room) }
-    :cross => if game.selected is some(room) { game.chalk(room, :cross) }
-    :ring => if game.selected is some(room) { game.chalk(room, :ring) }
+    :next_move => day.skip_to_next(game.shifts)
+    :inspect => if player.selected is some(room) { player.inspect(room) }
+    :cross => if player.selected is some(room) { player.chalk(room, :cross) }
+    :ring => if player.selected is some(room) { player.chalk(room, :ring) }
   }
 }
 

@@ -8,6 +8,7 @@ import ../scene/layout { middle_of }
 import ../state/camera
 import ../state/day
 import ../state/game
+import ../state/player
 import ./wording { activity_text }
 
 data Line { name: Text, role: Text, kilograms: Int, room: Text, doing: Text }
@@ -29,7 +30,7 @@ fn line_for(routine: Routine) -> Line {
 fn go_to(name: Str) {
   routine = game.routines.first_where(routine => routine.entry.label() == name) else return
   room = routine.track.room_at(day.tick)
-  game.select(room)
+  player.select(room)
   camera.look_at(middle_of(room))
 }
 

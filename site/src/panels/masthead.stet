@@ -1,9 +1,11 @@
 // The title, the score so far, and a line that says what to do next.
 import icons { Icon }
 import ../rules/search { key_count }
+import ../state/address
 import ../state/day
 import ../state/game
 import ../state/replay
+import ../state/saves
 import ./help { Help }
 import ./link_news { LinkNotice }
 import ./manifest_sheet { ManifestSheet }
@@ -59,7 +61,7 @@ pub view Masthead() {
       <button class="ghost" aria-label="How to play" on.click={open(:help)}>
         <Icon name={icons.book_open}/><span class="wide-only">"How to play"</span>
       </button>
-      <button class="ghost" aria-label="New voyage" on.click={game.start_next_voyage()}>
+      <button class="ghost" aria-label="New voyage" on.click={address.start_next_voyage()}>
         <Icon name={icons.refresh_cw}/><span class="wide-only">"New voyage"</span>
       </button>
     </nav>
@@ -74,7 +76,7 @@ pub view Masthead() {
 
 pub view Advice() {
   <p id="advice" class="advice" role="status">
-    if not game.is_saving {
+    if not saves.is_saving(game.number) {
       <span class="notice">
         "This browser isn't saving your search, so a reload will lose your latest moves. "
       </span>

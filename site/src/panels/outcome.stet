@@ -3,6 +3,7 @@ import icons { Icon }
 import ../rules/clock { time_text }
 import ../rules/search { Medal }
 import ../rules/voyage { Voyage }
+import ../state/address
 import ../state/game
 import ../state/replay
 import ./lore { motive, stowaway_name }
@@ -36,7 +37,7 @@ pub view Outcome(voyage: Voyage) {
       <button on.click={if is_deliberate(event) { replay.watch_from(0) }}>
         "Replay"
       </button>
-      <button class="primary" on.click={if is_deliberate(event) { game.start_next_voyage() }}>
+      <button class="primary" on.click={if is_deliberate(event) { address.start_next_voyage() }}>
         "Next voyage"
       </button>
     </footer>

@@ -4,6 +4,7 @@ import widgets/dialog
 import ../rules/clock { ticks_per_day, ticks_per_hour, time_text }
 import ../state/day { Speed }
 import ../state/game
+import ../state/player
 import ./help { cat_hint, cat_price }
 
 action offer_cat() {
@@ -17,7 +18,7 @@ action offer_cat() {
     is_destructive: true,
   )
 
-  if is_agreed { game.ask_cat() }
+  if is_agreed { player.ask_cat() }
 }
 
 pub view Timeline() {
@@ -61,7 +62,7 @@ pub view Timeline() {
         on.input={day.stop_at(value)}
       />
     </div>
-    <button class="small" aria-label="His next move" on.click={game.skip_to_shift()}>
+    <button class="small" aria-label="His next move" on.click={day.skip_to_next(game.shifts)}>
       <Icon name={icons.footprints}/><span class="wide-only">"His next move"</span>
     </button>
     <button

@@ -4,6 +4,7 @@ import ../rules/smoke { has_smoke }
 import ../state/camera
 import ../state/day
 import ../state/game
+import ../state/player
 import ./decks { ClearOfWalls }
 import ./layout { frame_left, locker_x, middle_of, on_floor, room_width }
 
@@ -46,11 +47,11 @@ pub view Hotspot(room: Room) {
     role="button"
     tabindex="0"
     aria-label={room.label}
-    aria-pressed={game.selected is some(selected) and selected == room}
-    on.click={game.select(room)}
+    aria-pressed={player.selected is some(selected) and selected == room}
+    on.click={player.select(room)}
     on.keyup={if event.key == "Tab" { camera.pan_to(middle_of(room)) }}
-    on.keydown.enter={game.select(room)}
-    on.keydown.space.prevent={game.select(room)}
+    on.keydown.enter={player.select(room)}
+    on.keydown.space.prevent={player.select(room)}
   >
     <rect fill="transparent" transform={@floor} x="2" y="-104" width="156" height="106"/>
     <ClearOfWalls>

@@ -62,6 +62,11 @@ pub fn stop() { stop_at(@tick) }
 
 pub fn step(ticks: Int) { stop_at(wrap(@tick + ticks)) }
 
+// Stops at the next of these ticks, which are in order, or else at the first of the next day.
+pub fn skip_to_next(ticks: [Tick]) {
+  stop_at(ticks.first_where(tick => tick > @tick) else ticks[0])
+}
+
 pub fn toggle() {
   if @is_running { stop() } else { set_running(true) }
 }

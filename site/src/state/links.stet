@@ -34,6 +34,11 @@ fn follow(link: Link) {
   match link {
     :refused(reason) => @refusal = reason
     :costly(linked, cost) => @waiting = Offer { linked, cost }
-    :welcome(linked) => game.take_up(linked)
+    :welcome(linked) => take_up(linked)
   }
+}
+
+fn take_up(linked: Search) {
+  // Saving a blank link would count as beginning a search.
+  if linked != game.search { game.make(:take_up(linked, game.search.chalk)) }
 }
