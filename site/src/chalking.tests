@@ -163,5 +163,5 @@ test "a win from before there was chalk keeps its three stars, and hasn't the fo
   tab = open_saved(old_win)
   expect stars(tab)
     == ["Earned: Within 9 inspections", "Earned: With the first key", "Earned: Without the cat"]
-  expect tab.texts(css(".medals li:not(.earned)")) == ["Missed: His whole day"]
+  expect tab.texts(css(".stars li:not(.earned)")) == ["Missed: His whole day"]
 }

@@ -57,7 +57,7 @@ pub fn verdict(tab: BrowserTab) -> Text { tab.texts(css(".verdict"))[0] }
 
 pub fn keys(tab: BrowserTab) -> Text { tab.name_of(css(".keys")) }
 
-pub fn stars(tab: BrowserTab) -> List<Text> { tab.texts(css(".medals .earned")) }
+pub fn stars(tab: BrowserTab) -> List<Text> { tab.texts(css(".stars .earned")) }
 
 pub fn open_locker(tab: BrowserTab, room: Str) {
   choose(tab, room)

@@ -77,10 +77,10 @@
 .outcome p { line-height: 1.3 }
 .outcome footer { display: flex; gap: 0.5rem }
 .outcome footer button { flex: 1 1 auto }
-.medals { display: grid; flex: 1; align-content: center; margin: 0; padding: 0; list-style: none }
-.medals li { display: flex; align-items: center; gap: 0.4rem; margin: 0; color: #77654c; line-height: 1.25 }
-.medals .earned { color: inherit; font-weight: bold }
-.medals .earned svg { fill: var(--brass) }
+.stars { display: grid; flex: 1; align-content: center; margin: 0; padding: 0; list-style: none }
+.stars li { display: flex; align-items: center; gap: 0.4rem; margin: 0; color: #77654c; line-height: 1.25 }
+.stars .earned { color: inherit; font-weight: bold }
+.stars .earned svg { fill: var(--brass) }
 
 /* His secret day */
 .secret-day { background: #fffaf0 }

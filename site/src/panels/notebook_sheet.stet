@@ -3,8 +3,7 @@ import fields
 import extra/data_table
 import widgets/dialog
 import ../rules/clock { Tick }
-import ../rules/notebook { Note }
-import ../rules/search { Verdict }
+import ../rules/notebook { Note, Verdict }
 import ../state/day
 import ../state/game
 import ./copy_link { CopyLink }

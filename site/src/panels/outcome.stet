@@ -1,7 +1,7 @@
 // How the search ended.
 import icons { Icon }
 import ../rules/clock { time_text }
-import ../rules/search { Medal }
+import ../rules/stars { Star }
 import ../rules/voyage { Voyage }
 import ../state/address
 import ../state/game
@@ -21,15 +21,15 @@ pub view Outcome(voyage: Voyage) {
       <h2>"He got away"</h2>
       <p>"That was your last key. It was {@name}, who {motive(game.number)}."</p>
     }
-    <ul class="medals">
-      for medal in Medal.all {
-        is_earned = game.search.has_earned(medal, voyage, game.par)
+    <ul class="stars">
+      for star in Star.all {
+        is_earned = star.is_earned(voyage, game.search, game.par)
         <li class.earned={is_earned}>
           <Icon name={icons.star}/>
           <span class="sr-only">
             if is_earned { "Earned: " } else { "Missed: " }
           </span>
-          {medal_text(medal)}
+          {star_text(star)}
         </li>
       }
     </ul>
@@ -48,11 +48,11 @@ pub view Outcome(voyage: Voyage) {
 // would land on one of them, and skip the reveal.
 pub fn is_deliberate(click: PointerEvent) -> Bool { click.click_count < 2 }
 
-fn medal_text(medal: Medal) -> Text {
-  match medal {
+fn star_text(star: Star) -> Text {
+  match star {
     :within_par => "Within {game.par} inspections"
     :first_key => "With the first key"
-    :unaided => "Without the cat"
+    :without_cat => "Without the cat"
     :whole_day => "His whole day"
   }
 }

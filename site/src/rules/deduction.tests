@@ -1,6 +1,7 @@
 import ./clock { all_ticks, next, tick_at, wrap }
 import ./notebook { notes }
-import ./search { Medal, Opening, Search }
+import ./search { Opening, Search }
+import ./stars { Star }
 import ./voyage { voyage_count }
 
 // The rooms, with the greatest doubt first.
@@ -100,6 +101,6 @@ test "on every voyage, a player who rings only what has been worked out wins all
     }
 
     search.open_locker(voyage, Opening { room: suspects[starts[0]][0], tick: starts[0] })
-    expect Medal.all.all(medal => search.has_earned(medal, voyage, allowed))
+    expect Star.all.all(star => star.is_earned(voyage, search, allowed))
   }
 }

@@ -4,7 +4,7 @@ import ./chalk { Chalk, Sign }
 import ./clock { Tick }
 import ./deduction { is_sharp, stays_sharp }
 import ./ship { Room }
-import ./spells { Spell, rests_between, shifts_of, spell_at }
+import ./spells { Spell, shifts_of, spell_at }
 import ./voyage { Voyage }
 
 pub const key_count = 3
@@ -221,58 +221,4 @@ pub fn Search.make(edit self, voyage: Voyage, move: Move) {
   }
 
   proof stays_sharp(voyage, old @inspected, @inspected)
-}
-
-pub type Verdict = right | wrong | blank
-
-// Whether the player had his room for this rest. Catching him during it outranks any chalk.
-pub fn Search.verdict_on(self, voyage: Voyage, rest: Spell) -> Verdict {
-  spec is_caught_then = @capture is some(capture) and rest.includes(capture.tick)
-  spec his_room = voyage.stowaway.room_at(rest.first)
-  claim (result == :right) == (is_caught_then or @chalk.sign_in(rest, his_room) is some(:ring))
-  claim (result == :blank) == (not is_caught_then and @chalk.ring_in(rest) is none)
-
-  if @capture is some(capture) and rest.includes(capture.tick) { return :right }
-  ringed = @chalk.ring_in(rest) else return :blank
-  if ringed == voyage.stowaway.room_at(rest.first) { :right } else { :wrong }
-}
-
-pub type Medal = within_par | first_key | unaided | whole_day
-
-pub fn Search.has_earned(self, medal: Medal, voyage: Voyage, par: Int) -> Bool {
-  claim if medal == :whole_day {
-    result
-      == (@capture is some(capture) and not @has_had_help and every tick: Tick {
-        @is_settled(voyage, spell_at(shifts_of(voyage), tick), capture.tick)
-      })
-  }
-
-  // Chalk, right or wrong, has no say in the other three.
-  claim match medal {
-    :within_par => result == (@capture is not none and @inspected.size <= par)
-    :first_key => result == (@capture is not none and @keys_left() == 3)
-    :unaided => result == (@capture is not none and not @has_had_help)
-    :whole_day => true
-  }
-
-  @capture is not none and match medal {
-    :within_par => @inspected.size <= par
-    :first_key => @misses.is_empty()
-    :unaided => not @has_had_help
-    :whole_day => not @has_had_help and @has_his_rests_right(voyage)
-  }
-}
-
-// Whether this spell is no bar to the fourth star.
-spec fn Search.is_settled(self, voyage: Voyage, spell: Spell, caught_at: Tick) -> Bool {
-  not spell.is_rest()
-    or spell.includes(0)
-    or spell.includes(caught_at)
-    or @chalk.sign_in(spell, voyage.stowaway.room_at(spell.first)) is some(:ring)
-}
-
-// The rest through six in the morning can't always be worked out, so it doesn't count.
-fn Search.has_his_rests_right(self, voyage: Voyage) -> Bool {
-  rests = rests_between(shifts_of(voyage))
-  rests.all(rest => rest.includes(0) or @verdict_on(voyage, rest) == :right)
 }
