@@ -140,6 +140,7 @@ fn Chalk.joined_by(self, other: Chalk) -> Chalk {
 // This chalk, which was once `before`, with the changes that lead from there to `after`. Where the
 // two have both marked a room or ringed a spell since then, this one's mark stays.
 pub fn Chalk.merge(self, before: Chalk, after: Chalk) -> Chalk {
+  claim if self == before { identical(result, after) }
   claim every spell: Spell {
     every room: Room {
       mark = @sign_in(spell, room)
@@ -152,6 +153,9 @@ pub fn Chalk.merge(self, before: Chalk, after: Chalk) -> Chalk {
     if @fits(shifts) and after.fits(shifts) { result.fits(shifts) }
   }
 
+  // The last line would give the same marks, but with those that `before` had first. Saved text
+  // keeps their order, so a link that was taken up wouldn't be copied back as it came.
+  if self == before { return after }
   @without(before.without(after)).joined_by(after.without(before))
 }
 

@@ -1,3 +1,4 @@
+import ./moves { make }
 import ./resuming { resume, saved_text }
 import ./search { Opening, Search }
 import ./spells { shifts_of, spell_at }
@@ -22,7 +23,7 @@ test "chalk agrees with a plain list of marks, though it's saved and read after 
   for stroke in strokes {
     ((tick, spell), room) = (moments[stroke.moment], few_rooms[stroke.room])
     sign = search.chalk.sign_after(spell_at(shifts, tick), room, stroke.sign)
-    search.make(voyage, :chalk(tick, room, sign))
+    make(edit search, voyage, :chalk(tick, room, sign))
     search = resume(voyage, saved_text(search))
 
     is_repeat = marks.has((spell, stroke.room, stroke.sign))
@@ -46,11 +47,13 @@ test "chalk agrees with a plain list of marks, though it's saved and read after 
 test "the chalk can't be changed once the search is won or lost" {
   voyage = Voyage(77)
   var search = Search()
-  search.make(voyage, :chalk(130, :bridge, :ring))
+  make(edit search, voyage, :chalk(130, :bridge, :ring))
   rooms: List<Room> = each([Room.cargo_hold], [Room.library, :galley, :workshop])
-  for room in rooms { search.make(voyage, :open(Opening { room, tick: 130 })) }
+  for room in rooms {
+    make(edit search, voyage, :open(Opening { room, tick: 130 }))
+  }
 
   ended = search
-  search.make(voyage, :chalk(130, :bridge, each(none, some(Sign.cross))))
+  make(edit search, voyage, :chalk(130, :bridge, each(none, some(Sign.cross))))
   expect search == ended and search.chalk != Chalk()
 }

@@ -4,7 +4,9 @@ import ./ship { Room }
 import ./spells { Spell }
 import ./search { Search }
 
-// The page words its question from this, so it holds nothing of the link's rooms or times.
+// The page words its question from this, so it holds nothing of the link's rooms or times. It does
+// hold the player's own marks that would be lost, and not just how many, since a yes gives up only
+// those. If another tab swaps one of them for a new mark meanwhile, the player is asked again.
 pub data Cost {
   inspections: Int = 0,
   keys: Int = 0,

@@ -2,6 +2,7 @@
 import codec
 import crc { crc32 }
 import json
+import ./chalk { Chalk }
 import ./cost { Cost, cost_of }
 import ./deduction { stays_sharp }
 import ./resuming { saved_text }
@@ -93,6 +94,18 @@ pub fn weigh_link(linked: Search, own: Search, agreed: Cost) -> Link {
   if not own.leads_to(linked) { return :refused(:lacks_moves) }
   cost = cost_of(own, linked)
   if cost.is_within(agreed) { :welcome(linked) } else { :costly(linked, cost) }
+}
+
+// Goes on from a link's search, unless that would be a way round the rules. A link that couldn't be
+// saved is taken up again and again, so another tab may have changed the chalk since it was `seen`.
+pub fn take_up(edit own: Search, voyage: Voyage, linked: Search, seen: Chalk) {
+  spec is_allowed =
+    not old own.is_over() and linked.has_the_moves_of(old own) and linked.is_possible(voyage)
+  spec merged = (old own.chalk).merge(seen, linked.chalk)
+  claim identical(own, if is_allowed { linked.with_chalk(merged) } else { old own })
+
+  if own.is_over() or not own.leads_to(linked) or not linked.is_possible(voyage) { return }
+  own = linked.with_chalk(own.chalk.merge(seen, linked.chalk))
 }
 
 // So the player is asked only once, unless their search changes meanwhile.

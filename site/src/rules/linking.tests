@@ -1,6 +1,7 @@
 import ./chalk { Sign }
+import ./moves { Move, make }
 import ./samples { alone_in }
-import ./search { Move, Opening }
+import ./search { Opening }
 import ./ship { Room }
 import ./spells { Spell }
 import ./voyage { voyage_count }
@@ -8,7 +9,7 @@ import ./voyage { voyage_count }
 fn after(moves: [Move]) -> Search {
   voyage = Voyage(77)
   var search = Search()
-  for move in moves { search.make(voyage, move) }
+  for move in moves { make(edit search, voyage, move) }
   search
 }
 
@@ -63,7 +64,8 @@ test "a link holds the saved text and its seal, and nothing else" {
 test "a link to a search that couldn't have happened isn't read, or taken up" {
   (voyage, elsewhere) = (Voyage(77), alone_in(:galley))
   var forged = Search(), own = Search()
-  forged.make(
+  make(
+    edit forged,
     elsewhere,
     each(
       Move.ask_cat,
@@ -74,7 +76,7 @@ test "a link to a search that couldn't have happened isn't read, or taken up" {
   )
 
   expect judge_link(voyage, 77, link_text(77, forged), own) == :refused(:unreadable)
-  own.make(voyage, :take_up(forged, own.chalk))
+  make(edit own, voyage, :take_up(forged, own.chalk))
   expect own == Search()
 }
 
@@ -95,7 +97,7 @@ fn small_searches(voyage: Voyage) -> List<(Search, List<Int>)> {
   for i, deed in deeds {
     for (earlier, done) in copy searches {
       var search = earlier
-      search.make(voyage, deed)
+      make(edit search, voyage, deed)
       if not earlier.is_over() { searches.push((search, done + [i])) }
     }
   }
@@ -133,7 +135,7 @@ test "a link needs all that was done here, asks about all that it adds, and an e
         }
 
       var search = copy own
-      search.make(voyage, :take_up(linked, own.chalk))
+      make(edit search, voyage, :take_up(linked, own.chalk))
       expect search == if is_allowed { linked } else { own }
     }
   }
@@ -179,7 +181,7 @@ test "a link that's taken up again keeps what was chalked since, and brings what
   (seen, linked) = (chalked(voyage, Search(), before), chalked(voyage, Search(), there))
   saved = chalked(voyage, seen, since)
   var search = copy saved
-  search.make(voyage, :take_up(linked, seen.chalk))
+  make(edit search, voyage, :take_up(linked, seen.chalk))
 
   // Plainly: the link comes first, and then each room that the other tab changed.
   var plain = copy linked

@@ -39,7 +39,8 @@ fn note_on(voyage: Voyage, search: Search, rest: Spell) -> Note {
 pub fn verdict_on(voyage: Voyage, search: Search, rest: Spell) -> Verdict {
   spec is_caught_then = search.capture is some(capture) and rest.includes(capture.tick)
   spec his_room = voyage.stowaway.room_at(rest.first)
-  claim (result == :right) == (is_caught_then or search.chalk.sign_in(rest, his_room) is some(:ring))
+  claim (result == :right)
+    == (is_caught_then or search.chalk.sign_in(rest, his_room) is some(:ring))
   claim (result == :blank) == (not is_caught_then and search.chalk.ring_in(rest) is none)
 
   if search.capture is some(capture) and rest.includes(capture.tick) { return :right }

@@ -1,6 +1,7 @@
 // On voyage 77 he's in the cargo hold at tick 130, and nowhere else.
+import ./moves { Move, make }
 import ./samples { alone_in }
-import ./search { Move, Opening }
+import ./search { Opening }
 
 fn opening(room: Str) -> Text { "\{\"room\":\"{room}\",\"tick\":130}" }
 
@@ -68,9 +69,9 @@ test "a search that's resumed after every move is the one that was played straig
   var straight = Search(), text = ""
   for move in moves {
     var resumed = resume(voyage, text)
-    resumed.make(voyage, move)
+    make(edit resumed, voyage, move)
     text = saved_text(resumed)
-    straight.make(voyage, move)
+    make(edit straight, voyage, move)
   }
 
   expect resume(voyage, text) == straight

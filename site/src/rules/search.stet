@@ -1,8 +1,8 @@
-// One player's search of the ship.
+// One player's search of the ship, and what each thing that they do changes in it.
 import json { Json }
 import ./chalk { Chalk, Sign }
 import ./clock { Tick }
-import ./deduction { is_sharp, stays_sharp }
+import ./deduction { is_sharp }
 import ./ship { Room }
 import ./spells { Spell, shifts_of, spell_at }
 import ./voyage { Voyage }
@@ -131,6 +131,12 @@ pub fn Search.mark(edit self, voyage: Voyage, tick: Tick, room: Room, sign: Sign
   if not @is_over() { @chalk.put(spell_at(shifts_of(voyage), tick), room, sign) }
 }
 
+pub fn Search.with_chalk(self, take chalk: Chalk) -> Search {
+  claim identical(result, Search { ..self, chalk })
+
+  Search { ..self, chalk }
+}
+
 // Whether `later` could take this search's place, and undo nothing but chalk. Counting the keys
 // wouldn't do, since two searches could each spend one on a different locker.
 pub fn Search.leads_to(self, later: Search) -> Bool {
@@ -149,76 +155,4 @@ pub spec fn Search.has_the_moves_of(self, earlier: Search) -> Bool {
   })
     and (every miss in earlier.misses { @misses.has(miss) })
     and (if earlier.has_had_help { @has_had_help })
-}
-
-// Goes on from a link's search, unless that would be a way round the rules. A link that couldn't be
-// saved is taken up again and again, so another tab may have changed the chalk since it was `seen`.
-pub fn Search.take_up(edit self, voyage: Voyage, linked: Search, seen: Chalk) {
-  spec is_allowed =
-    not old @is_over() and linked.has_the_moves_of(old self) and linked.is_possible(voyage)
-  claim identical(self, if is_allowed { Search { ..linked, chalk: @chalk } } else { old self })
-  claim if is_allowed {
-    identical(
-      @chalk,
-      if old @chalk == seen { linked.chalk } else { (old @chalk).merge(seen, linked.chalk) },
-    )
-  }
-
-  if @is_over() or not @leads_to(linked) or not linked.is_possible(voyage) { return }
-  chalk = if @chalk == seen { linked.chalk } else { @chalk.merge(seen, linked.chalk) }
-  self = Search { ..linked, chalk }
-}
-
-// A chalk move says what the room is left with, so making it twice can't rub it out by mistake. A
-// link's move has the chalk that was `seen` here when the link was accepted.
-pub type Move =
-  | inspect(Room)
-  | ask_cat
-  | open(Opening)
-  | chalk(tick: Tick, room: Room, sign: Sign?)
-  | take_up(linked: Search, seen: Chalk)
-
-pub fn Search.make(edit self, voyage: Voyage, move: Move) {
-  // So no search that was really played is thrown away when the player comes back to it.
-  claim if old @is_possible(voyage) { @is_possible(voyage) }
-
-  // No move gives back a key, or undoes an ending.
-  claim @keys_left() <= old @keys_left()
-  claim if old @is_over() { identical(self, old self) }
-
-  // Nor does one forget an inspection, an opened locker or the cat.
-  claim @has_the_moves_of(old self)
-
-  // Chalking changes only the chalk, and nothing else changes that but a link.
-  claim match move {
-    :chalk(_, _, _) => identical(self, Search { ..old self, chalk: @chalk })
-    :take_up(linked, seen) => identical(self, old self)
-      or identical(
-        self,
-        if old @chalk == seen { linked } else { Search { ..linked, chalk: @chalk } },
-      )
-    else => identical(@chalk, old @chalk)
-  }
-
-  // A link never costs a mark that was made after it was accepted, or one that it has too.
-  claim if move is :take_up(linked, seen) {
-    every spell: Spell {
-      every room: Room {
-        mark = (old @chalk).sign_in(spell, room)
-        is_given_up =
-          seen.sign_in(spell, room) == mark and linked.chalk.sign_in(spell, room) != mark
-        mark is none or is_given_up or @chalk.sign_in(spell, room) == mark
-      }
-    }
-  }
-
-  match move {
-    :inspect(room) => @inspect(room)
-    :ask_cat => @take_help(voyage)
-    :open(opening) => @open_locker(voyage, opening)
-    :chalk(tick, room, sign) => @mark(voyage, tick, room, sign)
-    :take_up(linked, seen) => @take_up(voyage, linked, seen)
-  }
-
-  proof stays_sharp(voyage, old @inspected, @inspected)
 }

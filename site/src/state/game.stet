@@ -4,9 +4,10 @@ import ../rules/balance { known_loads, take_reading }
 import ../rules/deduction
 import ../rules/disclosure { KnownStores }
 import ../rules/linking { Link }
+import ../rules/moves { Move }
 import ../rules/notebook
 import ../rules/resuming { resume }
-import ../rules/search { Move, Search }
+import ../rules/search { Search }
 import ../rules/ship { Room }
 import ../rules/spells { just_ended, shifts_of, spell_at }
 import ../rules/voyage { Voyage, VoyageNumber }
@@ -52,7 +53,7 @@ pub fn judge_link(text: Str) -> Link {
 
 pub fn make(move: Move) {
   var made = @search
-  made.make(@voyage, move)
+  moves.make(edit made, @voyage, move)
   set_search(made)
   saves.save_move(@number, move, @search)
 }
@@ -60,7 +61,7 @@ pub fn make(move: Move) {
 // Goes on from the search as the browser has it, and from any moves that it couldn't save.
 pub fn catch_up() {
   var resumed = resume(@voyage, saves.read_search(@number))
-  for move in saves.unsaved_moves(@number) { resumed.make(@voyage, move) }
+  for move in saves.unsaved_moves(@number) { moves.make(edit resumed, @voyage, move) }
   set_search(resumed)
 }
 

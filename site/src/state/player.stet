@@ -1,6 +1,7 @@
 // What the player does: choosing a room, and making a move.
 import ../rules/chalk { Sign }
-import ../rules/search { Move, Opening }
+import ../rules/moves { Move }
+import ../rules/search { Opening }
 import ../rules/ship { Room }
 import ./day
 import ./game

@@ -1,7 +1,8 @@
 // What this browser keeps. Each voyage has its own key, so no search can spoil another. That rules
 // out a `storage.slot`, whose key can't change with the voyage.
+import ../rules/moves { Move }
 import ../rules/resuming { saved_text }
-import ../rules/search { Move, Search }
+import ../rules/search { Search }
 import ../rules/voyage { VoyageNumber }
 
 pub const search_prefix = "search/"
