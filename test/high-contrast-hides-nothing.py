@@ -51,7 +51,7 @@ with open_tab() as tab:
     tab.wait_for(".chalk-ring")
     signs = [
         (".keys .spent", "spent", 2),
-        (".shift", "shift", 32),
+        (".red-mark", "red-mark", 32),
         ("button[aria-pressed=true]", "aria-pressed", 2),
         (".station.allowed", "allowed", 1),
         (".weight.inspected", "inspected", 9),

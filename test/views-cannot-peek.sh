@@ -52,4 +52,4 @@ import ../rules/stores { load_stores }' '  var rng = random.new(1)
 expect_refused 'import ../state/game' '  if game.judge_link("made up") is :refused(_) { 0 } else { 1 }'
 
 expect_refused 'import ../state/game' '  game.make(:ask_cat)
-  game.cat_marks.size'
+  game.paw_prints.size'

@@ -5,7 +5,7 @@ import ./driving {
 import ./rules/clock { next }
 import ./rules/linking { link_text }
 import ./rules/resuming { resume }
-import ./rules/spells { shifts_of }
+import ./rules/spells { red_marks_of }
 import ./rules/voyage { Voyage }
 import ./state/copier { Copier }
 
@@ -56,7 +56,7 @@ test "a browser that won't copy shows the link, and even the longest fits a phon
   tab.add_touch_screen()
   tab.visit("/?voyage=77")
   tab.resize(390, 844)
-  if each(false, true) { cross_every_room(tab, shifts_of(Voyage(77)).map(next)) }
+  if each(false, true) { cross_every_room(tab, red_marks_of(Voyage(77)).map(next)) }
   tab.click("Notebook")
   tab.click("Copy a link to my search")
   expect news(tab).contains("by hand") and not news(tab).lower_ascii().contains("copied")

@@ -124,6 +124,6 @@ test "the clock has a mark wherever he changes frames" {
   tab = open_voyage(1)
 
   // His five trips cross 2, 3, 6, 6 and 5 frames, and the first begins 31.5 ticks into the day.
-  expect tab.count(css(".shift")) == 22
-  expect style_of(tab, ".hour + .shift").contains("10.97")
+  expect tab.count(css(".red-mark")) == 22
+  expect style_of(tab, ".hour + .red-mark").contains("10.97")
 }

@@ -7,7 +7,7 @@ import ./driving {
 }
 import ./linked_browsers { expect_half_done, half_done_on_laptop, notices, on_phone, score }
 import ./rules/clock { next, tick_at }
-import ./rules/spells { shifts_of }
+import ./rules/spells { red_marks_of }
 import ./rules/voyage { Voyage }
 
 with test_tabs
@@ -83,7 +83,7 @@ test "a link that's copied before any move opens a blank ship" {
 
 test "a link holds a cross in every room in every spell" {
   set_time_limit(120s)
-  firsts = shifts_of(Voyage(77)).map(next)
+  firsts = red_marks_of(Voyage(77)).map(next)
   laptop = open_voyage(77)
   cross_every_room(laptop, firsts)
   phone = on_phone(copy_link(laptop))

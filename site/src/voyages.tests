@@ -70,7 +70,7 @@ fn expect_clues(tab: BrowserTab, voyage: Voyage, tick: Tick) {
   him = voyage.stowaway
   expect tab.has_text(css(".advice"), "his {him.kilograms} kg")
   expect dark_rooms(tab) == rooms_without_people(voyage, tick)
-  expect tab.count(css(".shift"))
+  expect tab.count(css(".red-mark"))
     == all_ticks.count(now => him.room_at(now).frame != him.room_at(next(now)).frame)
 }
 

@@ -7,7 +7,7 @@
   .keys .spent::after { content: ""; position: absolute; inset: 50% 0 auto; border-top: 2px solid; rotate: 45deg }
 
   /* These are pictures, like the ship, so they keep their own colors. */
-  .day-strip::before, .shift, .diagram svg { forced-color-adjust: none }
+  .day-strip::before, .red-mark, .diagram svg { forced-color-adjust: none }
   .diagram svg { background: var(--paper) }
   .diagram .note, .station:not(.allowed) text { fill: var(--ink) }
 

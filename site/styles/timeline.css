@@ -67,4 +67,4 @@
   box-shadow: none;
 }
 
-.shift { position: absolute; top: 0.2rem; width: 2px; height: 1.3rem; margin-left: -1px; background: var(--signal) }
+.red-mark { position: absolute; top: 0.2rem; width: 2px; height: 1.3rem; margin-left: -1px; background: var(--signal) }

@@ -27,7 +27,7 @@ pub fn run(shortcut: Shortcut) {
     :play => day.toggle()
     :earlier => day.step(-1)
     :later => day.step(1)
-    :next_move => day.skip_to_next(game.shifts)
+    :next_move => day.skip_to_next(game.red_marks)
     :inspect => if player.selected is some(room) { player.inspect(room) }
     :cross => if player.selected is some(room) { player.chalk(room, :cross) }
     :ring => if player.selected is some(room) { player.chalk(room, :ring) }

@@ -91,7 +91,7 @@ pub view Advice() {
       } else {
         <Caption voyage={voyage}/>
       }
-    } else if game.search.has_had_help {
+    } else if game.search.has_asked_cat {
       <b>"The cat's paw prints mark where he could be. "</b>
       "Wind the clock to a time when there's only one, and open that room's locker."
     } else if game.is_sharp {

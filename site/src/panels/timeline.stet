@@ -45,9 +45,9 @@ pub view Timeline() {
           {time_text(hour * ticks_per_hour)}
         </span>
       }
-      for tick in game.shifts {
+      for tick in game.red_marks {
         <span
-          class="shift"
+          class="red-mark"
           style.left="{(F64(tick) + 0.5) * 100.0 / F64(ticks_per_day - 1)}%"
         ></span>
       }
@@ -62,14 +62,14 @@ pub view Timeline() {
         on.input={day.stop_at(value)}
       />
     </div>
-    <button class="small" aria-label="His next move" on.click={day.skip_to_next(game.shifts)}>
+    <button class="small" aria-label="His next move" on.click={day.skip_to_next(game.red_marks)}>
       <Icon name={icons.footprints}/><span class="wide-only">"His next move"</span>
     </button>
     <button
       class="small"
       aria-label="Ask the cat"
       title={cat_hint}
-      disabled={not game.is_sharp or game.search.has_had_help or game.search.is_over()}
+      disabled={not game.is_sharp or game.search.has_asked_cat or game.search.is_over()}
       on.click={offer_cat()}
     >
       <Icon name={icons.cat}/><span class="wide-only">"Ask the cat"</span>

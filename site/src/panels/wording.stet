@@ -51,7 +51,7 @@ pub fn cost_text(cost: Cost) -> Text {
   }
 
   if cost.keys > 0 { parts.push("spends {cost.keys.with_noun("key", "keys")}") }
-  if cost.brings_cat { parts.push("brings in the cat") }
+  if cost.asks_cat { parts.push("brings in the cat") }
   if cost.ends_search { parts.push("ends your search") }
   if not cost.lost_chalk.is_empty() { parts.push("rubs out chalk of yours") }
 
@@ -59,7 +59,7 @@ pub fn cost_text(cost: Cost) -> Text {
   if parts.is_empty() { last } else { "{parts.join(", ")} and {last}" }
 }
 
-expect cost_text(Cost { inspections: 12, keys: 1, brings_cat: true })
+expect cost_text(Cost { inspections: 12, keys: 1, asks_cat: true })
   == "adds 12 inspections, spends 1 key and brings in the cat"
 
 expect [signed(-1250), signed(0), signed(35)] == ["−1,250", "0", "+35"]

@@ -149,8 +149,8 @@ pub fn Chalk.merge(self, before: Chalk, after: Chalk) -> Chalk {
     }
   }
 
-  claim every shifts: List<Tick> {
-    if @fits(shifts) and after.fits(shifts) { result.fits(shifts) }
+  claim every red_marks: List<Tick> {
+    if @fits(red_marks) and after.fits(red_marks) { result.fits(red_marks) }
   }
 
   // The last line would give the same marks, but with those that `before` had first. Saved text
@@ -160,10 +160,10 @@ pub fn Chalk.merge(self, before: Chalk, after: Chalk) -> Chalk {
 }
 
 // Whether every mark belongs to a spell of the day that has these red marks.
-pub fn Chalk.fits(self, shifts: [Tick]) -> Bool {
+pub fn Chalk.fits(self, red_marks: [Tick]) -> Bool {
   claim result == every spell: Spell {
     every room: Room {
-      @sign_in(spell, room) is none or begins_spell(shifts, spell.first)
+      @sign_in(spell, room) is none or begins_spell(red_marks, spell.first)
     }
   }
 
@@ -173,10 +173,10 @@ pub fn Chalk.fits(self, shifts: [Tick]) -> Bool {
 
   prove every first, room in @rings { @sign_in(Spell { first, last: first }, room) is some(:ring) }
 
-  @crosses.all(((first, _)) => begins_spell(shifts, first))
-    and @rings.all((first, _) => begins_spell(shifts, first))
+  @crosses.all(((first, _)) => begins_spell(red_marks, first))
+    and @rings.all((first, _) => begins_spell(red_marks, first))
 }
 
-fn begins_spell(shifts: [Tick], tick: Tick) -> Bool {
-  shifts.is_empty() or shifts.has(previous(tick))
+fn begins_spell(red_marks: [Tick], tick: Tick) -> Bool {
+  red_marks.is_empty() or red_marks.has(previous(tick))
 }

@@ -1,7 +1,7 @@
 import ./moves { make }
 import ./resuming { resume, saved_text }
 import ./search { Opening, Search }
-import ./spells { shifts_of, spell_at }
+import ./spells { red_marks_of, spell_at }
 import ./voyage { Voyage }
 
 // On voyage 77 these are 16:40, 16:45, 23:55, 04:00 and 06:00, and each is numbered by its spell.
@@ -17,12 +17,12 @@ test "chalk agrees with a plain list of marks, though it's saved and read after 
 ) {
   set_time_limit(120s)
   voyage = Voyage(77)
-  shifts = shifts_of(voyage)
+  red_marks = red_marks_of(voyage)
   var search = Search()
   var marks = List<(Int, Int, Sign)>()
   for stroke in strokes {
     ((tick, spell), room) = (moments[stroke.moment], few_rooms[stroke.room])
-    sign = search.chalk.sign_after(spell_at(shifts, tick), room, stroke.sign)
+    sign = search.chalk.sign_after(spell_at(red_marks, tick), room, stroke.sign)
     make(edit search, voyage, :chalk(tick, room, sign))
     search = resume(voyage, saved_text(search))
 
@@ -35,13 +35,13 @@ test "chalk agrees with a plain list of marks, though it's saved and read after 
 
     for (any_tick, any_spell) in moments {
       for i, any_room in few_rooms {
-        expect search.chalk.sign_in(spell_at(shifts, any_tick), any_room)
+        expect search.chalk.sign_in(spell_at(red_marks, any_tick), any_room)
           == marks.first_where(mark => mark.0 == any_spell and mark.1 == i).map(mark => mark.2)
       }
     }
   }
 
-  expect search.keys_left() == 3 and search.inspected.size == 0 and not search.has_had_help
+  expect search.keys_left() == 3 and search.inspected.size == 0 and not search.has_asked_cat
 }
 
 test "the chalk can't be changed once the search is won or lost" {

@@ -10,7 +10,7 @@ import ./search { Search }
 pub data Cost {
   inspections: Int = 0,
   keys: Int = 0,
-  brings_cat: Bool = false,
+  asks_cat: Bool = false,
   ends_search: Bool = false,
   lost_chalk: Chalk = Chalk(),
 }
@@ -18,7 +18,7 @@ pub data Cost {
 pub fn cost_of(own: Search, linked: Search) -> Cost {
   claim result.inspections == linked.inspected.count(room => not own.inspected.has(room))
   claim if linked.has_the_moves_of(own) { result.keys == own.keys_left() - linked.keys_left() }
-  claim result.brings_cat == (linked.has_had_help and not own.has_had_help)
+  claim result.asks_cat == (linked.has_asked_cat and not own.has_asked_cat)
   claim result.ends_search == (linked.is_over() and not own.is_over())
   claim identical(result.lost_chalk, own.chalk.without(linked.chalk))
   claim result.lost_chalk.is_empty() == own.chalk.is_within(linked.chalk)
@@ -26,7 +26,7 @@ pub fn cost_of(own: Search, linked: Search) -> Cost {
   Cost {
     inspections: linked.inspected.count(room => not own.inspected.has(room)),
     keys: linked.misses.count(miss => not own.misses.has(miss)),
-    brings_cat: linked.has_had_help and not own.has_had_help,
+    asks_cat: linked.has_asked_cat and not own.has_asked_cat,
     ends_search: linked.is_over() and not own.is_over(),
     lost_chalk: own.chalk.without(linked.chalk),
   }
@@ -35,7 +35,7 @@ pub fn cost_of(own: Search, linked: Search) -> Cost {
 pub fn Cost.is_within(self, agreed: Cost) -> Bool {
   @inspections <= agreed.inspections
     and @keys <= agreed.keys
-    and (agreed.brings_cat or not @brings_cat)
+    and (agreed.asks_cat or not @asks_cat)
     and (agreed.ends_search or not @ends_search)
     and @lost_chalk.is_within(agreed.lost_chalk)
 }
@@ -44,7 +44,7 @@ pub fn Cost.is_within(self, agreed: Cost) -> Bool {
 pub spec fn Cost.covers(self, own: Search, linked: Search) -> Bool {
   linked.inspected.count(room => not own.inspected.has(room)) <= @inspections
     and linked.misses.count(miss => not own.misses.has(miss)) <= @keys
-    and (if linked.has_had_help { own.has_had_help or @brings_cat })
+    and (if linked.has_asked_cat { own.has_asked_cat or @asks_cat })
     and (if linked.is_over() { own.is_over() or @ends_search })
     and every spell: Spell {
       every room: Room {

@@ -7,7 +7,7 @@ import ./notebook { notes }
 import ./search { Search }
 import ./ship { Room }
 import ./smoke { has_smoke }
-import ./spells { shifts_after, shifts_of }
+import ./spells { has_red_mark_after, red_marks_of }
 import ./voyage { Voyage }
 
 pub data KnownStores { booked: Kilograms, margin: Kilograms, actual: Kilograms? }
@@ -56,7 +56,7 @@ pub proof fn figures_hide_his_deck(one: Voyage, other: Voyage, inspected: Set<Ro
 
   claim take_reading(one, inspected, tick) == take_reading(other, inspected, tick)
   claim known_loads(one, inspected, tick) == known_loads(other, inspected, tick)
-  claim shifts_after(one, tick) == shifts_after(other, tick)
+  claim has_red_mark_after(one, tick) == has_red_mark_after(other, tick)
 }
 
 // Nor, while the search is on, does it change the smoke, the notebook or the spell that a mark goes
@@ -73,7 +73,7 @@ pub proof fn chalk_hides_his_deck(
     one.stowaway.room_at(any_tick).frame == other.stowaway.room_at(any_tick).frame
   }
 
-  claim shifts_of(one) == shifts_of(other)
+  claim red_marks_of(one) == red_marks_of(other)
   claim has_smoke(one.routines, room, tick) == has_smoke(other.routines, room, tick)
   claim notes(one, search) == notes(other, search)
 }

@@ -43,7 +43,7 @@ test "nor can they if the way was clear on both decks" {
   (above, below) =
     (night_walker(:pigeon_loft, :observatory), night_walker(:music_room, :palm_court))
   expect_same_clues(above, below)
-  expect all_ticks.filter(tick => shifts_after(above, tick))
+  expect all_ticks.filter(tick => has_red_mark_after(above, tick))
     == [tick_at(4, minute: 25), tick_at(4, minute: 30)]
 
   // The blue cabin's people are asleep, so she does rule that out.

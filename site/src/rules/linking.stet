@@ -37,7 +37,7 @@ fn has_begun(own: Search, is_saved: Bool) -> Bool {
       or own.inspected.size > 0
       or own.keys_left() < 3
       or own.is_over()
-      or own.has_had_help
+      or own.has_asked_cat
       or not own.chalk.is_empty())
 
   is_saved or own != Search()

@@ -110,7 +110,7 @@ fn cost_of_deeds(added: [Int], ends_search: Bool) -> Cost {
   Cost {
     inspections: added.count(deed => deed is 0 | 1),
     keys: added.count(deed => deed is 3 | 4 | 5),
-    brings_cat: added.has(2),
+    asks_cat: added.has(2),
     ends_search,
   }
 }

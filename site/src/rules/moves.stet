@@ -50,7 +50,7 @@ pub fn make(edit search: Search, voyage: Voyage, move: Move) {
 
   match move {
     :inspect(room) => search.inspect(room)
-    :ask_cat => search.take_help(voyage)
+    :ask_cat => search.ask_cat(voyage)
     :open(opening) => search.open_locker(voyage, opening)
     :chalk(tick, room, sign) => search.mark(voyage, tick, room, sign)
     :take_up(linked, seen) => take_up(edit search, voyage, linked, seen)

@@ -14,7 +14,7 @@ test "a search agrees with a plain tally, whatever order the moves come in" (
   var search = Search()
   var seen = [false, false, false]
   var tried = List<(Int, Int)>()
-  var was_helped = false
+  var has_cat = false
   var is_caught = false
   for move in moves {
     is_on = not is_caught and tried.size < 3
@@ -25,7 +25,7 @@ test "a search agrees with a plain tally, whatever order the moves come in" (
       }
       :ask_cat => {
         make(edit search, voyage, :ask_cat)
-        if is_on { was_helped = true }
+        if is_on { has_cat = true }
       }
       :open(room, tick) => {
         make(edit search, voyage, :open(Opening { room: few_rooms[room], tick }))
@@ -41,8 +41,8 @@ test "a search agrees with a plain tally, whatever order the moves come in" (
     expect Star.all.map(star => star.is_earned(voyage, search, 1)) == [
       is_caught and inspections <= 1,
       is_caught and tried.is_empty(),
-      is_caught and not was_helped,
-      is_caught and not was_helped,
+      is_caught and not has_cat,
+      is_caught and not has_cat,
     ]
   }
 }

@@ -1,7 +1,7 @@
 // What the notebook says about each of his rests.
 import ./search { Search }
 import ./ship { Room }
-import ./spells { Spell, rests_between, shifts_of }
+import ./spells { Spell, rests_between, red_marks_of }
 import ./voyage { Voyage }
 
 pub type Verdict = right | wrong | blank
@@ -12,7 +12,7 @@ pub data Answer { room: Room, verdict: Verdict }
 pub data Note { rest: Spell, ringed: Room?, answer: Answer? }
 
 pub fn notes(voyage: Voyage, search: Search) -> List<Note> {
-  rests_between(shifts_of(voyage)).map(rest => note_on(voyage, search, rest))
+  rests_between(red_marks_of(voyage)).map(rest => note_on(voyage, search, rest))
 }
 
 fn note_on(voyage: Voyage, search: Search, rest: Spell) -> Note {

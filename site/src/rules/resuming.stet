@@ -11,7 +11,7 @@ pub fn resume(voyage: Voyage, text: Str) -> Search {
   // No text can win him from the wrong locker, or call the cat early.
   claim if result.capture is some(capture) { voyage.stowaway.room_at(capture.tick) == capture.room }
   claim every miss in result.misses { voyage.stowaway.room_at(miss.tick) != miss.room }
-  claim if result.has_had_help { deduction.is_sharp(voyage, result.inspected) }
+  claim if result.has_asked_cat { deduction.is_sharp(voyage, result.inspected) }
 
   if json.try_decode<Search>(text) is some(saved) and saved.is_possible(voyage) {
     saved

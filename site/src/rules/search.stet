@@ -4,7 +4,7 @@ import ./chalk { Chalk, Sign }
 import ./clock { Tick }
 import ./deduction { is_sharp }
 import ./ship { Room }
-import ./spells { Spell, shifts_of, spell_at }
+import ./spells { Spell, red_marks_of, spell_at }
 import ./voyage { Voyage }
 
 pub const key_count = 3
@@ -15,7 +15,7 @@ pub type Search {
   pub readonly inspected: Set<Room> = Set(),
   pub readonly misses: List<Opening> = [],
   pub readonly capture: Opening? = none,
-  pub readonly has_had_help: Bool = false,
+  pub readonly has_asked_cat: Bool = false,
   pub readonly chalk: Chalk = Chalk(),
 }
   // Each opening uses a key, and there are only so many.
@@ -26,13 +26,18 @@ pub type Search {
     every earlier in 0..later { @misses[earlier] != @misses[later] }
   }
 
-// This is what the browser keeps, so a search must hold nothing that the player doesn't know.
-pub Search is Json { is_saved = true }
+// This is what the browser keeps, so a search must hold nothing that the player doesn't know. Saved
+// searches and links already have the cat under this older name.
+pub Search is Json {
+  is_saved = true
+  has_asked_cat as "has_had_help"
+}
+
 pub Opening is Json
 
 pub fn Search.new() -> Search {
   claim result.inspected.size == 0 and result.misses.is_empty()
-  claim result.capture is none and not result.has_had_help
+  claim result.capture is none and not result.has_asked_cat
   claim every spell: Spell {
     every room: Room { result.chalk.sign_in(spell, room) is none }
   }
@@ -67,8 +72,8 @@ pub fn Search.is_possible(self, voyage: Voyage) -> Bool {
   }
 
   @misses.all(miss => voyage.stowaway.room_at(miss.tick) != miss.room)
-    and (not @has_had_help or is_sharp(voyage, @inspected))
-    and @chalk.fits(shifts_of(voyage))
+    and (not @has_asked_cat or is_sharp(voyage, @inspected))
+    and @chalk.fits(red_marks_of(voyage))
 }
 
 pub proof fn a_new_search_is_possible(voyage: Voyage) { claim Search().is_possible(voyage) }
@@ -90,12 +95,12 @@ pub fn Search.inspect(edit self, room: Room) {
 }
 
 // The cat only comes once the reading is down to one frame.
-pub fn Search.take_help(edit self, voyage: Voyage) {
+pub fn Search.ask_cat(edit self, voyage: Voyage) {
   spec is_allowed = not old @is_over() and is_sharp(voyage, old @inspected)
-  claim if is_allowed { @has_had_help } else { identical(self, old self) }
-  claim identical(self, Search { ..old self, has_had_help: @has_had_help })
+  claim if is_allowed { @has_asked_cat } else { identical(self, old self) }
+  claim identical(self, Search { ..old self, has_asked_cat: @has_asked_cat })
 
-  if not @is_over() and is_sharp(voyage, @inspected) { @has_had_help = true }
+  if not @is_over() and is_sharp(voyage, @inspected) { @has_asked_cat = true }
 }
 
 // If he happens to be out in that room, he dives for the locker, so that catches him too.
@@ -120,15 +125,15 @@ pub fn Search.open_locker(edit self, voyage: Voyage, opening: Opening) {
 
 // Leaves the room with this sign, or with none, for the spell that the tick is in.
 pub fn Search.mark(edit self, voyage: Voyage, tick: Tick, room: Room, sign: Sign?) {
-  spec spell = spell_at(shifts_of(voyage), tick)
+  spec spell = spell_at(red_marks_of(voyage), tick)
   claim if old @is_over() { identical(self, old self) }
   claim if not old @is_over() { @chalk.follows(old @chalk, spell, room, sign) }
 
   // It's free: the keys, the inspections and the cat stay as they were.
   claim identical(self, Search { ..old self, chalk: @chalk })
-  claim if old @chalk.fits(shifts_of(voyage)) { @chalk.fits(shifts_of(voyage)) }
+  claim if old @chalk.fits(red_marks_of(voyage)) { @chalk.fits(red_marks_of(voyage)) }
 
-  if not @is_over() { @chalk.put(spell_at(shifts_of(voyage), tick), room, sign) }
+  if not @is_over() { @chalk.put(spell_at(red_marks_of(voyage), tick), room, sign) }
 }
 
 pub fn Search.with_chalk(self, take chalk: Chalk) -> Search {
@@ -146,7 +151,7 @@ pub fn Search.leads_to(self, later: Search) -> Bool {
 
   @inspected.all(room => later.inspected.has(room))
     and @misses.all(miss => later.misses.has(miss))
-    and (later.has_had_help or not @has_had_help)
+    and (later.has_asked_cat or not @has_asked_cat)
 }
 
 pub spec fn Search.has_the_moves_of(self, earlier: Search) -> Bool {
@@ -154,5 +159,5 @@ pub spec fn Search.has_the_moves_of(self, earlier: Search) -> Bool {
     if earlier.inspected.has(room) { @inspected.has(room) }
   })
     and (every miss in earlier.misses { @misses.has(miss) })
-    and (if earlier.has_had_help { @has_had_help })
+    and (if earlier.has_asked_cat { @has_asked_cat })
 }

@@ -22,6 +22,6 @@ test "the same locker at the same moment costs one key" {
 
 test "the cat doesn't come while he could be in several frames" {
   var search = Search()
-  search.take_help(Voyage(1))
-  expect not search.has_had_help
+  search.ask_cat(Voyage(1))
+  expect not search.has_asked_cat
 }

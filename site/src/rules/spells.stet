@@ -4,29 +4,29 @@ import ./clock { Tick, next, previous, ticks_per_day, ticks_per_hour }
 import ./voyage { Voyage }
 
 // Whether the leftover changes after this tick, which it does only when he changes frames.
-pub fn shifts_after(voyage: Voyage, tick: Tick) -> Bool {
+pub fn has_red_mark_after(voyage: Voyage, tick: Tick) -> Bool {
   voyage.stowaway.room_at(tick).frame != voyage.stowaway.room_at(next(tick)).frame
 }
 
 // The ticks that have a red mark after them, in order.
-pub fn shifts_of(voyage: Voyage) -> List<Tick> {
-  claim result == range_list(0, ticks_per_day).filter(tick => shifts_after(voyage, tick))
+pub fn red_marks_of(voyage: Voyage) -> List<Tick> {
+  claim result == range_list(0, ticks_per_day).filter(tick => has_red_mark_after(voyage, tick))
   claim every tick: Tick {
     result.has(tick)
       == (voyage.stowaway.room_at(tick).frame != voyage.stowaway.room_at(next(tick)).frame)
   }
 
-  var shifts = List<Tick>()
+  var red_marks = List<Tick>()
   for tick in 0..ticks_per_day {
-    invariant shifts == range_list(0, tick).filter(other => shifts_after(voyage, other))
+    invariant red_marks == range_list(0, tick).filter(other => has_red_mark_after(voyage, other))
     invariant every other: Tick {
-      shifts.has(other) == (other < tick and shifts_after(voyage, other))
+      red_marks.has(other) == (other < tick and has_red_mark_after(voyage, other))
     }
 
-    if shifts_after(voyage, tick) { shifts.push(tick) }
+    if has_red_mark_after(voyage, tick) { red_marks.push(tick) }
   }
 
-  shifts
+  red_marks
 }
 
 // The day repeats, so a spell's last tick may come before its first.
@@ -43,29 +43,30 @@ pub fn Spell.is_rest(self) -> Bool {
   ticks >= ticks_per_hour
 }
 
-pub fn spell_at(shifts: [Tick], tick: Tick) -> Spell {
+pub fn spell_at(red_marks: [Tick], tick: Tick) -> Spell {
   claim result.includes(tick)
 
   // It runs from one red mark to the next, and has none inside it.
-  claim shifts.is_empty() or (shifts.has(previous(result.first)) and shifts.has(result.last))
-  claim every shift in shifts { shift == result.last or not result.includes(shift) }
+  claim red_marks.is_empty()
+    or (red_marks.has(previous(result.first)) and red_marks.has(result.last))
+  claim every red_mark in red_marks { red_mark == result.last or not result.includes(red_mark) }
 
-  earliest = shifts.min() else return Spell { first: 0, last: ticks_per_day - 1 }
-  latest = shifts.max() else panic("a list with a least item has a greatest")
+  earliest = red_marks.min() else return Spell { first: 0, last: ticks_per_day - 1 }
+  latest = red_marks.max() else panic("a list with a least item has a greatest")
   Spell {
-    first: next(shifts.filter(shift => shift < tick).max() else latest),
-    last: shifts.filter(shift => shift >= tick).min() else earliest,
+    first: next(red_marks.filter(red_mark => red_mark < tick).max() else latest),
+    last: red_marks.filter(red_mark => red_mark >= tick).min() else earliest,
   }
 }
 
 // Every tick of a spell finds the same spell, so a mark shows all through it.
-pub proof fn spells_never_overlap(shifts: [Tick], tick: Tick, other: Tick) {
-  claim spell_at(shifts, tick).includes(other)
-    == (spell_at(shifts, other) == spell_at(shifts, tick))
+pub proof fn spells_never_overlap(red_marks: [Tick], tick: Tick, other: Tick) {
+  claim spell_at(red_marks, tick).includes(other)
+    == (spell_at(red_marks, other) == spell_at(red_marks, tick))
 }
 
 pub proof fn he_keeps_to_one_frame(voyage: Voyage, spell: Spell, tick: Tick) {
-  require spell == spell_at(shifts_of(voyage), tick)
+  require spell == spell_at(red_marks_of(voyage), tick)
 
   claim voyage.stowaway.room_at(tick).frame == voyage.stowaway.room_at(spell.first).frame
 
@@ -79,18 +80,18 @@ pub proof fn he_keeps_to_one_frame(voyage: Voyage, spell: Spell, tick: Tick) {
 }
 
 // The spell before, but only in the first five minutes of a new one.
-pub fn just_ended(shifts: [Tick], tick: Tick) -> Spell? {
-  if shifts.has(previous(tick)) { spell_at(shifts, previous(tick)) } else { none }
+pub fn just_ended(red_marks: [Tick], tick: Tick) -> Spell? {
+  if red_marks.has(previous(tick)) { spell_at(red_marks, previous(tick)) } else { none }
 }
 
 // These begin with the one through six in the morning.
-pub fn rests_between(shifts: [Tick]) -> List<Spell> {
-  claim every rest in result { rest.is_rest() and rest == spell_at(shifts, rest.first) }
+pub fn rests_between(red_marks: [Tick]) -> List<Spell> {
+  claim every rest in result { rest.is_rest() and rest == spell_at(red_marks, rest.first) }
   claim every tick: Tick {
-    if not shifts.is_empty() and spell_at(shifts, tick).is_rest() {
-      result.has(spell_at(shifts, tick))
+    if not red_marks.is_empty() and spell_at(red_marks, tick).is_rest() {
+      result.has(spell_at(red_marks, tick))
     }
   }
 
-  shifts.map(shift => spell_at(shifts, shift)).filter(spell => spell.is_rest())
+  red_marks.map(red_mark => spell_at(red_marks, red_mark)).filter(spell => spell.is_rest())
 }

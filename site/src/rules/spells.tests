@@ -2,7 +2,7 @@ import ./clock { all_ticks, tick_at, time_text }
 import ./voyage { voyage_count }
 
 fn hours_of_rests(number: Int) -> List<Text> {
-  rests = rests_between(shifts_of(Voyage(number)))
+  rests = rests_between(red_marks_of(Voyage(number)))
   rests.map(rest => "{time_text(rest.first)} {time_text(rest.last)}")
 }
 
@@ -20,25 +20,25 @@ test "an hour is a rest, and five minutes less isn't, even through six in the mo
 }
 
 test "a spell is what winding the clock to the nearest red marks finds" (
-  shifts: List<Tick>,
+  red_marks: List<Tick>,
   tick: Tick,
 ) {
-  if shifts.is_empty() {
-    expect spell_at(shifts, tick) == Spell { first: 0, last: 287 }
+  if red_marks.is_empty() {
+    expect spell_at(red_marks, tick) == Spell { first: 0, last: 287 }
     return
   }
 
   var first = tick, last = tick
-  while not shifts.has(previous(first)) { first = previous(first) }
-  while not shifts.has(last) { last = next(last) }
-  expect spell_at(shifts, tick) == Spell { first, last }
+  while not red_marks.has(previous(first)) { first = previous(first) }
+  while not red_marks.has(last) { last = next(last) }
+  expect spell_at(red_marks, tick) == Spell { first, last }
 }
 
 test "every voyage has five rests, each in one room, and just the first runs through six" {
   set_time_limit(600s)
   for number in 1..=voyage_count {
     voyage = Voyage(number)
-    rests = rests_between(shifts_of(voyage))
+    rests = rests_between(red_marks_of(voyage))
     expect rests.map(rest => rest.includes(0)) == [true, false, false, false, false]
     expect rests[0].includes(287)
     for rest in rests {

@@ -12,7 +12,7 @@ test "each star is lost in its own way" {
   var clean = Search(), clumsy = Search(), with_cat = Search()
   for room in [Room.galley, :pantry, :galley] { clean.inspect(room) }
   clumsy.open_locker(voyage, wrong)
-  with_cat.take_help(voyage)
+  with_cat.ask_cat(voyage)
 
   clean.open_locker(voyage, right)
   clumsy.open_locker(voyage, right)

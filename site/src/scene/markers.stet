@@ -87,7 +87,7 @@ pub view Clues() {
   for miss in game.search.misses if miss.tick == day.tick key miss.room {
     <g class="interior" transform={on_floor(miss.room, x: locker_x).translation()}><OpenLocker/></g>
   }
-  for room in game.cat_marks {
+  for room in game.paw_prints {
     <g
       class="paw"
       data-room={room.name}

@@ -9,7 +9,7 @@ import ../rules/notebook
 import ../rules/resuming { resume }
 import ../rules/search { Search }
 import ../rules/ship { Room }
-import ../rules/spells { just_ended, shifts_of, spell_at }
+import ../rules/spells { just_ended, red_marks_of, spell_at }
 import ../rules/voyage { Voyage, VoyageNumber }
 import ./address
 import ./day
@@ -29,15 +29,15 @@ pub live loads = known_loads(@voyage, @search.inspected, day.tick)
 pub live reading = take_reading(@voyage, @search.inspected, day.tick)
 pub live frames = @reading.frames()
 pub live is_sharp = deduction.is_sharp(@voyage, @search.inspected)
-pub live shifts = shifts_of(@voyage)
-pub live spell = spell_at(@shifts, day.tick)
-pub live spell_just_ended = just_ended(@shifts, day.tick)
+pub live red_marks = red_marks_of(@voyage)
+pub live spell = spell_at(@red_marks, day.tick)
+pub live spell_just_ended = just_ended(@red_marks, day.tick)
 pub live notes = notebook.notes(@voyage, @search)
 
 // The rooms that the cat marks. She only comes out once she's been asked.
 live suspects_by_tick = deduction.suspects_by_tick(@voyage)
 
-pub live cat_marks: List<Room> = if @search.has_had_help and not @search.is_over() {
+pub live paw_prints: List<Room> = if @search.has_asked_cat and not @search.is_over() {
   @suspects_by_tick[day.tick]
 } else {
   []
