@@ -1,11 +1,12 @@
 // The page: the ship above, and the player's desk below.
 import widgets/dialog
 import widgets/shortcuts
+import ./panels/advice { Advice }
 import ./panels/compartment { Compartment }
 import ./panels/diagram { Diagram }
-import ./panels/help
+import ./panels/keyboard
 import ./panels/link_news { LinkQuestion }
-import ./panels/masthead { Advice, Masthead }
+import ./panels/masthead { Masthead }
 import ./panels/outcome { Outcome }
 import ./panels/reckoning { Reckoning }
 import ./panels/secret_day { SecretDay }
@@ -26,7 +27,7 @@ view Page() {
 
   <main
     class="game light"
-    on.keydown={if @listener.press(event, help.commands) is some(id) { help.run(id) }}
+    on.keydown={if @listener.press(event, keyboard.commands) is some(id) { keyboard.run(id) }}
   >
     <Masthead/>
     <Advice/>
@@ -43,5 +44,8 @@ view Page() {
       }
     </div>
     <LinkQuestion/>
+
+    // Every question is drawn here, whether it's a link's or the cat's.
+    <dialog.ConfirmDialog/>
   </main>
 }

@@ -20,6 +20,7 @@ pub view LinkNotice() {
   }
 }
 
+// This draws nothing itself. The page has one dialog for all of its questions.
 pub view LinkQuestion() {
   task ask {
     run while links.cost_in_question is not none
@@ -39,7 +40,4 @@ pub view LinkQuestion() {
       reason = "Another tab has just changed your search."
     }
   }
-
-  // This draws the cat's question too.
-  <dialog.ConfirmDialog/>
 }

@@ -1,7 +1,6 @@
 // The manifest: everyone and everything that's supposed to be aboard, and where they are now.
 import fields
 import extra/data_table
-import widgets/dialog
 import ../rules/clock { time_text }
 import ../rules/routine { Routine }
 import ../scene/layout { middle_of }
@@ -9,6 +8,7 @@ import ../state/camera
 import ../state/day
 import ../state/game
 import ../state/player
+import ./sheet { Sheet }
 import ./wording { activity_text }
 
 data Line { name: Text, role: Text, kilograms: Int, room: Text, doing: Text }
@@ -46,11 +46,12 @@ pub view ManifestSheet(on.close) {
   // One page holds every line. With `is_paged: false`, a column wouldn't grow to fit its words.
   live table = data_table.table(game.routines.map(line_for), line => line.name, @columns)
 
-  <dialog.Dialog class="paper manifest" aria-label="Manifest" on.close={on.close()}>
-    <header>
-      <h2>"The manifest at {time_text(day.tick)}"</h2>
-      <button on.click={on.close()}>"Close"</button>
-    </header>
+  <Sheet
+    kind="manifest"
+    label="Manifest"
+    heading="The manifest at {time_text(day.tick)}"
+    on.close={on.close()}
+  >
     <p>
       "These weights are exact, and the diagram follows them from room to room. Choose a name to go there."
     </p>
@@ -71,5 +72,5 @@ pub view ManifestSheet(on.close) {
         }
       }
     </data_table.Table>
-  </dialog.Dialog>
+  </Sheet>
 }

@@ -1,23 +1,20 @@
-// The title, the score so far, and a line that says what to do next.
+// The title, the score so far, and the buttons for the sheets and a new voyage.
 import icons { Icon }
 import ../rules/search { key_count }
 import ../state/address
 import ../state/day
 import ../state/game
 import ../state/replay
-import ../state/saves
-import ./help { Help }
-import ./link_news { LinkNotice }
+import ./help_sheet { HelpSheet }
 import ./manifest_sheet { ManifestSheet }
 import ./notebook_sheet { NotebookSheet }
-import ./secret_day { Caption }
 
-type Sheet = notebook | manifest | help
+type SheetName = notebook | manifest | help
 
 pub view Masthead() {
-  var open_sheet: Sheet? = none
+  var open_sheet: SheetName? = none
 
-  fn open(sheet: Sheet) {
+  fn open(sheet: SheetName) {
     replay.wait_to_be_asked()
     @open_sheet = sheet
   }
@@ -69,39 +66,7 @@ pub view Masthead() {
   match @open_sheet {
     some(:notebook) => <NotebookSheet on.close={@open_sheet = none}/>
     some(:manifest) => <ManifestSheet on.close={@open_sheet = none}/>
-    some(:help) => <Help on.close={@open_sheet = none}/>
+    some(:help) => <HelpSheet on.close={@open_sheet = none}/>
     none => {}
   }
-}
-
-pub view Advice() {
-  <p id="advice" class="advice" role="status">
-    if not saves.is_saving(game.number) {
-      <span class="notice">
-        "This browser isn't saving your search, so a reload will lose your latest moves. "
-      </span>
-    }
-    <LinkNotice/>
-    if game.revealed is some(voyage) {
-      if replay.act == :revealing {
-        <b>
-          if game.search.capture is none { "No keys left. " } else { "Got him! " }
-        </b>
-        "Now see how he spent his day."
-      } else {
-        <Caption voyage={voyage}/>
-      }
-    } else if game.search.has_asked_cat {
-      <b>"The cat's paw prints mark where he could be. "</b>
-      "Wind the clock to a time when there's only one, and open that room's locker."
-    } else if game.is_sharp {
-      <b>"That's his frame, but which deck? "</b>
-      "He moves only through dark rooms, so step the clock through his moves. Ring his rests, which the notebook lists, before you open his locker."
-    } else {
-      <b>
-        "Someone aboard isn't on the manifest, and his {game.reading.stowaway_weight} kg is tilting the ship. "
-      </b>
-      "Inspect rooms to narrow down where. Big ± tags far from the center matter most."
-    }
-  </p>
 }

@@ -1,12 +1,12 @@
 // The notebook: his five rests, the room that's ringed in each, and in the end, the truth.
 import fields
 import extra/data_table
-import widgets/dialog
 import ../rules/clock { Tick }
 import ../rules/notebook { Note, Verdict }
 import ../state/day
 import ../state/game
 import ./copy_link { CopyLink }
+import ./sheet { Sheet }
 import ./wording { hours_text }
 
 data Line { start: Tick, hours: Text, ringed: Text, room: Text, verdict: Text }
@@ -36,11 +36,7 @@ pub view NotebookSheet(on.close) {
   live columns = @shown.map(((field, label)) => data_table.column(field, label, sortable: false))
   live table = data_table.table(game.notes.map(line_for), line => line.hours, @columns)
 
-  <dialog.Dialog class="paper notebook" aria-label="Notebook" on.close={on.close()}>
-    <header>
-      <h2>"Your notebook"</h2>
-      <button on.click={on.close()}>"Close"</button>
-    </header>
+  <Sheet kind="notebook" label="Notebook" heading="Your notebook" on.close={on.close()}>
     <p>
       "Five times a day he rests in one room for an hour or more. Choose a rest to stop the clock at its start."
     </p>
@@ -72,5 +68,5 @@ pub view NotebookSheet(on.close) {
       "since the chalk can't be changed after that."
     </p>
     <CopyLink/>
-  </dialog.Dialog>
+  </Sheet>
 }

@@ -6,6 +6,7 @@ import ../rules/voyage { Voyage }
 import ../state/address
 import ../state/game
 import ../state/replay
+import ./clicks { is_deliberate }
 import ./lore { motive, stowaway_name }
 
 pub view Outcome(voyage: Voyage) {
@@ -43,10 +44,6 @@ pub view Outcome(voyage: Voyage) {
     </footer>
   </section>
 }
-
-// The ending's buttons appear where "Open the locker" was, so the second half of a double click
-// would land on one of them, and skip the reveal.
-pub fn is_deliberate(click: PointerEvent) -> Bool { click.click_count < 2 }
 
 fn star_text(star: Star) -> Text {
   match star {

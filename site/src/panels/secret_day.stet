@@ -4,8 +4,8 @@ import ../rules/diary { Chapter, chapters, closest_call }
 import ../rules/voyage { Voyage }
 import ../state/day
 import ../state/replay
+import ./clicks { is_deliberate }
 import ./lore { errand_in }
-import ./outcome { is_deliberate }
 
 const pixels_above_current_line = 72.0
 

@@ -1,25 +1,9 @@
 // The clock, and the controls that wind it.
 import icons { Icon }
-import widgets/dialog
 import ../rules/clock { ticks_per_day, ticks_per_hour, time_text }
 import ../state/day { Speed }
 import ../state/game
-import ../state/player
-import ./help { cat_hint, cat_price }
-
-action offer_cat() {
-  skip if running
-
-  is_agreed = await dialog.confirm(
-    "Ask the cat?",
-    detail: "She marks the rooms that he could be in. {cat_price}",
-    accept: "Call her",
-    decline: "Not now",
-    is_destructive: true,
-  )
-
-  if is_agreed { player.ask_cat() }
-}
+import ./cat { CatButton }
 
 pub view Timeline() {
   <section class="timeline" aria-label="Time of day">
@@ -65,15 +49,7 @@ pub view Timeline() {
     <button class="small" aria-label="His next move" on.click={day.skip_to_next(game.red_marks)}>
       <Icon name={icons.footprints}/><span class="wide-only">"His next move"</span>
     </button>
-    <button
-      class="small"
-      aria-label="Ask the cat"
-      title={cat_hint}
-      disabled={not game.is_sharp or game.search.has_asked_cat or game.search.is_over()}
-      on.click={offer_cat()}
-    >
-      <Icon name={icons.cat}/><span class="wide-only">"Ask the cat"</span>
-    </button>
+    <CatButton/>
     <div class="segmented" role="group" aria-label="Speed">
       for speed in Speed.all {
         <button class="small" aria-pressed={day.speed == speed} on.click={day.set_speed(speed)}>

@@ -1,45 +1,11 @@
-// How to play, and the keyboard's shortcuts.
-import widgets/dialog
-import widgets/shortcuts { Command }
-import ../state/day
-import ../state/game
-import ../state/player
+// The help, which says how to play.
+import widgets/shortcuts
+import ./cat { cat_hint }
+import ./keyboard
+import ./sheet { Sheet }
 
-pub const cat_price = "She costs two stars: “Without the cat” and “His whole day”."
-
-// The cat's button says this too, but only to a mouse.
-pub const cat_hint = "Once you know his frame, she marks the rooms that he could be in. {cat_price}"
-
-pub type Shortcut = play | earlier | later | next_move | inspect | cross | ring
-
-pub const commands = [
-  Command { id: Shortcut.play, label: "Play or pause", keys: "p" },
-  Command { id: Shortcut.earlier, label: "Five minutes earlier", keys: "," },
-  Command { id: Shortcut.later, label: "Five minutes later", keys: "." },
-  Command { id: Shortcut.next_move, label: "His next move", keys: "n" },
-  Command { id: Shortcut.inspect, label: "Inspect the chosen room", keys: "i" },
-  Command { id: Shortcut.cross, label: "Chalk a cross in it: not here", keys: "x" },
-  Command { id: Shortcut.ring, label: "Chalk a ring in it: here", keys: "o" },
-]
-
-pub fn run(shortcut: Shortcut) {
-  match shortcut {
-    :play => day.toggle()
-    :earlier => day.step(-1)
-    :later => day.step(1)
-    :next_move => day.skip_to_next(game.red_marks)
-    :inspect => if player.selected is some(room) { player.inspect(room) }
-    :cross => if player.selected is some(room) { player.chalk(room, :cross) }
-    :ring => if player.selected is some(room) { player.chalk(room, :ring) }
-  }
-}
-
-pub view Help(on.close) {
-  <dialog.Dialog class="paper help" aria-label="How to play" on.close={on.close()}>
-    <header>
-      <h2>"How to find a stowaway"</h2>
-      <button on.click={on.close()}>"Close"</button>
-    </header>
+pub view HelpSheet(on.close) {
+  <Sheet kind="help" label="How to play" heading="How to find a stowaway" on.close={on.close()}>
     <p>
       "The Halcyon hangs level only when her weights balance. Each pulls by its kilograms times its meters from the center. "
       "Take away all that you know of, and what's left over is him."
@@ -84,6 +50,6 @@ pub view Help(on.close) {
       "A link never undoes an inspection, a key, the cat or an ending: a browser that has one which the link lacks keeps its own search. "
       "Once you've made a move or a chalk mark, you're asked before a link adds an inspection, spends a key, brings in the cat, ends your search or rubs out your chalk."
     </p>
-    <shortcuts.Sheet commands={commands}/>
-  </dialog.Dialog>
+    <shortcuts.Sheet commands={keyboard.commands}/>
+  </Sheet>
 }
