@@ -2,12 +2,19 @@
 import ../rules/ship { Room }
 import ./furnishings { Furnishings, wall_color }
 import ./layout {
-  ladder_x, locker_x, on_floor, picture_height, picture_left, picture_top, picture_width,
+  back_wall_top, deck_height, ladder_x, locker_x, on_floor, picture_height, picture_left,
+  picture_top, picture_width, room_width,
 }
 
 pub view Interior(room: Room) {
   <g class="interior" transform={on_floor(room).translation()}>
-    <rect y="-106" width="160" height="110" fill={wall_color(room)} stroke="none"/>
+    <rect
+      y={back_wall_top}
+      width={room_width}
+      height={deck_height}
+      fill={wall_color(room)}
+      stroke="none"
+    />
     <Furnishings room={room}/>
     <g transform="translate({locker_x})">
       <path
@@ -21,28 +28,37 @@ pub view Interior(room: Room) {
   </g>
 }
 
+// A room's floor and its ceiling, which reach a little way past its walls.
+const beam_length = room_width + 8.0
+const beam = "h {beam_length} v 8 h {-beam_length} Z"
+const beams = "M -4 0 {beam} M -4 {-deck_height} {beam}"
+
+// A ladder stands a little above its room's floor, and reaches the floor below.
+const ladder_length = 24.0 + deck_height
+const rung_gap = deck_height / 10.0
+
 // These are drawn over all the rooms, since each is shared by two.
 pub view Structure() {
   <clipPath id="clear-of-walls"><path clip-rule="evenodd" d={all_but_the_walls()}/></clipPath>
   for room in Room.all {
     <g transform={on_floor(room).translation()}>
-      <path class="beam" d="M -4 0 h 168 v 8 h -168 Z M -4 -110 h 168 v 8 h -168 Z"/>
-      for (x, has_door) in walls_of(room) key x { <Wall x={x} has_door={has_door}/> }
+      <path class="beam" d={beams}/>
+      for i, (x, has_door) in walls_of(room) key i { <Wall x={x} has_door={has_door}/> }
     </g>
   }
   for room in Room.all if room.has_ladder_down() {
     <g class="ladder" transform={on_floor(room, x: ladder_x).translation()}>
-      <path d="M -7 -24 v 134 M 7 -24 v 134"/>
-      for y in -18..110 by 11 { <path d="M -7 {y} h 14"/> }
+      <path d="M -7 -24 v {ladder_length} M 7 -24 v {ladder_length}"/>
+      for rung in 0..12 { <path d="M -7 {F64(rung) * rung_gap - 18.0} h 14"/> }
     </g>
   }
 }
 
 // Where the room's two walls are along its floor, and whether each has a door.
-fn walls_of(room: Room) -> List<(Int, Bool)> {
+fn walls_of(room: Room) -> List<(F64, Bool)> {
   [
-    (0, room.exits().any(exit => exit.frame < room.frame)),
-    (160, room.exits().any(exit => exit.frame > room.frame)),
+    (0.0, room.exits().any(exit => exit.frame < room.frame)),
+    (room_width, room.exits().any(exit => exit.frame > room.frame)),
   ]
 }
 
@@ -52,7 +68,7 @@ fn all_but_the_walls() -> Text {
   var holes = Set<Text>()
   for room in Room.all {
     for (x, has_door) in walls_of(room) {
-      corner = on_floor(room, x: F64(x - 6))
+      corner = on_floor(room, x: x - 6.0)
       height = if has_door { 64 } else { 102 }
       holes.add("M {corner.x} {corner.y} v {-height} h 12 v {height} Z ")
     }
@@ -71,12 +87,12 @@ pub view ClearOfWalls(children: view()) {
   <g clip-path="url(#clear-of-walls)">children()</g>
 }
 
-view Wall(x: Int, has_door: Bool) {
+view Wall(x: F64, has_door: Bool) {
   if has_door {
-    <path class="beam" d="M {x - 3} -104 h 6 v 40 h -6 Z"/>
+    <path class="beam" d="M {x - 3.0} -104 h 6 v 40 h -6 Z"/>
     <path class="doorway" d="M {x} -64 v 64"/>
   } else {
-    <path class="bulkhead" d="M {x - 5} -104 h 10 v 106 h -10 Z"/>
+    <path class="bulkhead" d="M {x - 5.0} -104 h 10 v 106 h -10 Z"/>
     <path class="rivets" d="M {x} -96 v 94"/>
   }
 }

@@ -10,6 +10,9 @@ pub const picture_height = 780.0
 pub const room_width = 160.0
 pub const deck_height = 110.0
 
+// This is measured from a room's floor, which is a little above the foot of its back wall.
+pub const back_wall_top = 4.0 - deck_height
+
 // These are measured from a room's left wall.
 pub const ladder_x = 17.0
 pub const locker_x = 141.0

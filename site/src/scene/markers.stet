@@ -36,6 +36,8 @@ pub view Band() {
   }
 }
 
+const hotspot_width = room_width - 4.0
+
 // The part of a room that takes clicks, with a tag that says how far its booked weight can be
 // trusted.
 pub view Hotspot(room: Room) {
@@ -53,12 +55,20 @@ pub view Hotspot(room: Room) {
     on.keydown.enter={player.select(room)}
     on.keydown.space.prevent={player.select(room)}
   >
-    <rect fill="transparent" transform={@floor} x="2" y="-104" width="156" height="106"/>
+    <rect fill="transparent" transform={@floor} x="2" y="-104" width={hotspot_width} height="106"/>
     <ClearOfWalls>
-      <rect class="edge" transform={@floor} x="2" y="-104" width="156" height="106" rx="5"/>
+      <rect
+        class="edge"
+        transform={@floor}
+        x="2"
+        y="-104"
+        width={hotspot_width}
+        height="106"
+        rx="5"
+      />
     </ClearOfWalls>
     if game.search.inspected.has(room) {
-      <g class="seal" transform="{@floor} translate(141 -69)">
+      <g class="seal" transform="{@floor} translate({locker_x} -69)">
         <circle r="12"/><path d="M -6 0 l 4 5 l 8 -10"/>
       </g>
     } else if @margin > 1 {

@@ -10,7 +10,10 @@ import ./crowd { Crowd }
 import ./culprit { Culprit }
 import ./decks { Interior, Structure }
 import ./hull { Hull }
-import ./layout { on_floor, picture_height, picture_left, picture_top, picture_width }
+import ./layout {
+  back_wall_top, deck_height, on_floor, picture_height, picture_left, picture_top, picture_width,
+  room_width,
+}
 import ./markers { Band, Clues, Hotspot, Smoke }
 import ./sky { Sky }
 
@@ -54,7 +57,7 @@ view Lighting(room: Room) {
     data-room={room.name}
     transform={on_floor(room).translation()}
   >
-    <rect y="-106" width="160" height="110"/>
+    <rect y={back_wall_top} width={room_width} height={deck_height}/>
     <text class="room-name" x={if room.has_ladder() { 29 } else { 9 }} y="-88">
       {room.label}
     </text>
