@@ -6,7 +6,7 @@ import ../rules/disclosure { KnownStores }
 import ../rules/linking { Link }
 import ../rules/moves { Move }
 import ../rules/notebook
-import ../rules/resuming { resume }
+import ../rules/resuming { resume, saved_text }
 import ../rules/search { Search }
 import ../rules/ship { Room }
 import ../rules/spells { just_ended, red_marks_of, spell_at }
@@ -48,28 +48,28 @@ pub fn stores_in(room: Room) -> KnownStores { disclosure.known_stores(@voyage, @
 pub fn has_found_crumbs(room: Room) -> Bool { disclosure.has_found_crumbs(@voyage, @search, room) }
 
 pub fn judge_link(text: Str) -> Link {
-  linking.judge_link(@voyage, @number, text, @search, is_saved: saves.holds(@number, @search))
+  is_saved = saves.holds(@number, saved_text(@search))
+  linking.judge_link(@voyage, @number, text, @search, is_saved: is_saved)
 }
 
 pub fn make(move: Move) {
-  var made = @search
-  moves.make(edit made, @voyage, move)
-  set_search(made)
-  saves.save_move(@number, move, @search)
+  was_over = @search.is_over()
+  moves.make(edit @search, @voyage, move)
+  saves.save_move(@number, move, saved_text(@search))
+  keep_clock_in_step(was_over)
 }
 
 // Goes on from the search as the browser has it, and from any moves that it couldn't save.
 pub fn catch_up() {
-  var resumed = resume(@voyage, saves.read_search(@number))
-  for move in saves.unsaved_moves(@number) { moves.make(edit resumed, @voyage, move) }
-  set_search(resumed)
+  was_over = @search.is_over()
+  @search = resume(@voyage, saves.read_search(@number))
+  for move in saves.unsaved_moves(@number) { moves.make(edit @search, @voyage, move) }
+  keep_clock_in_step(was_over)
 }
 
 // Whether it's ended by a move, a link or another tab, a search stops the clock at its last locker.
 // It can only start again if the browser's copy is wiped.
-fn set_search(take search: Search) {
-  was_over = @search.is_over()
-  @search = search
+fn keep_clock_in_step(was_over: Bool) {
   if not was_over and @search.ending() is some(ending) { day.stop_at(ending.tick) }
   if was_over and not @search.is_over() { replay.finish() }
 }

@@ -1,8 +1,6 @@
 // What this browser keeps. Each voyage has its own key, so no search can spoil another. That rules
 // out a `storage.slot`, whose key can't change with the voyage.
 import ../rules/moves { Move }
-import ../rules/resuming { saved_text }
-import ../rules/search { Search }
 import ../rules/voyage { VoyageNumber }
 
 pub const search_prefix = "search/"
@@ -24,14 +22,12 @@ pub fn read_search(number: VoyageNumber) -> Text {
   Storage.get(:local, "{search_prefix}{number}") else ""
 }
 
-pub fn holds(number: VoyageNumber, search: Search) -> Bool {
-  read_search(number) == saved_text(search)
-}
+pub fn holds(number: VoyageNumber, text: Str) -> Bool { read_search(number) == text }
 
-// Saves the search that this move has led to, or else keeps the move.
-pub fn save_move(number: VoyageNumber, move: Move, search: Search) {
+// Saves the text of the search that this move has led to, or else keeps the move.
+pub fn save_move(number: VoyageNumber, move: Move, text: Str) {
   note_played(number)
-  write("{search_prefix}{number}", saved_text(search))
+  write("{search_prefix}{number}", text)
   if @is_working {
     _ = @unsaved.swap_remove(number)
   } else {
