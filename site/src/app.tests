@@ -1,5 +1,6 @@
 import test_tabs { css, open_tab, role, wait }
-import ./driving { clock_text, open_voyage, position_of, wind_to }
+import ./helpers/readings { clock_text, position_of }
+import ./helpers/steps { open_voyage, wind_to }
 import ./rules/clock { tick_at }
 import ./rules/voyage { Voyage }
 

@@ -1,5 +1,6 @@
 import test_tabs { css, in_row, role, wait }
-import ./driving { choose, clock_text, open_voyage, wind_to }
+import ./helpers/readings { clock_text }
+import ./helpers/steps { choose, open_voyage, wind_to }
 import ./rules/clock { tick_at }
 
 with test_tabs

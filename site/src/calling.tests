@@ -1,27 +1,18 @@
 // The cat costs two stars, so she doesn't come until the player has agreed.
-import test_tabs { BrowserTab, css, open_blank_tab, role, wait }
-import ./driving {
-  ask_cat, choose, inspect, open_locker, open_voyage, rooms_with, stars, teatime, the_nine, wind_to,
-}
+import test_tabs { BrowserTab, css, role, wait }
+import ./helpers/answers { all_stars_but, the_nine }
+import ./helpers/boxes { fits_window, right }
+import ./helpers/readings { paw_prints_at, rooms_with, stars }
+import ./helpers/steps { ask_cat, catch_him, choose, inspect, open_by, open_voyage }
 import ./rules/clock { tick_at }
 
 with test_tabs
 
-fn paw_prints(tab: BrowserTab) -> List<Text> {
-  wind_to(tab, tick_at(14, minute: 50))
-  rooms_with(tab, ".paw")
-}
-
-fn stars_for_a_catch(tab: BrowserTab) -> List<Text> {
-  wind_to(tab, teatime)
-  open_locker(tab, "Cargo hold")
-  stars(tab).map(star => star.replace("Earned: ", ""))
-}
+// She marks just the galley then.
+const afternoon = tick_at(14, minute: 50)
 
 fn phone_that_knows_his_frame() -> BrowserTab {
-  tab = open_blank_tab()
-  tab.add_touch_screen()
-  tab.visit("/?voyage=77")
+  tab = open_by(:touch, 77)
   tab.set_frame_rate(4)
   inspect(tab, the_nine)
   tab.resize(390, 844)
@@ -35,25 +26,22 @@ test "a tap on the cat asks first, names her two stars, and costs them only afte
   tab.tap("Ask the cat")
   expect tab.stored(:local, "search/77") == saved
   expect tab.has_text(role(:dialog), "two stars: “Without the cat” and “His whole day”")
-  box = tab.bounding_box(role(:dialog))
-  expect box.x >= 0.0
-    and box.x + box.width <= 390.0
-    and box.y >= 0.0
-    and box.y + box.height <= 844.0
+  expect fits_window(tab.bounding_box(role(:dialog)), 390.0, 844.0)
   expect not tab.overflows_horizontally(role(:dialog))
 
   wait(1s)
   if each(true, false) {
     tab.tap("Call her")
-    expect paw_prints(tab) == ["Galley"]
-    expect stars_for_a_catch(tab) == ["Within 9 inspections", "With the first key"]
+    expect paw_prints_at(tab, afternoon) == ["Galley"]
+    catch_him(tab)
+    expect stars(tab) == all_stars_but([:without_cat, :whole_day])
   } else {
     tab.tap("Not now")
-    expect paw_prints(tab) == []
+    expect paw_prints_at(tab, afternoon) == []
     tab.reload()
-    expect paw_prints(tab) == [] and tab.stored(:local, "search/77") == saved
-    expect stars_for_a_catch(tab)
-      == ["Within 9 inspections", "With the first key", "Without the cat"]
+    expect paw_prints_at(tab, afternoon) == [] and tab.stored(:local, "search/77") == saved
+    catch_him(tab)
+    expect stars(tab) == all_stars_but([:whole_day])
   }
 }
 
@@ -65,7 +53,7 @@ test "however the page is scrolled, more taps on the cat or her neighbor can't l
     tab.resize(width, 844)
     yes = tab.bounding_box("Call her")
     for button in tab.bounding_boxes(css(".timeline > button")) {
-      expect (width, yes.x + yes.width < button.x) == (width, true)
+      expect (width, right(yes) < button.x) == (width, true)
     }
   }
 }
@@ -103,12 +91,10 @@ test "a yes to the cat costs nothing if another tab has caught him meanwhile" {
   (one, other) = (open_voyage(77), open_voyage(77))
   inspect(one, the_nine)
   one.click("Ask the cat")
-  wind_to(other, teatime)
-  open_locker(other, "Cargo hold")
+  catch_him(other)
   one.click("Call her")
   for tab in [one, other, one, other] {
-    expect stars(tab)
-      == ["Earned: Within 9 inspections", "Earned: With the first key", "Earned: Without the cat"]
+    expect stars(tab) == all_stars_but([:whole_day])
     tab.reload()
   }
 }

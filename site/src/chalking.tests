@@ -1,9 +1,8 @@
 // On voyage 77 he's in the cargo hold for the spell from 16:45 to 23:55.
 import test_tabs { BrowserTab, css, open_tab, role, wait }
-import ./driving {
-  choose, clock_text, cross, keys, marks, marks_at, open_locker, open_voyage, ring, stars, teatime,
-  wind_to,
-}
+import ./helpers/answers { all_stars_but, teatime }
+import ./helpers/readings { clock_text, keys, marks, marks_at, stars }
+import ./helpers/steps { choose, cross, open_locker, open_voyage, ring, wind_to }
 import ./rules/clock { tick_at }
 
 with test_tabs
@@ -161,7 +160,6 @@ test "a search from before there was chalk opens as it was left, and can be chal
 
 test "a win from before there was chalk keeps its three stars, and hasn't the fourth" {
   tab = open_saved(old_win)
-  expect stars(tab)
-    == ["Earned: Within 9 inspections", "Earned: With the first key", "Earned: Without the cat"]
+  expect stars(tab) == all_stars_but([:whole_day])
   expect tab.texts(css(".stars li:not(.earned)")) == ["Missed: His whole day"]
 }

@@ -1,11 +1,10 @@
 // A link is opened in a browser that already has a search of its voyage.
 import test_tabs { BrowserTab, css, open_blank_tab, role, wait }
-import ./driving {
-  clock_text, copy_link, cross, inspect, keys, marks_at, open_locker, open_voyage, ring, stars,
-  teatime, wind_to,
-}
-import ./linked_browsers {
-  expect_half_done, half_done_on_laptop, has_kept_its_own, is_asking, notices, on_phone, score,
+import ./helpers/answers { teatime }
+import ./helpers/links { expect_half_done, half_done_on_laptop, has_kept_its_own, on_phone }
+import ./helpers/readings { clock_text, is_asking, keys, marks_at, notices, score, stars }
+import ./helpers/steps {
+  catch_him, copy_link, cross, inspect, open_locker, open_voyage, ring, wind_to,
 }
 import ./rules/clock { tick_at }
 
@@ -20,8 +19,7 @@ test "a search goes to the phone and comes back, with a question only about its 
 
   phone = on_phone(link)
   ring(phone, "Lookout", tick_at(12))
-  wind_to(phone, teatime)
-  open_locker(phone, "Cargo hold")
+  catch_him(phone)
   laptop.visit(copy_link(phone))
   expect laptop.has_text(role(:dialog), "The link ends your search.")
   laptop.click("Go on from the link")
@@ -163,8 +161,7 @@ test "an ended search takes its own link without a word, and refuses one with ot
   cross(friend, "Bridge", tick_at(15))
   for player in [tab, friend] {
     inspect(player, ["Promenade"])
-    wind_to(player, teatime)
-    open_locker(player, "Cargo hold")
+    catch_him(player)
   }
 
   tab.visit(copy_link(tab))

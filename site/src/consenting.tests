@@ -1,11 +1,12 @@
 // A link that would cost the player something asks first. On voyage 77 he's in the cargo hold at
 // 16:50.
 import test_tabs { BrowserTab, css }
-import ./driving {
-  ask_cat, copy_link, cross, inspect, marks_at, open_locker, open_voyage, ring, stars, teatime,
-  the_nine, wind_to,
+import ./helpers/answers { all_stars_but, teatime, the_nine }
+import ./helpers/links { has_kept_its_own, on_phone }
+import ./helpers/readings { is_asking, marks_at, notices, score, stars }
+import ./helpers/steps {
+  ask_cat, catch_him, copy_link, cross, inspect, open_locker, open_voyage, ring, wind_to,
 }
-import ./linked_browsers { has_kept_its_own, is_asking, notices, on_phone, score }
 import ./rules/clock { tick_at }
 
 with test_tabs
@@ -95,10 +96,8 @@ test "a link that would only bring in the cat says just that" {
   expect tab.count(css(".paw")) == 0
 
   tab.click("Keep my search")
-  wind_to(tab, teatime)
-  open_locker(tab, "Cargo hold")
-  expect stars(tab)
-    == ["Earned: Within 9 inspections", "Earned: With the first key", "Earned: Without the cat"]
+  catch_him(tab)
+  expect stars(tab) == all_stars_but([:whole_day])
 }
 
 test "a link asks nothing if there's no search here, if it only adds chalk, or if it's refused" {
@@ -176,8 +175,7 @@ test "a yes is refused if another tab has caught him meanwhile" {
   tab.visit(link)
   expect_question(tab, "adds 1 inspection")
   other = after_inspecting([])
-  wind_to(other, teatime)
-  open_locker(other, "Cargo hold")
+  catch_him(other)
   tab.click("Go on from the link")
   expect has_kept_its_own(tab) and not is_asking(tab)
   expect tab.is_visible("1 inspected, par 9") and tab.is_visible("Found him!")

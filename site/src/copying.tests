@@ -1,6 +1,9 @@
-import test_tabs { BoundingBox, BrowserTab, css, open_blank_tab, role }
-import ./driving {
-  copy_link, cross_every_room, inspect, open_locker, open_voyage, teatime, wind_to, without_site,
+import test_tabs { BrowserTab, css }
+import ./helpers/answers { teatime }
+import ./helpers/boxes { fits_window, is_inside }
+import ./helpers/readings { all_saved }
+import ./helpers/steps {
+  cross_every_room, inspect, open_by, open_locker, open_voyage, wind_to, without_site,
 }
 import ./rules/clock { next }
 import ./rules/linking { link_text }
@@ -10,10 +13,6 @@ import ./rules/voyage { Voyage }
 import ./state/copier { Copier }
 
 with test_tabs
-
-fn all_saved(tab: BrowserTab) -> List<Text> {
-  tab.stored_keys(:local).map(key => "{key} {tab.stored(:local, key) else ""}")
-}
 
 fn link_to_saved_search(tab: BrowserTab) -> Text {
   "/?search&voyage=77#" + link_text(77, resume(Voyage(77), tab.stored(:local, "search/77") else ""))
@@ -42,19 +41,10 @@ RefusingCopier is Copier {
   fn copy_text(self, _text: Str) -> Copier.copy_text { :refused }
 }
 
-fn is_inside(inner: BoundingBox, outer: BoundingBox) -> Bool {
-  outer.x <= inner.x
-    and inner.x + inner.width <= outer.x + outer.width
-    and outer.y <= inner.y
-    and inner.y + inner.height <= outer.y + outer.height
-}
-
 test "a browser that won't copy shows the link, and even the longest fits a phone"
     with Copier = RefusingCopier {} {
   set_time_limit(120s)
-  tab = open_blank_tab()
-  tab.add_touch_screen()
-  tab.visit("/?voyage=77")
+  tab = open_by(:touch, 77)
   tab.resize(390, 844)
   if each(false, true) { cross_every_room(tab, red_marks_of(Voyage(77)).map(next)) }
   tab.click("Notebook")
@@ -64,7 +54,7 @@ test "a browser that won't copy shows the link, and even the longest fits a phon
   expect tab.is_focused("Link to my search")
 
   notebook = tab.bounding_box(css(".notebook"))
-  expect is_inside(notebook, BoundingBox { x: 0.0, y: 0.0, width: 390.0, height: 844.0 })
+  expect fits_window(notebook, 390.0, 844.0)
   for part in ["Close", "Copy a link to my search", "Link to my search"] {
     expect is_inside(tab.bounding_box(part), notebook)
   }

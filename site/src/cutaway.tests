@@ -1,7 +1,10 @@
 // The player deduces his deck from the picture alone, so it has to show the ways that he may take,
 // and the rooms that are empty.
 import test_tabs { BoundingBox, BrowserTab, css, open_tab, role, wait }
-import ./driving { clock_tick, dark_rooms, open_voyage, rooms_without_people, wind_to }
+import ./helpers/answers { rooms_without_people }
+import ./helpers/boxes { is_inside }
+import ./helpers/readings { clock_tick, dark_rooms }
+import ./helpers/steps { open_voyage, wind_to }
 import ./rules/blueprint { Partition, partition_between }
 import ./rules/clock { all_ticks, tick_at }
 import ./rules/ship { Room }
@@ -121,13 +124,6 @@ test "the lamps keep up with a running clock, and with a change of voyage" {
   }
 
   expect clock_tick(tab) > 60
-}
-
-fn is_inside(shape: BoundingBox, room: BoundingBox) -> Bool {
-  room.x <= shape.x
-    and shape.x + shape.width <= room.x + room.width
-    and room.y <= shape.y
-    and shape.y + shape.height <= room.y + room.height
 }
 
 test "the captain, stopped on a ladder in the card room, doesn't have her head in the library" {

@@ -1,8 +1,9 @@
 // The chalk, the notebook and the fourth star have to fit in among what was there.
-import test_tabs { BoundingBox, BrowserTab, css, open_blank_tab, wait }
-import ./driving {
-  ask_cat, cross_every_room, inspect, open_locker, open_voyage, ring, teatime, the_nine,
-  worst_rooms,
+import test_tabs { BoundingBox, BrowserTab, css, wait }
+import ./helpers/answers { teatime, the_nine, worst_rooms }
+import ./helpers/boxes { bottom, right }
+import ./helpers/steps {
+  Pointer, ask_cat, cross_every_room, inspect, open_by, open_locker, open_voyage, ring,
 }
 import ./rules/clock { tick_at }
 
@@ -38,10 +39,6 @@ test "once his frame is known, the advice puts his rests before his locker, and 
   expect tab.has_text(css(".advice"), advice) and tab.bounding_box(css(".stage")) == stage
 }
 
-fn bottom(box: BoundingBox) -> F64 { box.y + box.height }
-
-fn right(box: BoundingBox) -> F64 { box.x + box.width }
-
 fn expect_footer_inside(tab: BrowserTab, panel: Str) {
   expect bottom(tab.bounding_box(css("{panel} footer"))) <= bottom(tab.bounding_box(css(panel)))
 }
@@ -49,9 +46,7 @@ fn expect_footer_inside(tab: BrowserTab, panel: Str) {
 test "the card, the four stars and the notebook fit a phone, a tablet and a laptop" {
   set_time_limit(180s)
   (width, height) = each((320, 568), (360, 740), (900, 1000), (1180, 740), (1280, 720))
-  tab = open_blank_tab()
-  if width < 1200 { tab.add_touch_screen() }
-  tab.visit("/?voyage=77")
+  tab = open_by(if width < 1200 { :touch } else { :mouse }, 77)
   tab.resize(width, height)
   tab.set_frame_rate(4)
 
@@ -69,9 +64,7 @@ test "the card, the four stars and the notebook fit a phone, a tablet and a lapt
 
 test "the clock's hours and the top bar fit tablets, and phones either way up" {
   set_time_limit(300s)
-  tab = open_blank_tab()
-  if each(true, false) { tab.add_touch_screen() }
-  tab.visit("/?voyage=961")
+  tab = open_by(each(Pointer.all), 961)
   tab.set_frame_rate(4)
   inspect(tab, worst_rooms)
   expect tab.texts(css(".inspections"))[0].starts_with("10 inspected")

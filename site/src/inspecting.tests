@@ -2,9 +2,9 @@
 // the books and the manifest come to −19,270 kg·m, the books' errors to +940, and the 67 kg
 // stowaway is in the sail loft, 15 m aft.
 import test_tabs { BrowserTab, css, role, wait }
-import ./driving {
-  choose, clock_text, figures, inspect, open_voyage, position_of, verdict, wind_to, worst_rooms,
-}
+import ./helpers/answers { worst_rooms }
+import ./helpers/readings { clock_text, figures, position_of, verdict }
+import ./helpers/steps { choose, inspect, open_voyage, wind_to }
 import ./rules/clock { tick_at }
 import ./rules/ship { Room }
 

@@ -1,9 +1,8 @@
 // On voyage 1 he hides in the sail loft until 08:35, and in the laundry from 09:15 until 14:45.
 import test_tabs { css, open_tab, role, wait }
-import ./driving {
-  ask_cat, choose, clock_text, inspect, keys, open_locker, open_voyage, position_of, stars, wind_to,
-  worst_rooms,
-}
+import ./helpers/answers { all_stars_but, worst_rooms }
+import ./helpers/readings { clock_text, keys, paw_prints_at, position_of, stars }
+import ./helpers/steps { ask_cat, choose, inspect, open_locker, open_voyage, wind_to }
 import ./rules/clock { tick_at }
 import ./rules/voyage { Voyage }
 
@@ -18,8 +17,7 @@ test "the right locker, after par inspections, earns every star that needs no ch
   open_locker(tab, "Laundry")
   expect tab.is_visible("Found him!")
   expect tab.is_visible("Laundry, 10:00. It's Nico Ferrante, who is late for his own wedding.")
-  expect stars(tab)
-    == ["Earned: Within 10 inspections", "Earned: With the first key", "Earned: Without the cat"]
+  expect stars(tab) == all_stars_but([:whole_day], par: 10)
 }
 
 test "a wrong locker costs one key, however often it's clicked, and stops the clock" {
@@ -32,7 +30,7 @@ test "a wrong locker costs one key, however often it's clicked, and stops the cl
   expect clock_text(tab) == "09:15"
 
   open_locker(tab, "Laundry")
-  expect stars(tab) == ["Earned: Within 10 inspections", "Earned: Without the cat"]
+  expect stars(tab) == all_stars_but([:first_key, :whole_day], par: 10)
 }
 
 test "the right locker at the wrong hour has crumbs in it, and can be tried again later" {
@@ -55,7 +53,7 @@ test "after three wrong lockers he gets away, and the next voyage starts clean" 
   expect tab.count(css(".weight.inspected")) == 0 and tab.is_visible("Choose a compartment")
 }
 
-test "the cat waits for a sharp reading, marks where he could be, and costs a star" {
+test "the cat waits for a sharp reading, marks where he could be, and costs two stars" {
   set_time_limit(120s)
   tab = open_voyage(1)
   inspect(tab, worst_rooms[..9])
@@ -65,10 +63,9 @@ test "the cat waits for a sharp reading, marks where he could be, and costs a st
 
   ask_cat(tab)
   expect tab.has_text(css(".advice"), "paw prints")
-  wind_to(tab, tick_at(10))
-  expect tab.attribute(css(".paw"), "data-room") == "laundry"
+  expect paw_prints_at(tab, tick_at(10)) == ["Laundry"]
   open_locker(tab, "Laundry")
-  expect stars(tab) == ["Earned: Within 10 inspections", "Earned: With the first key"]
+  expect stars(tab) == all_stars_but([:without_cat, :whole_day], par: 10)
 }
 
 test "a new voyage keeps the search that it leaves, and the last voyage leads to the first" {
@@ -94,7 +91,7 @@ test "a player who breaks a tie the other way is still within par" {
   }
 
   open_locker(tab, voyage.stowaway.room_at(0).label)
-  expect stars(tab).has("Earned: Within 10 inspections")
+  expect stars(tab) == all_stars_but([:whole_day], par: 10)
 }
 
 test "a locker's card tells of its latest opening, and it's drawn open at just those times" {

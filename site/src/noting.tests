@@ -1,10 +1,9 @@
 // On voyage 77 he rests in the observatory, the lookout, the galley, the cargo hold and the
 // promenade.
 import test_tabs { BrowserTab, css, open_tab, role, wait }
-import ./driving {
-  ask_cat, clock_text, cross, inspect, open_locker, open_voyage, ring, stars, teatime, the_nine,
-  wind_to,
-}
+import ./helpers/answers { all_stars, all_stars_but, teatime, the_nine }
+import ./helpers/readings { clock_text, stars }
+import ./helpers/steps { ask_cat, cross, inspect, open_locker, open_voyage, ring, wind_to }
 import ./rules/clock { tick_at }
 
 with test_tabs
@@ -29,14 +28,6 @@ fn with_three_rings(afternoon: Str = "Galley") -> BrowserTab {
   wind_to(tab, teatime)
   tab
 }
-
-const old_stars: List<Text> = [
-  "Earned: Within 9 inspections",
-  "Earned: With the first key",
-  "Earned: Without the cat",
-]
-
-const all_stars: List<Text> = old_stars + ["Earned: His whole day"]
 
 test "the notebook lists the five rests, and names no room until one is ringed" {
   set_time_limit(120s)
@@ -93,7 +84,7 @@ test "a wrong ring costs the fourth star, and is shown beside his room" {
   set_time_limit(120s)
   tab = with_three_rings(afternoon: "Workshop")
   open_locker(tab, "Cargo hold")
-  expect stars(tab) == old_stars
+  expect stars(tab) == all_stars_but([:whole_day])
   expect read_notebook(tab, [2, 3, 4]).map(column => column[2]) == ["Workshop", "Galley", "Wrong"]
 }
 
@@ -125,7 +116,7 @@ test "a catch on his way, or in the rest through six, leaves all four rests to b
   if is_ringed { ring(tab, "Cargo hold", teatime) }
   wind_to(tab, tick)
   open_locker(tab, room)
-  expect stars(tab) == if is_ringed { all_stars } else { old_stars }
+  expect stars(tab) == if is_ringed { all_stars } else { all_stars_but([:whole_day]) }
   expect verdicts(tab)
     == [dawn, "Right", "Right", if is_ringed { "Right" } else { "Blank" }, "Right"]
 }
@@ -134,7 +125,7 @@ test "a wrong key costs only its own star" {
   set_time_limit(120s)
   tab = with_three_rings()
   for room in ["Library", "Cargo hold"] { open_locker(tab, room) }
-  expect stars(tab) == all_stars.filter(star => star != "Earned: With the first key")
+  expect stars(tab) == all_stars_but([:first_key])
 }
 
 test "the cat costs two stars, as her hint says" {
@@ -147,7 +138,7 @@ test "the cat costs two stars, as her hint says" {
   expect (tab.attribute("Ask the cat", "title") else "").contains("She costs two stars")
   ask_cat(tab)
   open_locker(tab, "Cargo hold")
-  expect stars(tab) == ["Earned: Within 9 inspections", "Earned: With the first key"]
+  expect stars(tab) == all_stars_but([:without_cat, :whole_day])
 }
 
 test "the notebook explains the fourth star" {

@@ -2,10 +2,9 @@
 // This takes those, and says where each room is and how it ought to look.
 import json { Json }
 import test_tabs { BrowserTab, css, wait }
-import ./driving {
-  choose, clock_tick, cross_every_room, inspect, open_voyage, ring, rooms_without_people, the_nine,
-  wind_to,
-}
+import ./helpers/answers { rooms_without_people, the_nine }
+import ./helpers/readings { clock_tick }
+import ./helpers/steps { choose, cross_every_room, inspect, open_voyage, ring, wind_to }
 import ./rules/blueprint { partition_between }
 import ./rules/clock { all_ticks, tick_at, time_text }
 import ./rules/ship { Room }

@@ -1,16 +1,15 @@
 // On voyage 1 he leaves the sail loft at 08:35, stops on the aft catwalk, and goes to the laundry.
 import test_tabs { BrowserTab, becomes_true, css, role, wait }
-import ./driving { choose, clock_text, open_locker, open_voyage, position_of, wind_to }
+import ./helpers/readings { clock_text, position_of }
+import ./helpers/steps { catch_him, choose, open_locker, open_voyage, wind_to }
 import ./rules/clock { tick_at }
 
 with test_tabs
 
-fn catch_him() -> BrowserTab {
+fn caught_in_the_laundry() -> BrowserTab {
   tab = open_voyage(1)
   tab.set_frame_rate(10)
-  wind_to(tab, tick_at(10))
-  expect tab.count(css(".culprit")) == 0 and tab.count(css(".secret-day")) == 0
-  open_locker(tab, "Laundry")
+  catch_him(tab, room: "Laundry", tick: tick_at(10))
   tab
 }
 
@@ -18,7 +17,7 @@ fn advice(tab: BrowserTab) -> Text { tab.texts(css(".advice"))[0] }
 
 test "he's revealed in his locker, and then his whole day plays once" {
   set_time_limit(300s)
-  tab = catch_him()
+  tab = caught_in_the_laundry()
 
   // The laundry's floor starts at (−640, 216), and its locker is 141 along.
   expect position_of(tab, ".whereabouts") == (-499.0, 216.0) and tab.is_visible("Oh, bother.")
@@ -35,7 +34,7 @@ test "he's revealed in his locker, and then his whole day plays once" {
 
 test "the diary tells his morning, and a line of it can be played" {
   set_time_limit(120s)
-  tab = catch_him()
+  tab = caught_in_the_laundry()
   expect tab.texts(css("#diary button"))[..5] == [
     "06:00 Hides in the sail loft locker, a step away from Jonah Pike.",
     "08:35 Tiptoes to the aft catwalk.",
@@ -78,7 +77,7 @@ test "a voyage that's opened twice has the same diary, line for line" {
 
 test "leaving during the reveal or the replay gives an ordinary day, with him hidden" {
   set_time_limit(180s)
-  tab = catch_him()
+  tab = caught_in_the_laundry()
   wait(each(1s, 4s))
   tab.click("Next voyage")
   wait(5s)
@@ -96,7 +95,7 @@ test "a double click on his locker doesn't skip the reveal" {
 
 test "the camera closes in on him, unless it's told not to follow" {
   set_time_limit(120s)
-  tab = catch_him()
+  tab = caught_in_the_laundry()
   wait(4s)
   expect tab.bounding_box(css(".picture")).width > 2.0 * tab.bounding_box(css(".stage")).width
   tab.click("Follow him")

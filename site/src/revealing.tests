@@ -1,23 +1,24 @@
 // The moments between the end of a search and its replay. On voyage 77 he's in the cargo hold at
 // 16:50.
 import test_tabs { BrowserTab, css, role, wait }
-import ./driving { clock_text, open_locker, open_voyage, wind_to }
+import ./helpers/answers { teatime }
+import ./helpers/readings { clock_text }
+import ./helpers/steps { catch_him, open_locker, open_voyage, wind_to }
 import ./rules/clock { all_ticks, previous, tick_at }
 import ./rules/voyage { Voyage }
 
 with test_tabs
 
-fn catch_him() -> BrowserTab {
+fn just_caught() -> BrowserTab {
   tab = open_voyage(77)
   tab.set_frame_rate(10)
-  wind_to(tab, tick_at(16, minute: 50))
-  open_locker(tab, "Cargo hold")
+  catch_him(tab)
   tab
 }
 
 test "a clock that's wound during the reveal stays put, until the replay is asked for" {
   set_time_limit(120s)
-  tab = catch_him()
+  tab = just_caught()
   wait(1s)
   wind_to(tab, tick_at(22, minute: 40))
   wait(5s)
@@ -31,7 +32,7 @@ test "a clock that's wound during the reveal stays put, until the replay is aske
 
 test "the replay doesn't play behind the manifest" {
   set_time_limit(120s)
-  tab = catch_him()
+  tab = just_caught()
   wait(1s)
   tab.click("Manifest")
   wait(5s)
@@ -72,8 +73,8 @@ test "whatever is done with the clock or a sheet in the reveal, it does as it wo
   use = each(all_uses)
   searching = open_voyage(77, browser: "other")
   searching.set_frame_rate(10)
-  wind_to(searching, tick_at(16, minute: 50))
-  revealing = catch_him()
+  wind_to(searching, teatime)
+  revealing = just_caught()
   wait(3s)
 
   for tab in [searching, revealing] { carry_out(tab, use) }
@@ -85,7 +86,7 @@ test "whatever is done with the clock or a sheet in the reveal, it does as it wo
 
 test "otherwise the replay starts after 3.5 seconds, whatever is done with the camera" {
   set_time_limit(120s)
-  tab = catch_him()
+  tab = just_caught()
   if each(false, true) { tab.click("Follow him") }
   wait(3400ms)
   expect clock_text(tab) == "16:50"
@@ -95,7 +96,7 @@ test "otherwise the replay starts after 3.5 seconds, whatever is done with the c
 
 test "holding back one replay doesn't hold back the next voyage's" {
   set_time_limit(120s)
-  tab = catch_him()
+  tab = just_caught()
   carry_out(tab, :glance_at("How to play"))
   tab.click("Next voyage")
   wind_to(tab, tick_at(6, minute: 30))
@@ -106,7 +107,7 @@ test "holding back one replay doesn't hold back the next voyage's" {
 
 test "what he says doesn't cover the name of the cargo hold" {
   set_time_limit(120s)
-  tab = catch_him()
+  tab = just_caught()
   wait(1s)
   name = tab.bounding_box(css(".room-name", text: "Cargo hold"))
   expect tab.is_visible("Oh, bother.") and not tab.bounding_box(css(".speech")).overlaps(name)

@@ -1,8 +1,9 @@
 // On voyage 77 he's in the cargo hold at 16:50, and hides in the promenade at night.
 import test_tabs { BrowserTab, css, open_blank_tab, open_tab, role, wait }
-import ./driving {
-  ask_cat, choose, clock_text, cross, inspect, keys, marks_at, open_locker, open_voyage, rooms_with,
-  stars, teatime, the_nine, wind_to,
+import ./helpers/answers { all_stars_but, teatime, the_nine }
+import ./helpers/readings { all_saved, clock_text, keys, marks_at, paw_prints_at, stars }
+import ./helpers/steps {
+  ask_cat, catch_him, choose, cross, inspect, open_locker, open_voyage, wind_to,
 }
 import ./rules/clock { tick_at }
 
@@ -58,13 +59,12 @@ test "the cat is kept, and a won search opens on its ending, with the replay wai
   inspect(tab, the_nine)
   ask_cat(tab)
   tab.reload()
-  wind_to(tab, teatime)
-  expect tab.attribute(css(".paw"), "data-room") == "cargo_hold"
+  expect paw_prints_at(tab, teatime) == ["Cargo hold"]
 
   open_locker(tab, "Cargo hold")
   tab.visit("/")
   expect tab.is_visible("Voyage 77") and tab.is_visible("Found him!")
-  expect stars(tab) == ["Earned: Within 9 inspections", "Earned: With the first key"]
+  expect stars(tab) == all_stars_but([:without_cat, :whole_day])
   expect tab.texts(css("#diary button")).size == 21
   wait(5s)
   expect clock_text(tab) == "16:50"
@@ -129,9 +129,8 @@ test "the browser keeps only the player's moves and the voyage's number" {
   tab = open_at_teatime()
   inspect(tab, ["Promenade"])
   open_locker(tab, "Promenade")
-  saved = tab.stored_keys(:local).map(key => "{key} {tab.stored(:local, key) else ""}")
   search = with_misses(["promenade"]).replace("false", `false,"chalk":{"crosses":[],"rings":[]}`)
-  expect saved == ["last-played 77", "search/77 {search}"]
+  expect all_saved(tab) == ["last-played 77", "search/77 {search}"]
 }
 
 test "a saved search that's nonsense, or that couldn't have happened, starts afresh" {
@@ -191,8 +190,7 @@ test "with the storage full, the page says that it isn't saving, and the game st
   inspect(tab, ["Promenade"])
   expect is_warning(tab)
 
-  wind_to(tab, teatime)
-  open_locker(tab, "Cargo hold")
+  catch_him(tab)
   expect stars(tab).size == 3 and tab.is_visible("1 inspected, par 9")
   expect tab.is_visible("Oh, bother.") and is_warning(tab)
 }
@@ -252,7 +250,7 @@ test "a saved search opens as it was left, and a move changes only its own part 
   tab.visit("/?voyage=77")
   expect tab.is_visible("9 inspected, par 9") and keys(tab) == "2 keys left"
   expect marks_at(tab, tick_at(14, minute: 50)) == ["Galley: ring"]
-  expect rooms_with(tab, ".paw") == ["Galley"]
+  expect paw_prints_at(tab, tick_at(14, minute: 50)) == ["Galley"]
 
   cross(tab, "Bridge", tick_at(15))
   expect tab.stored(:local, "search/77")

@@ -1,7 +1,8 @@
 // No view is given the voyage during a search. These tests cover what the game's state could still
 // give away, by the cat, the camera or the clock.
 import test_tabs { BrowserTab, css, role, wait }
-import ./driving { ask_cat, choose, clock_tick, inspect, open_locker, open_voyage, wind_to }
+import ./helpers/readings { clock_tick, paw_prints_at }
+import ./helpers/steps { ask_cat, choose, inspect, open_locker, open_voyage, wind_to }
 import ./panels/lore { stowaway_name }
 import ./rules/blueprint { has_way_between }
 import ./rules/clock { Tick, all_ticks, previous }
@@ -108,24 +109,19 @@ fn plain_suspects(voyage: Voyage) -> List<List<Room>> {
   by_tick[all_ticks.size..]
 }
 
-fn paw_prints(tab: BrowserTab) -> List<Room> {
-  Room.all.filter(room => tab.count(css(".paw[data-room={room.name}]")) > 0)
-}
-
 test "the cat marks just what the player could have worked out, and only once she's asked" {
   set_time_limit(300s)
   number = each(5, 600)
   (tab, voyage) = (open_voyage(number), Voyage(number))
   inspect(tab, voyage.stores.filter(stores => stores.margin > 1).map(stores => stores.room.label))
-  expect paw_prints(tab) == []
+  expect paw_prints_at(tab, 0) == []
   ask_cat(tab)
 
   suspects = plain_suspects(voyage)
   changes = all_ticks.filter(tick => suspects[tick] != suspects[previous(tick)])
   expect changes.any(tick => suspects[tick].size > 1)
   for tick in changes {
-    wind_to(tab, tick)
-    expect (tick, paw_prints(tab)) == (tick, suspects[tick])
+    expect (tick, paw_prints_at(tab, tick)) == (tick, suspects[tick].map(room => "{room.label}"))
   }
 
   expect signs_of_him(tab) == []

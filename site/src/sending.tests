@@ -1,11 +1,13 @@
 // A search goes by a link from the laptop to the phone. On voyage 77 he's in the cargo hold at
 // 16:50.
 import test_tabs { BrowserTab, css, open_blank_tab, wait }
-import ./driving {
-  ask_cat, clock_text, copy_link, cross, cross_every_room, inspect, keys, marks_at, open_locker,
-  open_voyage, ring, rooms_with, stars, teatime, the_nine, wind_to,
+import ./helpers/answers { all_stars_but, teatime, the_nine }
+import ./helpers/links { expect_half_done, half_done_on_laptop, on_phone }
+import ./helpers/readings { clock_text, keys, marks_at, notices, paw_prints_at, score, stars }
+import ./helpers/steps {
+  ask_cat, catch_him, copy_link, cross, cross_every_room, inspect, open_locker, open_voyage, ring,
+  wind_to,
 }
-import ./linked_browsers { expect_half_done, half_done_on_laptop, notices, on_phone, score }
 import ./rules/clock { next, tick_at }
 import ./rules/spells { red_marks_of }
 import ./rules/voyage { Voyage }
@@ -26,13 +28,8 @@ test "a link brings the search to the phone, which keeps it, and leaves the lapt
 
   ring(phone, "Lookout", tick_at(12))
   ring(phone, "Promenade", tick_at(1))
-  wind_to(phone, teatime)
-  open_locker(phone, "Cargo hold")
-  won: List<Text> = [
-    "Earned: Within 9 inspections",
-    "Earned: Without the cat",
-    "Earned: His whole day",
-  ]
+  catch_him(phone)
+  won = all_stars_but([:first_key])
   expect stars(phone) == won and phone.has_text(css(".advice"), "Got him!")
   phone.reload()
   expect stars(phone) == won and notices(phone) == ""
@@ -46,11 +43,9 @@ test "the cat comes with the link" {
   expect laptop.has_text(css(".advice"), "notebook")
   ask_cat(laptop)
   phone = on_phone(copy_link(laptop))
-  wind_to(phone, tick_at(14, minute: 50))
-  expect rooms_with(phone, ".paw") == ["Galley"]
-  wind_to(phone, teatime)
-  open_locker(phone, "Cargo hold")
-  expect stars(phone) == ["Earned: Within 9 inspections", "Earned: With the first key"]
+  expect paw_prints_at(phone, tick_at(14, minute: 50)) == ["Galley"]
+  catch_him(phone)
+  expect stars(phone) == all_stars_but([:without_cat, :whole_day])
 }
 
 test "a search that was won or lost opens on its ending, with no reveal" {

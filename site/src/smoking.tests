@@ -1,5 +1,7 @@
-import test_tabs { BrowserTab, css, wait }
-import ./driving { dark_rooms, open_voyage, rooms_with, rooms_without_people, wind_to }
+import test_tabs { BrowserTab, wait }
+import ./helpers/answers { rooms_without_people }
+import ./helpers/readings { dark_rooms, rooms_with }
+import ./helpers/steps { open_voyage, wind_to }
 import ./rules/clock { all_ticks, previous, tick_at }
 import ./rules/voyage { Voyage }
 

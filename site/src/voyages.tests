@@ -2,9 +2,9 @@
 // Here `Voyage(number)` is the native one, and the page has to agree with it. The figures are
 // worked out afresh, without balance.stet.
 import test_tabs { BrowserTab, css }
-import ./driving {
-  dark_rooms, figures, inspect, open_locker, open_voyage, rooms_without_people, verdict, wind_to,
-}
+import ./helpers/answers { rooms_without_people }
+import ./helpers/readings { dark_rooms, figures, verdict }
+import ./helpers/steps { inspect, open_locker, open_voyage, wind_to }
 import ./panels/lore { errand_in }
 import ./panels/wording { frames_text, place_text, signed }
 import ./rules/clock { Tick, all_ticks, next, time_text, wrap }

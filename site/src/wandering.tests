@@ -2,7 +2,8 @@
 // a plain tally of what was done on its voyage.
 import random
 import test_tabs { BrowserTab, css, open_tab, wait }
-import ./driving { choose, keys, rooms_with, wind_to }
+import ./helpers/readings { keys, rooms_with }
+import ./helpers/steps { choose, wind_to }
 import ./rules/ship { Room }
 import ./rules/voyage { Voyage }
 
@@ -20,7 +21,7 @@ type Step =
   | new_voyage
 
 // Some come up more often, so that searches last a while.
-const steps: List<Step> = [
+const step_pool: List<Step> = [
   :inspect, :inspect, :inspect, :open_wrong_locker, :open_wrong_locker, :open_wrong_locker,
   :open_wrong_locker, :open_his_locker, :reload, :reload, :visit, :visit_top, :new_voyage,
   :cross, :cross, :ring, :ring,
@@ -80,7 +81,7 @@ test "however the player reloads, or switches tabs and voyages, each search is a
     wind_to(tab, tick)
     edit tally = tallies.get_or_insert(numbers[which], Tally {})
     is_on = tally.ending().is_empty()
-    match steps[rng.below(steps.size)] {
+    match step_pool[rng.below(step_pool.size)] {
       :inspect if is_on and not tally.inspected.has(room) => {
         press_on_card(tab, room, "Inspect")
         tally.inspected.add(room)

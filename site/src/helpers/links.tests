@@ -1,25 +1,15 @@
 // The laptop and the phone, which the tests of links share.
-import test_tabs { BrowserTab, css, open_tab, role }
-import ./driving {
-  cross, inspect, keys, marks_at, open_locker, open_voyage, ring, teatime, wind_to,
-}
-import ./rules/clock { tick_at }
+import test_tabs { BrowserTab, css, open_tab }
+import ../rules/clock { tick_at }
+import ./answers { teatime }
+import ./readings { marks_at, notices, score }
+import ./steps { cross, inspect, open_locker, open_voyage, ring, wind_to }
 
 pub fn on_phone(address: Str) -> BrowserTab {
   tab = open_tab(address, browser: "phone")
   tab.set_frame_rate(4)
   tab
 }
-
-pub fn score(tab: BrowserTab) -> Text {
-  tab.texts(css(".score > span"))[..2].join(", ") + ", " + keys(tab)
-}
-
-pub fn notices(tab: BrowserTab) -> Text { tab.texts(css(".notice")).join(" ") }
-
-pub fn has_kept_its_own(tab: BrowserTab) -> Bool { notices(tab).contains("kept its own search") }
-
-pub fn is_asking(tab: BrowserTab) -> Bool { tab.count(role(:dialog)) > 0 }
 
 pub fn half_done_on_laptop() -> BrowserTab {
   laptop = open_voyage(77)
@@ -38,3 +28,5 @@ pub fn expect_half_done(tab: BrowserTab) {
   expect marks_at(tab, tick_at(23, minute: 55)) == ["Rose cabin: cross"]
   expect marks_at(tab, tick_at(12)) == [] and tab.count(css(".outcome, .culprit")) == 0
 }
+
+pub fn has_kept_its_own(tab: BrowserTab) -> Bool { notices(tab).contains("kept its own search") }
