@@ -4,6 +4,7 @@ import ./helpers/answers { all_stars_but, teatime }
 import ./helpers/readings { clock_text, keys, marks, marks_at, stars }
 import ./helpers/steps { choose, cross, open_locker, open_voyage, ring, wind_to }
 import ./rules/clock { tick_at }
+import ./rules/saved_texts { Saved }
 
 with test_tabs
 
@@ -113,9 +114,8 @@ test "two tabs share the chalk, which lasts through a reload and stays on its ow
 
 test "a tab that slept through another's ring doesn't rub it out, or lose its other moves" {
   tab = open_voyage(77)
-  text = `{"misses":[{"room":"library","tick":130}],`
-    + `"chalk":{"crosses":[[129,"rose_cabin"]],"rings":[[129,"cargo_hold"]]}}`
-  tab.store(:local, "search/77", text, is_heard: false)
+  saved = Saved { misses: [:library], crosses: [(129, :rose_cabin)], rings: [(129, :cargo_hold)] }
+  tab.store(:local, "search/77", saved.text(), is_heard: false)
   ring(tab, "Cargo hold", teatime)
   expect_both_marks_and_two_keys(tab)
 }

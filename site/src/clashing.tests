@@ -7,6 +7,7 @@ import ./helpers/steps {
   catch_him, copy_link, cross, inspect, open_locker, open_voyage, ring, wind_to,
 }
 import ./rules/clock { tick_at }
+import ./rules/saved_texts { Saved }
 
 with test_tabs
 
@@ -109,7 +110,7 @@ test "an ended search that's taken up after the question has no reveal either" {
 test "a key that another tab spends while the question is open stays spent" {
   set_time_limit(120s)
   phone = phone_with_its_own_chalk(copy_link(half_done_on_laptop()))
-  spent = `{"misses":[{"room":"galley","tick":130}]}`
+  spent = Saved { misses: [:galley] }.text()
   phone.store(:local, "search/77", spent, is_heard: each(true, false))
   phone.click("Go on from the link")
   expect has_kept_its_own(phone) and phone.stored(:local, "search/77") == spent

@@ -8,6 +8,7 @@ import ./helpers/steps {
   ask_cat, catch_him, copy_link, cross, inspect, open_locker, open_voyage, ring, wind_to,
 }
 import ./rules/clock { tick_at }
+import ./rules/saved_texts { Saved }
 
 with test_tabs
 
@@ -140,17 +141,17 @@ test "a yes stands if the link has come to cost less, and is asked for again if 
   set_time_limit(180s)
   (link, tab) = (link_to_a_loss(), after_inspecting(["Promenade"]))
   tab.visit(link)
-  ringed = `{"inspected":["promenade"],"chalk":{"rings":[[106,"galley"]]}}`
-  tab.store(:local, "search/77", ringed, is_heard: each(true, false))
+  ringed = Saved { inspected: [:promenade], rings: [(106, :galley)] }
+  tab.store(:local, "search/77", ringed.text(), is_heard: each(true, false))
   tab.click("Go on from the link")
   expect_question(
     tab,
     "adds 1 inspection, spends 3 keys, ends your search and rubs out chalk of yours",
     reason: "Another tab has just changed your search.",
   )
-  expect tab.stored(:local, "search/77") == ringed
+  expect tab.stored(:local, "search/77") == ringed.text()
 
-  tab.store(:local, "search/77", ringed.replace(`"promenade"`, `"promenade","galley"`))
+  tab.store(:local, "search/77", Saved { ..ringed, inspected: [:promenade, :galley] }.text())
   tab.click("Go on from the link")
   expect tab.is_visible("He got away") and not is_asking(tab)
 }

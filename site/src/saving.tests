@@ -6,6 +6,7 @@ import ./helpers/steps {
   ask_cat, catch_him, choose, cross, inspect, open_locker, open_voyage, wind_to,
 }
 import ./rules/clock { tick_at }
+import ./rules/saved_texts { Saved }
 
 with test_tabs
 
@@ -98,20 +99,16 @@ test "two tabs share the keys, and only the one that ends the search plays the r
   expect clock_text(one) < "12:00"
 }
 
-// A saved search in which these lockers were opened in vain at 16:50.
-fn with_misses(rooms: [Str]) -> Text {
-  misses = rooms.map(room => `{"room":"` + room + `","tick":130}`)
-  `{"inspected":["promenade"],"misses":[` + misses.join(",") + `],"has_had_help":false}`
-}
-
 test "a tab that slept through another's moves has no keys of its own" {
   set_time_limit(120s)
   tab = open_at_teatime()
-  tab.store(:local, "search/77", with_misses(["library"]), is_heard: false)
+  missed = Saved { inspected: [:promenade], misses: [:library] }
+  tab.store(:local, "search/77", missed.text(), is_heard: false)
   open_locker(tab, "Galley")
   expect keys(tab) == "1 key left"
 
-  tab.store(:local, "search/77", with_misses(["library", "galley", "bridge"]), is_heard: false)
+  lost = Saved { inspected: [:promenade], misses: [:library, :galley, :bridge] }
+  tab.store(:local, "search/77", lost.text(), is_heard: false)
   open_locker(tab, "Cargo hold")
   expect tab.is_visible("He got away") and stars(tab) == []
 }
@@ -119,7 +116,8 @@ test "a tab that slept through another's moves has no keys of its own" {
 test "a tab catches up as it wakes" {
   tab = open_at_teatime()
   tab.hide()
-  tab.store(:local, "search/77", with_misses(["library"]), is_heard: false)
+  missed = Saved { inspected: [:promenade], misses: [:library] }
+  tab.store(:local, "search/77", missed.text(), is_heard: false)
   tab.show()
   expect keys(tab) == "2 keys left"
 }
@@ -129,7 +127,7 @@ test "the browser keeps only the player's moves and the voyage's number" {
   tab = open_at_teatime()
   inspect(tab, ["Promenade"])
   open_locker(tab, "Promenade")
-  search = with_misses(["promenade"]).replace("false", `false,"chalk":{"crosses":[],"rings":[]}`)
+  search = Saved { inspected: [:promenade], misses: [:promenade] }.text()
   expect all_saved(tab) == ["last-played 77", "search/77 {search}"]
 }
 
@@ -137,13 +135,14 @@ test "a saved search that's nonsense, or that couldn't have happened, starts afr
   set_time_limit(120s)
   tab = open_at_teatime()
   inspect(tab, ["Promenade"])
+  begun = Saved { inspected: [:promenade] }
   text: Text = each(
     "nonsense",
-    with_misses(["library", "galley", "bridge", "pantry"]),
-    with_misses(["library", "library"]),
-    with_misses(["cargo_hold"]),
-    with_misses([]).replace("false", "true"),
-    `{"capture":{"room":"galley","tick":130}}`,
+    Saved { ..begun, misses: [:library, :galley, :bridge, :pantry] }.text(),
+    Saved { ..begun, misses: [:library, :library] }.text(),
+    Saved { ..begun, misses: [:cargo_hold] }.text(),
+    Saved { ..begun, has_asked_cat: true }.text(),
+    Saved { capture: :galley }.text(),
   )
   for key in tab.stored_keys(:local) { tab.store(:local, key, text, is_heard: false) }
   tab.reload()

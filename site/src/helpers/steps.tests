@@ -1,6 +1,7 @@
 // What a player does, as the page tests do it.
 import test_tabs { BrowserTab, css, open_blank_tab, open_tab, role }
 import ../rules/clock { Tick }
+import ../rules/saved_texts { Saved }
 import ../rules/ship { Room }
 import ./answers { teatime }
 
@@ -78,6 +79,6 @@ pub fn without_site(link: Str) -> Text {
 
 // Saves a search of voyage 77 with a cross in every room, in the spells that begin at these ticks.
 pub fn cross_every_room(tab: BrowserTab, firsts: [Tick]) {
-  crosses = Room.all.flat_map(room => firsts.map(first => "[{first},\"{room.name}\"]"))
-  tab.store(:local, "search/77", `{"chalk":{"crosses":[` + crosses.join(",") + "]}}")
+  crosses = Room.all.flat_map(room => firsts.map(first => (first, room)))
+  tab.store(:local, "search/77", Saved { crosses }.text())
 }

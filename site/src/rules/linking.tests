@@ -1,6 +1,7 @@
 import ./chalk { Sign }
 import ./moves { Move, make }
 import ./samples { alone_in }
+import ./saved_texts { Saved }
 import ./search { Opening }
 import ./ship { Room }
 import ./spells { Spell }
@@ -48,7 +49,7 @@ test "a link is read on its own voyage alone" {
 }
 
 test "a good seal doesn't make nonsense into a search" {
-  twice = `{"misses":[{"room":"galley","tick":0},{"room":"galley","tick":0}]}`
+  twice = Saved { misses: [:galley, :galley] }.text()
   body = each("", "*", codec.base64_url("[]"), codec.base64_url([255]), codec.base64_url(twice))
   expect read_link(77, sealed(77, body)) is none
 }

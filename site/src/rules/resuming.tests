@@ -1,32 +1,21 @@
-// On voyage 77 he's in the cargo hold at tick 130, and nowhere else.
+// On voyage 77 he's in the cargo hold at tick 130, and nowhere else. That tick's spell begins
+// at 129.
 import ./moves { Move, make }
 import ./samples { alone_in }
+import ./saved_texts { Saved }
 import ./search { Opening }
-
-fn opening(room: Str) -> Text { "\{\"room\":\"{room}\",\"tick\":130}" }
-
-fn text_of(misses: [Str], capture: Str? = none) -> Text {
-  ending = if capture is some(room) { "\"capture\":{opening(room)}," } else { "" }
-  listed = misses.map(opening).join(",")
-  "\{\"inspected\":[\"promenade\"],\"misses\":[{listed}],{ending}\"has_had_help\":false}"
-}
-
-// The spell that has tick 130 begins at 129.
-fn with_chalk(text: Str, crosses: Str = "", rings: Str = "") -> Text {
-  text.replace("false}", `false,"chalk":{"crosses":[` + crosses + `],"rings":[` + rings + "]}}")
-}
 
 test "what's saved is just what the player did" {
   voyage = Voyage(77)
   var search = Search()
   search.inspect(:promenade)
   search.open_locker(voyage, Opening { room: :galley, tick: 130 })
-  expect saved_text(search) == with_chalk(text_of(["galley"]))
+  missed = Saved { inspected: [:promenade], misses: [:galley] }
+  expect saved_text(search) == missed.text()
 
-  // Searches were saved like this before there was any chalk.
-  expect resume(voyage, text_of(["galley"])) == search
+  expect resume(voyage, missed.text_before_chalk()) == search
   search.open_locker(voyage, Opening { room: :cargo_hold, tick: 130 })
-  expect resume(voyage, text_of(["galley"], capture: "cargo_hold")) == search
+  expect resume(voyage, Saved { ..missed, capture: :cargo_hold }.text_before_chalk()) == search
 }
 
 test "chalk is saved under the first tick of its spell" {
@@ -35,31 +24,55 @@ test "chalk is saved under the first tick of its spell" {
   search.inspect(:promenade)
   search.mark(voyage, 130, :galley, :cross)
   search.mark(voyage, 200, :bridge, :ring)
-  text = with_chalk(text_of([]), crosses: `[129,"galley"]`, rings: `[129,"bridge"]`)
+  text =
+    Saved { inspected: [:promenade], crosses: [(129, :galley)], rings: [(129, :bridge)] }.text()
   expect saved_text(search) == text and resume(voyage, text) == search
 }
 
-test "a search that can't be read, or that couldn't have happened, starts afresh" {
+test "a part that the text leaves out is blank" {
+  (partial, whole) = each(
+    (`{"misses":[{"room":"galley","tick":130}]}`, Saved { misses: [:galley] }),
+    (`{"chalk":{"crosses":[[129,"galley"]]}}`, Saved { crosses: [(129, :galley)] }),
+    (`{"chalk":{"rings":[[129,"galley"]]}}`, Saved { rings: [(129, :galley)] }),
+  )
+
+  expect saved_text(resume(Voyage(77), partial)) == whole.text()
+}
+
+test "a search that can't be read starts afresh" {
+  good = Saved { inspected: [:promenade], misses: [:galley] }.text_before_chalk()
   text: Text = each(
     "",
     "nonsense",
     "[]",
-    text_of(["galley"]).first_bytes(50),
-    text_of(["ballroom"]),
-    text_of(["galley"]).replace("130", "288"),
-    text_of(["galley", "library", "bridge", "pantry"]),
-    text_of(["galley", "library", "bridge"], capture: "cargo_hold"),
-    text_of(["galley", "galley"]),
-    text_of(["cargo_hold"]),
-    text_of([], capture: "galley"),
-    text_of([]).replace("false", "true"),
-    with_chalk(text_of([]), crosses: `[130,"galley"]`),
-    with_chalk(text_of([]), rings: `[130,"galley"]`),
-    with_chalk(text_of([]), crosses: `[129,"galley"]`, rings: `[129,"galley"]`),
-    with_chalk(text_of([]), rings: `[129,"galley"],[129,"bridge"]`),
+    good.first_bytes(50),
+    good.replace("galley", "ballroom"),
+    good.replace("130", "288"),
   )
 
   expect resume(Voyage(77), text) == Search()
+}
+
+test "a search that couldn't have happened starts afresh" {
+  forged = each(
+    Saved { misses: [:galley, :library, :bridge, :pantry] },
+    Saved { misses: [:galley, :library, :bridge], capture: :cargo_hold },
+    Saved { misses: [:galley, :galley] },
+    Saved { misses: [:cargo_hold] },
+    Saved { capture: :galley },
+    Saved { has_asked_cat: true },
+    Saved { crosses: [(130, :galley)] },
+    Saved { rings: [(130, :galley)] },
+    Saved { crosses: [(129, :galley)], rings: [(129, :galley)] },
+    Saved { rings: [(129, :galley), (129, :bridge)] },
+  )
+
+  // Even its one good move is dropped.
+  saved = Saved { ..forged, inspected: [:promenade] }
+  expect resume(Voyage(77), saved.text()) == Search()
+  if saved.crosses.is_empty() and saved.rings.is_empty() {
+    expect resume(Voyage(77), saved.text_before_chalk()) == Search()
+  }
 }
 
 test "a search that's resumed after every move is the one that was played straight through" (
