@@ -1,16 +1,11 @@
 import ./clock { tick_at }
 import ./deduction { is_sharp, par, suspects_by_tick }
-import ./samples { hiding_in }
+import ./samples { carrying, hiding_in, visiting }
 import ./search { Opening }
 import ./ship { rooms_in }
-import ./stowaway { Pose, Stowaway }
-import ./track { Track }
+import ./stowaway { Stowaway }
 
-// Voyage 1's ship and people, with another stowaway.
-fn carrying(stowaway: Stowaway) -> Voyage {
-  voyage = Voyage(1)
-  Voyage.of(voyage.stores, voyage.routines, stowaway) else panic("he'd be seen")
-}
+fn voyage_of(stowaway: Stowaway) -> Voyage { carrying(stowaway) else panic("he'd be seen") }
 
 // The clues that `figures_hide_his_deck` doesn't cover.
 fn expect_same_clues(one: Voyage, other: Voyage) {
@@ -25,23 +20,21 @@ fn expect_same_clues(one: Voyage, other: Voyage) {
 test "par and the cat can't tell which deck he's on, if he never moves" {
   rooms = rooms_in(each(2, 5, 9))
   for room in rooms[1..] {
-    expect_same_clues(carrying(hiding_in(rooms[0])), carrying(hiding_in(room)))
+    expect_same_clues(voyage_of(hiding_in(rooms[0])), voyage_of(hiding_in(room)))
   }
 }
 
-// He goes next door at half past four, when both rooms are dark, and comes straight back.
-fn night_walker(home: Room, visited: Room) -> Voyage {
+// On one deck or another, he goes next door at half past four, when both rooms are dark.
+fn night_walks() -> (Voyage, Voyage) {
   tick = tick_at(4, minute: 30)
-  var rooms = List.filled(ticks_per_day, home), poses = List.filled(ticks_per_day, Pose.hiding)
-  rooms[tick] = visited
-  poses[tick - 1..tick + 2].fill(:sneaking)
-  track = Track.of(rooms) else panic("the rooms aren't joined")
-  carrying(Stowaway { kilograms: 70, track, poses })
+  (
+    voyage_of(visiting(:pigeon_loft, :observatory, tick)),
+    voyage_of(visiting(:music_room, :palm_court, tick)),
+  )
 }
 
 test "nor can they if the way was clear on both decks" {
-  (above, below) =
-    (night_walker(:pigeon_loft, :observatory), night_walker(:music_room, :palm_court))
+  (above, below) = night_walks()
   expect_same_clues(above, below)
   expect all_ticks.filter(tick => has_red_mark_after(above, tick))
     == [tick_at(4, minute: 25), tick_at(4, minute: 30)]
@@ -61,8 +54,7 @@ test "crumbs show only in a locker that he uses, and that has been opened" {
 }
 
 test "a ring in his room is saved and noted like a wrong one, until the search ends" {
-  (above, below) =
-    (night_walker(:pigeon_loft, :observatory), night_walker(:music_room, :palm_court))
+  (above, below) = night_walks()
   var right = Search(), wrong = Search()
   right.mark(above, 0, :pigeon_loft, :ring)
   wrong.mark(below, 0, :pigeon_loft, :ring)

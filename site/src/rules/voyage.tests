@@ -1,24 +1,13 @@
 import ./clock { all_ticks, previous, tick_at }
-import ./stowaway { Pose }
-import ./track { Track }
-
-// The stowaway hides in `home`, apart from one tick that he spends in `visited`.
-fn with_visit(voyage: Voyage, home: Room, visited: Room, tick: Tick) -> Voyage? {
-  var rooms = List.filled(ticks_per_day, home), poses = List.filled(ticks_per_day, Pose.hiding)
-  rooms[tick] = visited
-  poses[tick - 1..tick + 2].fill(:sneaking)
-  stowaway = Stowaway { kilograms: 70, track: try Track.of(rooms), poses }
-  Voyage.of(voyage.stores, voyage.routines, stowaway)
-}
+import ./samples { carrying, visiting }
 
 test "he may visit the dining saloon at night, but not during dinner" {
-  voyage = Voyage(1)
-  expect with_visit(voyage, :palm_court, :dining_saloon, tick_at(5)) is not none
-  expect with_visit(voyage, :palm_court, :dining_saloon, tick_at(19, minute: 30)) is none
+  expect carrying(visiting(:palm_court, :dining_saloon, tick_at(5))) is not none
+  expect carrying(visiting(:palm_court, :dining_saloon, tick_at(19, minute: 30))) is none
 }
 
 test "he can't come out of his locker in a cabin where people are asleep" {
-  expect with_visit(Voyage(1), :rose_cabin, :rose_cabin, tick_at(4)) is none
+  expect carrying(visiting(:rose_cabin, :rose_cabin, tick_at(4))) is none
 }
 
 test "nobody can be on the manifest twice" {
