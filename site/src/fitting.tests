@@ -2,7 +2,9 @@
 import test_tabs { BoundingBox, BrowserTab, css, wait }
 import ./helpers/answers { teatime, the_nine, worst_rooms }
 import ./helpers/boxes { bottom, right }
-import ./helpers/steps { Pointer, ask_cat, cross_every_room, inspect, open_by, open_locker, open_voyage, ring }
+import ./helpers/steps {
+  Pointer, ask_cat, cross_every_room, inspect, open_by, open_locker, open_voyage, ring,
+}
 import ./rules/clock { tick_at }
 
 with test_tabs

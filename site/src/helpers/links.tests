@@ -1,9 +1,9 @@
-// The laptop and the phone, which the tests of links share.
+// The browsers, the links and the question that the tests of links share. All are on voyage 77.
 import test_tabs { BrowserTab, css, open_tab }
 import ../rules/clock { tick_at }
 import ./answers { teatime }
-import ./readings { marks_at, notices, score }
-import ./steps { cross, inspect, open_locker, open_voyage, ring, wind_to }
+import ./readings { is_asking, keys, marks_at, notices, score }
+import ./steps { copy_link, cross, inspect, open_locker, open_voyage, ring, wind_to }
 
 pub fn on_phone(address: Str) -> BrowserTab {
   tab = open_tab(address, browser: "phone")
@@ -30,3 +30,47 @@ pub fn expect_half_done(tab: BrowserTab) {
 }
 
 pub fn has_kept_its_own(tab: BrowserTab) -> Bool { notices(tab).contains("kept its own search") }
+
+pub fn after_inspecting(rooms: [Str], browser: Str = "mine") -> BrowserTab {
+  tab = open_voyage(77, browser: browser)
+  tab.set_frame_rate(4)
+  inspect(tab, rooms)
+  tab
+}
+
+pub fn friends_link(rooms: [Str], lockers: [Str]) -> Text {
+  friend = after_inspecting(rooms, browser: "friend")
+  wind_to(friend, teatime)
+  for room in lockers { open_locker(friend, room) }
+  copy_link(friend)
+}
+
+pub fn link_to_a_loss() -> Text {
+  friends_link(["Promenade", "Galley"], ["Library", "Galley", "Workshop"])
+}
+
+pub fn phone_with_its_own_chalk(link: Str) -> BrowserTab {
+  phone = on_phone("/?voyage=77")
+  ring(phone, "Workshop", tick_at(15))
+  phone.visit(link)
+  expect is_asking(phone) and keys(phone) == "3 keys left"
+  phone
+}
+
+pub fn expect_no_chalk(tab: BrowserTab) {
+  for tick in [0, tick_at(15), teatime] { expect marks_at(tab, tick) == [] }
+}
+
+// This is all of the question's words, so it can't be naming a room, a time or another cost.
+pub fn expect_question(
+  tab: BrowserTab,
+  costs: Str,
+  reason: Str = "You've already begun this voyage.",
+) {
+  expect tab.texts(css("dialog :is(h2, p, button)")) == [
+    "Go on from this link?",
+    "{reason} The link {costs}.",
+    "Keep my search",
+    "Go on from the link",
+  ]
+}

@@ -1,5 +1,6 @@
-// Writes a search as a browser holds it, for the tests of the rules and of the page. It doesn't call
-// `saved_text`, which it's compared with, and it will write a search that couldn't have happened.
+// Writes a search as a browser holds it, for the tests of the rules and of the page. It doesn't
+// call `saved_text`, which it's compared with, and it will write a search that couldn't have
+// happened.
 import ./clock { Tick }
 import ./ship { Room }
 

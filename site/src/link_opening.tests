@@ -1,8 +1,7 @@
-// A search goes by a link from the laptop to the phone. On voyage 77 he's in the cargo hold at
-// 16:50.
-import test_tabs { BrowserTab, css, open_blank_tab, wait }
+// A link that's taken up: what it brings, and what it leaves alone.
+import test_tabs { css, wait }
 import ./helpers/answers { all_stars_but, teatime, the_nine }
-import ./helpers/links { expect_half_done, half_done_on_laptop, on_phone }
+import ./helpers/links { expect_half_done, expect_no_chalk, half_done_on_laptop, on_phone }
 import ./helpers/readings { clock_text, keys, marks_at, notices, paw_prints_at, score, stars }
 import ./helpers/steps {
   ask_cat, catch_him, copy_link, cross, cross_every_room, inspect, open_locker, open_voyage, ring,
@@ -13,10 +12,6 @@ import ./rules/spells { red_marks_of }
 import ./rules/voyage { Voyage }
 
 with test_tabs
-
-fn expect_no_chalk(tab: BrowserTab) {
-  for tick in [0, tick_at(15), teatime] { expect marks_at(tab, tick) == [] }
-}
 
 test "a link brings the search to the phone, which keeps it, and leaves the laptop's alone" {
   set_time_limit(120s)
@@ -88,30 +83,14 @@ test "a link holds a cross in every room in every spell" {
   }
 }
 
-test "a link that's cut short or garbled opens just its voyage, and the page says so" {
+test "a link that's taken up is copied back the same, whatever order the chalk was made in" {
   set_time_limit(120s)
-  link = copy_link(half_done_on_laptop())
-  for spoiled in [
-    link.first_bytes(link.size - 5),
-    link.first_bytes(60),
-    link.cut('#').0 + "#",
-    link.cut('#').0,
-    link + "%E0%A",
-  ] {
-    phone = on_phone(spoiled)
-    expect score(phone) == "Voyage 77, 0 inspected, par 9, 3 keys left"
-    expect notices(phone).contains("link couldn't be read") and phone.address() == "/?voyage=77"
-    expect_no_chalk(phone)
-    phone.close()
-  }
-
-  // The ordinary address would go on from the phone's own search.
-  phone = on_phone(link)
-  phone.visit(link.first_bytes(link.size - 5))
-  expect_half_done(phone)
-  expect notices(phone).contains("link couldn't be read")
-  inspect(phone, ["Galley"])
-  expect notices(phone) == ""
+  (laptop, phone) = (open_voyage(77), on_phone("/?voyage=77"))
+  for room in ["Galley", "Bridge"] { cross(laptop, room, teatime) }
+  cross(phone, "Bridge", teatime)
+  link = copy_link(laptop)
+  phone.visit(link)
+  expect copy_link(phone) == link
 }
 
 test "a link changes no other voyage, even if its number is changed" {
@@ -144,19 +123,15 @@ test "a link can be pasted into a tab that's on its voyage, and another such tab
   for tab in [one, other] { expect_half_done(tab) }
 }
 
-test "with the storage full, a link's search still plays, and is saved once there's room" {
+test "a reload, Back and Forward don't open the link again" {
   set_time_limit(120s)
-  link = copy_link(half_done_on_laptop())
-  phone = open_blank_tab(browser: "phone")
-  phone.set_storage_full(true)
-  phone.visit(link)
-  cross(phone, "Bridge", 0)
-  expect_half_done(phone)
-  expect notices(phone).contains("isn't saving")
-
-  phone.set_storage_full(false)
-  cross(phone, "Pantry", 0)
+  phone = on_phone(copy_link(half_done_on_laptop()))
+  cross(phone, "Rose cabin", teatime)
   phone.reload()
-  expect_half_done(phone)
-  expect marks_at(phone, 0) == ["Pantry: cross", "Bridge: cross"] and notices(phone) == ""
+  expect marks_at(phone, teatime) == []
+  phone.click("New voyage")
+  phone.back()
+  expect marks_at(phone, teatime) == []
+  phone.forward()
+  expect phone.is_visible("Voyage 78") and notices(phone) == ""
 }

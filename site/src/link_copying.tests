@@ -1,8 +1,11 @@
+// Copying a link to the search, from the notebook.
 import test_tabs { BrowserTab, css }
 import ./helpers/answers { teatime }
 import ./helpers/boxes { fits_window, is_inside }
 import ./helpers/readings { all_saved }
-import ./helpers/steps { cross_every_room, inspect, open_by, open_locker, open_voyage, wind_to, without_site }
+import ./helpers/steps {
+  cross_every_room, inspect, open_by, open_locker, open_voyage, wind_to, without_site,
+}
 import ./rules/clock { next }
 import ./rules/linking { link_text }
 import ./rules/resuming { resume }

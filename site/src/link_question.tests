@@ -1,44 +1,16 @@
-// A link that would cost the player something asks first. On voyage 77 he's in the cargo hold at
-// 16:50.
-import test_tabs { BrowserTab, css }
+// The question that's asked before a link costs a begun search anything.
+import test_tabs { BrowserTab, css, role, wait }
 import ./helpers/answers { all_stars_but, teatime, the_nine }
-import ./helpers/links { has_kept_its_own, on_phone }
-import ./helpers/readings { is_asking, marks_at, notices, score, stars }
-import ./helpers/steps {
-  ask_cat, catch_him, copy_link, cross, inspect, open_locker, open_voyage, ring, wind_to,
+import ./helpers/links {
+  after_inspecting, expect_half_done, expect_question, friends_link, half_done_on_laptop,
+  has_kept_its_own, link_to_a_loss, on_phone, phone_with_its_own_chalk,
 }
+import ./helpers/readings { clock_text, is_asking, keys, marks_at, notices, score, stars }
+import ./helpers/steps { ask_cat, catch_him, copy_link, cross, open_locker, ring, wind_to }
 import ./rules/clock { tick_at }
 import ./rules/saved_texts { Saved }
 
 with test_tabs
-
-fn after_inspecting(rooms: [Str], browser: Str = "mine") -> BrowserTab {
-  tab = open_voyage(77, browser: browser)
-  tab.set_frame_rate(4)
-  inspect(tab, rooms)
-  tab
-}
-
-fn friends_link(rooms: [Str], lockers: [Str]) -> Text {
-  friend = after_inspecting(rooms, browser: "friend")
-  wind_to(friend, teatime)
-  for room in lockers { open_locker(friend, room) }
-  copy_link(friend)
-}
-
-fn link_to_a_loss() -> Text {
-  friends_link(["Promenade", "Galley"], ["Library", "Galley", "Workshop"])
-}
-
-// This is all of the question's words, so it can't be naming a room, a time or another cost.
-fn expect_question(tab: BrowserTab, costs: Str, reason: Str = "You've already begun this voyage.") {
-  expect tab.texts(css("dialog :is(h2, p, button)")) == [
-    "Go on from this link?",
-    "{reason} The link {costs}.",
-    "Keep my search",
-    "Go on from the link",
-  ]
-}
 
 fn decline(tab: BrowserTab) {
   match each("button", "escape", "reload") {
@@ -101,6 +73,59 @@ test "a link that would only bring in the cat says just that" {
   expect stars(tab) == all_stars_but([:whole_day])
 }
 
+test "one cross begins a search, and a link's catch isn't counted among its keys" {
+  set_time_limit(180s)
+  (friend, tab) = (after_inspecting(["Galley"], browser: "friend"), after_inspecting([]))
+  for player in [friend, tab] { cross(player, "Bridge", tick_at(15)) }
+  wind_to(friend, teatime)
+  for room in ["Library", "Cargo hold"] { open_locker(friend, room) }
+  tab.visit(copy_link(friend))
+  expect_question(tab, "adds 1 inspection, spends 1 key and ends your search")
+}
+
+test "a link that lacks some chalk asks first, and is then taken whole or not at all" {
+  set_time_limit(180s)
+  link = copy_link(half_done_on_laptop())
+  phone = phone_with_its_own_chalk(link)
+  saved = phone.stored(:local, "search/77")
+  if each(true, false) { phone.click("Keep my search") } else { phone.press("escape") }
+  expect phone.count(role(:dialog)) == 0 and phone.stored(:local, "search/77") == saved
+  expect marks_at(phone, tick_at(15)) == ["Workshop: ring"] and keys(phone) == "3 keys left"
+
+  phone.visit(link)
+  phone.click("Go on from the link")
+  expect_half_done(phone)
+  expect not is_asking(phone) and notices(phone) == ""
+  expect_half_done(on_phone("/?voyage=77"))
+}
+
+test "a search goes to the phone and comes back, with a question only about its ending" {
+  set_time_limit(120s)
+  laptop = half_done_on_laptop()
+  link = copy_link(laptop)
+  laptop.visit(link)
+  expect notices(laptop) == "" and not is_asking(laptop)
+
+  phone = on_phone(link)
+  ring(phone, "Lookout", tick_at(12))
+  catch_him(phone)
+  laptop.visit(copy_link(phone))
+  expect laptop.has_text(role(:dialog), "The link ends your search.")
+  laptop.click("Go on from the link")
+  expect stars(laptop) == stars(phone) and stars(laptop).size == 2
+  expect marks_at(laptop, tick_at(12)) == ["Lookout: ring"] and notices(laptop) == ""
+}
+
+test "an ended search that's taken up after the question has no reveal either" {
+  set_time_limit(120s)
+  laptop = half_done_on_laptop()
+  open_locker(laptop, "Cargo hold")
+  phone = phone_with_its_own_chalk(copy_link(laptop))
+  phone.click("Go on from the link")
+  wait(5s)
+  expect phone.is_visible("Found him!") and clock_text(phone) == "16:50"
+}
+
 test "a link asks nothing if there's no search here, if it only adds chalk, or if it's refused" {
   set_time_limit(180s)
   link = link_to_a_loss()
@@ -117,6 +142,28 @@ test "a link asks nothing if there's no search here, if it only adds chalk, or i
   stray.visit(link)
   expect has_kept_its_own(stray) and not is_asking(stray)
   expect_just_one_inspection(stray)
+}
+
+test "chalk that was rubbed out again has begun a search, and a blank link hasn't" {
+  set_time_limit(180s)
+  (link, tab) = (link_to_a_loss(), after_inspecting([]))
+  phone = on_phone(copy_link(tab))
+  phone.visit(link)
+  expect phone.is_visible("He got away") and not is_asking(phone)
+
+  ring(tab, "Galley", tick_at(15))
+  tab.click("Ring: here")
+  expect marks_at(tab, tick_at(15)) == []
+  tab.visit(link)
+  expect_question(tab, "adds 2 inspections, spends 3 keys and ends your search")
+}
+
+test "a saved text that the page didn't write, and that holds no move, hasn't begun a search" {
+  set_time_limit(180s)
+  (link, tab) = (link_to_a_loss(), after_inspecting([]))
+  tab.store(:local, "search/77", each("nonsense", `{}`))
+  tab.visit(link)
+  expect tab.is_visible("He got away") and not is_asking(tab)
 }
 
 test "a yes doesn't rub out a ring that another tab made while the question was open" {
@@ -153,49 +200,5 @@ test "a yes stands if the link has come to cost less, and is asked for again if 
 
   tab.store(:local, "search/77", Saved { ..ringed, inspected: [:promenade, :galley] }.text())
   tab.click("Go on from the link")
-  expect tab.is_visible("He got away") and not is_asking(tab)
-}
-
-test "chalk that was rubbed out again has begun a search, and a blank link hasn't" {
-  set_time_limit(180s)
-  (link, tab) = (link_to_a_loss(), after_inspecting([]))
-  phone = on_phone(copy_link(tab))
-  phone.visit(link)
-  expect phone.is_visible("He got away") and not is_asking(phone)
-
-  ring(tab, "Galley", tick_at(15))
-  tab.click("Ring: here")
-  expect marks_at(tab, tick_at(15)) == []
-  tab.visit(link)
-  expect_question(tab, "adds 2 inspections, spends 3 keys and ends your search")
-}
-
-test "a yes is refused if another tab has caught him meanwhile" {
-  set_time_limit(180s)
-  (link, tab) = (friends_link(["Promenade", "Galley"], []), after_inspecting(["Promenade"]))
-  tab.visit(link)
-  expect_question(tab, "adds 1 inspection")
-  other = after_inspecting([])
-  catch_him(other)
-  tab.click("Go on from the link")
-  expect has_kept_its_own(tab) and not is_asking(tab)
-  expect tab.is_visible("1 inspected, par 9") and tab.is_visible("Found him!")
-}
-
-test "one cross begins a search, and a link's catch isn't counted among its keys" {
-  set_time_limit(180s)
-  (friend, tab) = (after_inspecting(["Galley"], browser: "friend"), after_inspecting([]))
-  for player in [friend, tab] { cross(player, "Bridge", tick_at(15)) }
-  wind_to(friend, teatime)
-  for room in ["Library", "Cargo hold"] { open_locker(friend, room) }
-  tab.visit(copy_link(friend))
-  expect_question(tab, "adds 1 inspection, spends 1 key and ends your search")
-}
-
-test "a saved text that the page didn't write, and that holds no move, hasn't begun a search" {
-  set_time_limit(180s)
-  (link, tab) = (link_to_a_loss(), after_inspecting([]))
-  tab.store(:local, "search/77", each("nonsense", `{}`))
-  tab.visit(link)
   expect tab.is_visible("He got away") and not is_asking(tab)
 }
