@@ -1,3 +1,4 @@
+// The page as a whole.
 import test_tabs { css, open_tab, role, wait }
 import ./helpers/readings { clock_text, position_of }
 import ./helpers/steps { open_voyage, wind_to }
@@ -50,12 +51,6 @@ test "at half past four in the morning, only the cabins, the galley and the brid
   expect tab.texts(css(".lighting:not(.empty-room)")) == [
     "Crew bunks", "Second class", "Rose cabin", "Blue cabin", "Officers' cabin", "Galley", "Bridge",
   ]
-}
-
-test "an address that names no real voyage gets a real one" {
-  tab = open_tab(each("/", "/?voyage=0", "/?voyage=1000", "/?voyage=soon"))
-  (_, number) = tab.address().cut('=')
-  expect 1 <= ((number else "").to_int() else 0) <= 999
 }
 
 test "people lie in their bunks while they sleep, and get up again" {

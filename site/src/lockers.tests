@@ -1,24 +1,12 @@
-// On voyage 1 he hides in the sail loft until 08:35, and in the laundry from 09:15 until 14:45.
+// Opening lockers. On voyage 1 he hides in the sail loft until 08:35, and in the laundry from 09:15
+// until 14:45.
 import test_tabs { css, open_tab, role, wait }
-import ./helpers/answers { all_stars_but, worst_rooms }
-import ./helpers/readings { clock_text, keys, paw_prints_at, position_of, stars }
-import ./helpers/steps { ask_cat, choose, inspect, open_locker, open_voyage, wind_to }
+import ./helpers/answers { all_stars_but }
+import ./helpers/readings { clock_text, keys, position_of, stars }
+import ./helpers/steps { choose, inspect, open_locker, open_voyage, wind_to }
 import ./rules/clock { tick_at }
-import ./rules/voyage { Voyage }
 
 with test_tabs
-
-test "the right locker, after par inspections, earns every star that needs no chalk" {
-  set_time_limit(120s)
-  tab = open_voyage(1)
-  inspect(tab, worst_rooms)
-  expect tab.is_visible("10 inspected, par 10")
-  wind_to(tab, tick_at(10))
-  open_locker(tab, "Laundry")
-  expect tab.is_visible("Found him!")
-  expect tab.is_visible("Laundry, 10:00. It's Nico Ferrante, who is late for his own wedding.")
-  expect stars(tab) == all_stars_but([:whole_day], par: 10)
-}
 
 test "a wrong locker costs one key, however often it's clicked, and stops the clock" {
   tab = open_tab("/?voyage=1")
@@ -51,47 +39,6 @@ test "after three wrong lockers he gets away, and the next voyage starts clean" 
   tab.click("Next voyage")
   expect tab.address() == "/?voyage=2" and keys(tab) == "3 keys left"
   expect tab.count(css(".weight.inspected")) == 0 and tab.is_visible("Choose a compartment")
-}
-
-test "the cat waits for a sharp reading, marks where he could be, and costs two stars" {
-  set_time_limit(120s)
-  tab = open_voyage(1)
-  inspect(tab, worst_rooms[..9])
-  expect tab.is_disabled("Ask the cat") and tab.has_text(css(".advice"), "his 67 kg")
-  inspect(tab, worst_rooms[9..])
-  expect tab.count(css(".paw")) == 0 and tab.has_text(css(".advice"), "which deck?")
-
-  ask_cat(tab)
-  expect tab.has_text(css(".advice"), "paw prints")
-  expect paw_prints_at(tab, tick_at(10)) == ["Laundry"]
-  open_locker(tab, "Laundry")
-  expect stars(tab) == all_stars_but([:without_cat, :whole_day], par: 10)
-}
-
-test "a new voyage keeps the search that it leaves, and the last voyage leads to the first" {
-  tab = open_voyage(998)
-  tab.click("New voyage")
-  expect tab.is_visible("Voyage 999")
-
-  inspect(tab, ["Galley"])
-  tab.click("New voyage")
-  expect tab.count(css("dialog")) == 0
-  expect tab.is_visible("Voyage 1") and tab.count(css(".weight.inspected")) == 0
-  tab.visit("/?voyage=999")
-  expect tab.is_visible("Voyage 999") and tab.count(css(".weight.inspected")) == 1
-}
-
-test "a player who breaks a tie the other way is still within par" {
-  set_time_limit(120s)
-  (tab, voyage) = (open_voyage(18), Voyage(18))
-  ranked = voyage.stores.reversed().sorted_by(stores => -stores.margin * stores.room.arm().abs())
-  for worst in ranked {
-    if not tab.is_disabled("Ask the cat") { break }
-    inspect(tab, [worst.room.label])
-  }
-
-  open_locker(tab, voyage.stowaway.room_at(0).label)
-  expect stars(tab) == all_stars_but([:whole_day], par: 10)
 }
 
 test "a locker's card tells of its latest opening, and it's drawn open at just those times" {

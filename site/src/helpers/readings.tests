@@ -70,3 +70,23 @@ pub fn rooms_with(tab: BrowserTab, selector: Str) -> List<Text> {
 pub fn all_saved(tab: BrowserTab) -> List<Text> {
   tab.stored_keys(:local).map(key => "{key} {tab.stored(:local, key) else ""}")
 }
+
+pub fn is_untouched(tab: BrowserTab) -> Bool {
+  keys(tab) == "3 keys left"
+    and tab.count(css(".weight.inspected, .paw, .outcome")) == 0
+    and tab.count(css(".hotspot")) == 32
+}
+
+pub fn is_warning_of_storage(tab: BrowserTab) -> Bool {
+  tab.has_text(css(".advice"), "isn't saving")
+}
+
+// Opens the notebook, and reads these columns of it, counting from 1.
+pub fn read_notebook(tab: BrowserTab, columns: [Int]) -> List<List<Text>> {
+  tab.click("Notebook")
+  found = columns.map(column => tab.texts(css(".notebook td:nth-child({column})")))
+  tab.click("Close")
+  found
+}
+
+pub fn notebook_verdicts(tab: BrowserTab) -> List<Text> { read_notebook(tab, [4])[0] }

@@ -1,6 +1,6 @@
 // What a player does, as the page tests do it.
 import test_tabs { BrowserTab, css, open_blank_tab, open_tab, role }
-import ../rules/clock { Tick }
+import ../rules/clock { Tick, tick_at }
 import ../rules/saved_texts { Saved }
 import ../rules/ship { Room }
 import ./answers { teatime }
@@ -81,4 +81,22 @@ pub fn without_site(link: Str) -> Text {
 pub fn cross_every_room(tab: BrowserTab, firsts: [Tick]) {
   crosses = Room.all.flat_map(room => firsts.map(first => (first, room)))
   tab.store(:local, "search/77", Saved { crosses }.text())
+}
+
+pub fn open_at_teatime() -> BrowserTab {
+  tab = open_voyage(77)
+  tab.set_frame_rate(4)
+  wind_to(tab, teatime)
+  tab
+}
+
+// On voyage 77, this rings the three rests that count besides the one at teatime, and winds to
+// that.
+pub fn with_three_rings(afternoon: Str = "Galley") -> BrowserTab {
+  tab = open_voyage(77)
+  ring(tab, "Lookout", tick_at(12))
+  ring(tab, afternoon, tick_at(15))
+  ring(tab, "Promenade", tick_at(1))
+  wind_to(tab, teatime)
+  tab
 }

@@ -1,3 +1,4 @@
+// The smoke in the rooms that have just gone dark.
 import test_tabs { BrowserTab, wait }
 import ./helpers/answers { rooms_without_people }
 import ./helpers/readings { dark_rooms, rooms_with }

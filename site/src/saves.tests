@@ -1,27 +1,19 @@
-// On voyage 77 he's in the cargo hold at 16:50, and hides in the promenade at night.
-import test_tabs { BrowserTab, css, open_blank_tab, open_tab, role, wait }
+// What the browser keeps of a search. On voyage 77 he's in the cargo hold at 16:50, and hides in
+// the promenade at night.
+import test_tabs { BrowserTab, css, open_blank_tab, role, wait }
 import ./helpers/answers { all_stars_but, teatime, the_nine }
-import ./helpers/readings { all_saved, clock_text, keys, marks_at, paw_prints_at, stars }
+import ./helpers/readings {
+  all_saved, clock_text, is_untouched, is_warning_of_storage, keys, marks, marks_at, paw_prints_at,
+  stars,
+}
 import ./helpers/steps {
-  ask_cat, catch_him, choose, cross, inspect, open_locker, open_voyage, wind_to,
+  ask_cat, catch_him, choose, cross, inspect, open_at_teatime, open_locker, open_voyage, ring,
+  wind_to,
 }
 import ./rules/clock { tick_at }
 import ./rules/saved_texts { Saved }
 
 with test_tabs
-
-fn open_at_teatime() -> BrowserTab {
-  tab = open_voyage(77)
-  tab.set_frame_rate(4)
-  wind_to(tab, teatime)
-  tab
-}
-
-fn is_untouched(tab: BrowserTab) -> Bool {
-  keys(tab) == "3 keys left"
-    and tab.count(css(".weight.inspected, .paw, .outcome")) == 0
-    and tab.count(css(".hotspot")) == 32
-}
 
 test "a reload keeps the inspections, the spent key and what it found" {
   set_time_limit(120s)
@@ -86,42 +78,6 @@ test "going on to a voyage that has ended doesn't start its replay either" {
   expect tab.is_visible("Found him!") and clock_text(tab) == "16:50"
 }
 
-test "two tabs share the keys, and only the one that ends the search plays the replay" {
-  set_time_limit(120s)
-  (one, other) = (open_at_teatime(), open_at_teatime())
-  open_locker(one, "Library")
-  open_locker(other, "Galley")
-  expect (keys(one), keys(other)) == ("1 key left", "1 key left")
-
-  open_locker(one, "Cargo hold")
-  wait(5s)
-  expect other.is_visible("Found him!") and clock_text(other) == "16:50"
-  expect clock_text(one) < "12:00"
-}
-
-test "a tab that slept through another's moves has no keys of its own" {
-  set_time_limit(120s)
-  tab = open_at_teatime()
-  missed = Saved { inspected: [:promenade], misses: [:library] }
-  tab.store(:local, "search/77", missed.text(), is_heard: false)
-  open_locker(tab, "Galley")
-  expect keys(tab) == "1 key left"
-
-  lost = Saved { inspected: [:promenade], misses: [:library, :galley, :bridge] }
-  tab.store(:local, "search/77", lost.text(), is_heard: false)
-  open_locker(tab, "Cargo hold")
-  expect tab.is_visible("He got away") and stars(tab) == []
-}
-
-test "a tab catches up as it wakes" {
-  tab = open_at_teatime()
-  tab.hide()
-  missed = Saved { inspected: [:promenade], misses: [:library] }
-  tab.store(:local, "search/77", missed.text(), is_heard: false)
-  tab.show()
-  expect keys(tab) == "2 keys left"
-}
-
 test "the browser keeps only the player's moves and the voyage's number" {
   set_time_limit(120s)
   tab = open_at_teatime()
@@ -165,75 +121,18 @@ test "a search that's wiped during its ending starts afresh, with nothing follow
   expect tab.bounding_box(css(".picture")).width <= tab.bounding_box(css(".stage")).width
 }
 
-test "an address with no voyage opens the one last played, or any one if that isn't known" {
-  tab = open_tab("/")
-  first = tab.address()
-  tab.click("New voyage")
-  second = tab.address()
-  tab.visit("/")
-  expect tab.address() == second and second != first
-
-  tab.store(:local, "last-played", each("nonsense", "1000"))
-  tab.visit("/")
-  expect is_untouched(tab) and tab.address() != "/?voyage=1000"
-}
-
-fn is_warning(tab: BrowserTab) -> Bool { tab.has_text(css(".advice"), "isn't saving") }
-
 test "with the storage full, the page says that it isn't saving, and the game still plays" {
   set_time_limit(120s)
   tab = open_blank_tab()
   tab.set_storage_full(true)
   tab.visit("/?voyage=77")
-  expect is_warning(tab)
+  expect is_warning_of_storage(tab)
   inspect(tab, ["Promenade"])
-  expect is_warning(tab)
+  expect is_warning_of_storage(tab)
 
   catch_him(tab)
   expect stars(tab).size == 3 and tab.is_visible("1 inspected, par 9")
-  expect tab.is_visible("Oh, bother.") and is_warning(tab)
-}
-
-test "moves that couldn't be saved join another tab's, and are saved once there's room" {
-  set_time_limit(120s)
-  (one, other) = (open_at_teatime(), open_at_teatime())
-  expect not is_warning(one)
-  one.set_storage_full(true)
-  open_locker(one, "Library")
-  expect is_warning(one) and keys(one) == "2 keys left"
-
-  one.set_storage_full(false)
-  open_locker(other, "Galley")
-  expect is_warning(one) and keys(one) == "1 key left"
-  inspect(one, ["Promenade"])
-  expect not is_warning(one) and keys(other) == "1 key left"
-}
-
-test "Back and Forward return to the searches that were left, even with the storage full" {
-  set_time_limit(120s)
-  tab = open_at_teatime()
-  tab.set_storage_full(each(false, true))
-  open_locker(tab, "Library")
-  for _ in 0..2 { tab.press_in("New voyage", "enter") }
-  tab.back()
-  expect tab.is_visible("Voyage 78") and is_untouched(tab)
-  inspect(tab, ["Galley"])
-
-  tab.back()
-  expect tab.is_visible("Voyage 77") and keys(tab) == "2 keys left"
-  expect tab.count(css(".weight.inspected")) == 0
-  tab.forward()
-  expect tab.is_visible("Voyage 78") and keys(tab) == "3 keys left"
-  expect tab.count(css(".weight.inspected")) == 1
-}
-
-test "Back from another page goes on with the search" {
-  set_time_limit(120s)
-  tab = open_at_teatime()
-  open_locker(tab, "Library")
-  tab.visit("/?voyage=5")
-  tab.back()
-  expect tab.is_visible("Voyage 77") and keys(tab) == "2 keys left"
+  expect tab.is_visible("Oh, bother.") and is_warning_of_storage(tab)
 }
 
 // Browsers already hold texts like this, so it's written out in full.
@@ -254,4 +153,34 @@ test "a saved search opens as it was left, and a move changes only its own part 
   cross(tab, "Bridge", tick_at(15))
   expect tab.stored(:local, "search/77")
     == search_with_the_cat.replace(`"crosses":[]`, `"crosses":[[106,"bridge"]]`)
+}
+
+// The page wrote these texts before it had chalk.
+const old_search =
+  `{"inspected":["promenade"],"misses":[{"room":"promenade","tick":130}],"has_had_help":false}`
+
+const old_win =
+  `{"inspected":[],"misses":[],"capture":{"room":"cargo_hold","tick":130},"has_had_help":false}`
+
+fn open_saved(text: Str) -> BrowserTab {
+  tab = open_voyage(77)
+  tab.store(:local, "search/77", text, is_heard: false)
+  tab.reload()
+  tab
+}
+
+test "a search from before there was chalk opens as it was left, and can be chalked" {
+  tab = open_saved(old_search)
+  expect tab.is_visible("1 inspected, par 9") and keys(tab) == "2 keys left"
+  expect marks_at(tab, teatime) == []
+  cross(tab, "Rose cabin", teatime)
+  ring(tab, "Cargo hold", teatime)
+  expect marks(tab) == ["Rose cabin: cross", "Cargo hold: ring"] and keys(tab) == "2 keys left"
+  expect tab.is_visible("1 inspected, par 9")
+}
+
+test "a win from before there was chalk keeps its three stars, and hasn't the fourth" {
+  tab = open_saved(old_win)
+  expect stars(tab) == all_stars_but([:whole_day])
+  expect tab.texts(css(".stars li:not(.earned)")) == ["Missed: His whole day"]
 }

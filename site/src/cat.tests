@@ -1,9 +1,11 @@
-// The cat costs two stars, so she doesn't come until the player has agreed.
+// The cat: when she'll come, the question that's asked first, and what she costs.
 import test_tabs { BrowserTab, css, role, wait }
-import ./helpers/answers { all_stars_but, the_nine }
+import ./helpers/answers { all_stars_but, the_nine, worst_rooms }
 import ./helpers/boxes { fits_window, right }
 import ./helpers/readings { paw_prints_at, rooms_with, stars }
-import ./helpers/steps { ask_cat, catch_him, choose, inspect, open_by, open_voyage }
+import ./helpers/steps {
+  ask_cat, catch_him, choose, inspect, open_by, open_locker, open_voyage, with_three_rings,
+}
 import ./rules/clock { tick_at }
 
 with test_tabs
@@ -17,6 +19,21 @@ fn phone_that_knows_his_frame() -> BrowserTab {
   inspect(tab, the_nine)
   tab.resize(390, 844)
   tab
+}
+
+test "the cat waits for a sharp reading, marks where he could be, and costs two stars" {
+  set_time_limit(120s)
+  tab = open_voyage(1)
+  inspect(tab, worst_rooms[..9])
+  expect tab.is_disabled("Ask the cat") and tab.has_text(css(".advice"), "his 67 kg")
+  inspect(tab, worst_rooms[9..])
+  expect tab.count(css(".paw")) == 0 and tab.has_text(css(".advice"), "which deck?")
+
+  ask_cat(tab)
+  expect tab.has_text(css(".advice"), "paw prints")
+  expect paw_prints_at(tab, tick_at(10)) == ["Laundry"]
+  open_locker(tab, "Laundry")
+  expect stars(tab) == all_stars_but([:without_cat, :whole_day], par: 10)
 }
 
 test "a tap on the cat asks first, names her two stars, and costs them only after a yes" {
@@ -78,14 +95,6 @@ test "no key changes the search while she's asked about, and Escape, Enter and B
   expect tab.is_visible("Voyage 76") and tab.stored(:local, "search/76") is none
 }
 
-test "the shortcuts still work once she has come" {
-  set_time_limit(180s)
-  tab = phone_that_knows_his_frame()
-  ask_cat(tab)
-  tab.press("x")
-  expect rooms_with(tab, ".chalk-cross") == ["Wireless room"]
-}
-
 test "a yes to the cat costs nothing if another tab has caught him meanwhile" {
   set_time_limit(180s)
   (one, other) = (open_voyage(77), open_voyage(77))
@@ -97,4 +106,25 @@ test "a yes to the cat costs nothing if another tab has caught him meanwhile" {
     expect stars(tab) == all_stars_but([:whole_day])
     tab.reload()
   }
+}
+
+test "the shortcuts still work once she has come" {
+  set_time_limit(180s)
+  tab = phone_that_knows_his_frame()
+  ask_cat(tab)
+  tab.press("x")
+  expect rooms_with(tab, ".chalk-cross") == ["Wireless room"]
+}
+
+test "the cat costs two stars, as her hint says" {
+  set_time_limit(120s)
+  tab = with_three_rings()
+
+  // The promenade is next again, and a double click on it would zoom in.
+  wait(1s)
+  inspect(tab, the_nine)
+  expect (tab.attribute("Ask the cat", "title") else "").contains("She costs two stars")
+  ask_cat(tab)
+  open_locker(tab, "Cargo hold")
+  expect stars(tab) == all_stars_but([:without_cat, :whole_day])
 }
