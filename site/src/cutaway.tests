@@ -3,7 +3,7 @@
 import test_tabs { BoundingBox, BrowserTab, css, open_tab, role, wait }
 import ./helpers/answers { rooms_without_people }
 import ./helpers/boxes { is_inside }
-import ./helpers/readings { clock_tick, dark_rooms }
+import ./helpers/readings { clock_tick, dark_rooms, position_of }
 import ./helpers/steps { open_voyage, wind_to }
 import ./rules/blueprint { Partition, partition_between }
 import ./rules/clock { all_ticks, tick_at }
@@ -11,6 +11,41 @@ import ./rules/ship { Room }
 import ./rules/voyage { Voyage }
 
 with test_tabs
+
+test "the cutaway shows every compartment, each with a locker" {
+  tab = open_tab("/")
+  expect tab.count(css(".interior .locker")) == 32
+  expect tab.is_visible("Galley") and tab.is_visible("Aft catwalk")
+}
+
+test "everyone is drawn once, in the room that their routine gives" {
+  tab = open_voyage(1)
+  tick = each(0, 22, 80, 150, 250)
+  wind_to(tab, tick)
+  expect tab.count(css(".figure")) == 21
+  for routine in Voyage(1).routines {
+    room = routine.track.room_at(tick)
+    (x, y) = position_of(tab, ".figure[data-name='{routine.entry.label()}'] > g")
+    expect 0.0 <= x - F64(room.frame - 6) * 160.0 <= 160.0
+    expect -110.0 <= y - F64(room.deck * 110 - 4) <= 0.0
+  }
+}
+
+test "people lie in their bunks while they sleep, and get up again" {
+  tab = open_voyage(1)
+  wind_to(tab, tick_at(4))
+  expect tab.count(css(".snore")) == 15
+  wind_to(tab, tick_at(13))
+  expect tab.count(css(".snore")) == 2
+}
+
+test "at half past four in the morning, only the cabins, the galley and the bridge are lit" {
+  tab = open_voyage(1)
+  wind_to(tab, tick_at(4, minute: 30))
+  expect tab.texts(css(".lighting:not(.empty-room)")) == [
+    "Crew bunks", "Second class", "Rose cabin", "Blue cabin", "Officers' cabin", "Galley", "Bridge",
+  ]
+}
 
 // Where each room is on the screen, in the order of `Room.all`.
 fn room_boxes(tab: BrowserTab) -> List<BoundingBox> {

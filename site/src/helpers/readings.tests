@@ -90,3 +90,7 @@ pub fn read_notebook(tab: BrowserTab, columns: [Int]) -> List<List<Text>> {
 }
 
 pub fn notebook_verdicts(tab: BrowserTab) -> List<Text> { read_notebook(tab, [4])[0] }
+
+pub fn style_of(tab: BrowserTab, selector: Str) -> Text {
+  tab.attribute(css(selector), "style") else ""
+}

@@ -1,4 +1,5 @@
-// On voyage 1 he leaves the sail loft at 08:35, stops on the aft catwalk, and goes to the laundry.
+// The replay of his day, and its diary. On voyage 1 he leaves the sail loft at 08:35, stops on the
+// aft catwalk, and goes to the laundry.
 import test_tabs { BrowserTab, becomes_true, css, role, wait }
 import ./helpers/readings { clock_text, position_of }
 import ./helpers/steps { catch_him, choose, open_locker, open_voyage, wind_to }

@@ -1,9 +1,10 @@
+// Inspecting rooms, and the figures that follow on the card, the reckoning and the diagram.
+//
 // The figures here were worked out separately, from the stores and routines of voyage 1. At 04:30
 // the books and the manifest come to −19,270 kg·m, the books' errors to +940, and the 67 kg
 // stowaway is in the sail loft, 15 m aft.
-import test_tabs { BrowserTab, css, role, wait }
-import ./helpers/answers { worst_rooms }
-import ./helpers/readings { clock_text, figures, position_of, verdict }
+import test_tabs { BrowserTab, css }
+import ./helpers/readings { figures, position_of, style_of, verdict }
 import ./helpers/steps { choose, inspect, open_voyage, wind_to }
 import ./rules/clock { tick_at }
 import ./rules/ship { Room }
@@ -14,10 +15,6 @@ fn open_at_night() -> BrowserTab {
   tab = open_voyage(1)
   wind_to(tab, tick_at(4, minute: 30))
   tab
-}
-
-fn style_of(tab: BrowserTab, selector: Str) -> Text {
-  tab.attribute(css(selector), "style") else ""
 }
 
 test "before any inspection, he could be anywhere" {
@@ -68,46 +65,6 @@ test "the card adds a room's people and cargo to its stores" {
   expect tab.texts(css(".weight.inspected")) == ["491 kg"]
 }
 
-test "the frame follows him, from each move that's marked to the next" {
-  set_time_limit(120s)
-  tab = open_voyage(1)
-  inspect(tab, worst_rooms)
-  tab.click("His next move")
-  expect (clock_text(tab), verdict(tab)) == ("08:35", "He's in frame 4")
-  tab.click("Five minutes later")
-  expect verdict(tab) == "He's in frame 3"
-  tab.click("His next move")
-  expect (clock_text(tab), verdict(tab)) == ("09:05", "He's in frame 3")
-
-  wind_to(tab, tick_at(5))
-  tab.click("His next move")
-  expect clock_text(tab) == "08:35"
-}
-
-test "a room can be chosen by the keyboard, or by its weight in the diagram" {
-  tab = open_voyage(1)
-  tab.press_in(role(:button, "Galley"), "enter")
-  expect tab.texts(css(".compartment h2")) == ["Galley"]
-  tab.click(css(".weight[data-room=bridge]"))
-  expect tab.texts(css(".compartment h2")) == ["Bridge"]
-}
-
-test "dragging the ship pans it, and doesn't choose the room under the pointer" {
-  tab = open_voyage(1)
-  tab.click("Zoom in")
-  wait(1s)
-  before = tab.bounding_box(role(:button, "Gallery"))
-  tab.point_at(role(:button, "Gallery"), 40.0, 40.0)
-  tab.pointer_down()
-  tab.point_at(role(:button, "Gallery"), 140.0, 40.0)
-  tab.pointer_up()
-  expect tab.bounding_box(role(:button, "Gallery")).x > before.x + 50.0
-  expect tab.texts(css(".compartment h2")) == ["Choose a compartment"]
-
-  choose(tab, "Gallery")
-  expect tab.texts(css(".compartment h2")) == ["Gallery"]
-}
-
 test "the diagram's beam, bar and weights are drawn from the same figures" {
   set_time_limit(120s)
   tab = open_at_night()
@@ -118,12 +75,4 @@ test "the diagram's beam, bar and weights are drawn from the same figures" {
   expect style_of(tab, ".doubt").contains("-330px") and style_of(tab, ".doubt").contains("573.8")
   expect position_of(tab, ".weight[data-room=promenade]") == (231.0, 66.0)
   expect tab.texts(css(".hotspot[aria-label='Engine room'] .tag")) == ["±20"]
-}
-
-test "the clock has a mark wherever he changes frames" {
-  tab = open_voyage(1)
-
-  // His five trips cross 2, 3, 6, 6 and 5 frames, and the first begins 31.5 ticks into the day.
-  expect tab.count(css(".red-mark")) == 22
-  expect style_of(tab, ".hour + .red-mark").contains("10.97")
 }

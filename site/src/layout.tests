@@ -1,13 +1,24 @@
-// The chalk, the notebook and the fourth star have to fit in among what was there.
+// Everything has to fit, in any window. test/fits-every-width.py tries the widths between these.
 import test_tabs { BoundingBox, BrowserTab, css, wait }
 import ./helpers/answers { teatime, the_nine, worst_rooms }
 import ./helpers/boxes { bottom, right }
 import ./helpers/steps {
-  Pointer, ask_cat, cross_every_room, inspect, open_by, open_locker, open_voyage, ring,
+  Pointer, ask_cat, choose, cross_every_room, inspect, open_by, open_locker, open_voyage, ring,
 }
 import ./rules/clock { tick_at }
 
 with test_tabs
+
+test "the page fits a phone, a tablet and a laptop, before and after he's found" {
+  set_time_limit(120s)
+  (width, height) = each((360, 740), (900, 1000), (1280, 720))
+  tab = open_voyage(1)
+  tab.resize(width, height)
+  choose(tab, "Sail loft")
+  expect not tab.overflows_horizontally(css("html"))
+  tab.click("Open the locker")
+  expect tab.is_visible("Found him!") and not tab.overflows_horizontally(css("html"))
+}
 
 fn ship_size(tab: BrowserTab) -> (F64, F64) {
   picture = tab.bounding_box(css(".picture"))
