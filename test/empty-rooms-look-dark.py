@@ -2,24 +2,35 @@
 """The hunt for his deck rests on the lamps. As the browser draws it, each room has to be clearly
 darker whenever it's empty than whenever someone is in it."""
 
-from support.photos import brightness, finish, take_photos
+from support.game import tick_at
+from support.pixels import brightness
+from support.report import finish
+from support.ship import DARK, Photo, is_empty, open_ship, rooms
 
-# An empty room may have at most this share of its brightness when lit.
-DARK = 0.7
+
+def looks_at(tick):
+    return {(room, is_empty(room, tick)) for room in rooms()}
 
 
 def light_in(photo, room):
     return brightness(photo.back_wall(room))
 
 
-photos = take_photos("lamps")
-workshop = [(photo.time, photo.is_empty["Workshop"]) for photo in photos[:2]]
-assert workshop == [("16:50", True), ("20:00", False)], workshop
+ticks = [tick_at("16:50"), tick_at("20:00")]
+assert [is_empty("Workshop", tick) for tick in ticks] == [True, False]
+
+# This adds enough other times to have each room both ways.
+while len(seen := set().union(*map(looks_at, ticks))) < 2 * len(rooms()):
+    ticks.append(max(range(288), key=lambda tick: len(looks_at(tick) - seen)))
+    assert looks_at(ticks[-1]) - seen, "a room is always empty, or never"
+
+with open_ship({}) as tab:
+    photos = [Photo(tab, tick, f"lamps-{tick}") for tick in ticks]
 
 faults = []
-for room in photos[0].is_empty:
-    empty = [light_in(photo, room) for photo in photos if photo.is_empty[room]]
-    occupied = [light_in(photo, room) for photo in photos if not photo.is_empty[room]]
+for room in rooms():
+    empty = [light_in(photo, room) for photo in photos if is_empty(room, photo.tick)]
+    occupied = [light_in(photo, room) for photo in photos if not is_empty(room, photo.tick)]
     if max(empty) >= DARK * min(occupied):
         faults.append(f"{room}: brightness {max(empty):.0f} empty, and {min(occupied):.0f} occupied")
 

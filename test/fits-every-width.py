@@ -5,7 +5,8 @@ every button has to fit, and the page mustn't scroll sideways."""
 from collections import defaultdict
 
 from support.chromium import open_tab
-from support.photos import finish
+from support.game import DIALOG_BUTTONS, THE_NINE, open_search, press
+from support.report import finish
 
 FAULTS = """() => {
   const all = selector => [...document.querySelectorAll(selector)].filter(it => it.checkVisibility())
@@ -35,9 +36,6 @@ FAULTS = """() => {
   return found
 }"""
 
-# These leave one frame on voyage 77.
-THE_NINE = "promenade fore_catwalk rudder_room pantry engine_room tail_winch galley mooring_room wireless_room".split()
-
 # Voyage 961 has a long number and a par of two digits, so this makes for the widest top bar.
 TEN = THE_NINE + ["bridge"]
 MISSES = [{"room": "rudder_room", "tick": tick} for tick in range(3)]
@@ -55,19 +53,19 @@ def sweep(tab, scene, widths):
 for pointer in ["touch", "mouse"]:
     with open_tab() as tab:
         tab.send("Emulation.setTouchEmulationEnabled", enabled=pointer == "touch")
-        tab.open_search(961, {"inspected": TEN})
+        open_search(tab, 961, {"inspected": TEN})
         assert tab.run("() => matchMedia('(pointer: coarse)').matches") == (pointer == "touch")
         tab.click(".weight[data-room=observatory]")
         sweep(tab, f"by {pointer}, during a search", range(320, 1441))
 
         # The bars are the same in the rest, so a few widths do for their own buttons.
-        for sheet in ["Notebook", "Manifest", "How to play", "Ask the cat"]:
-            tab.open_search(77, {"inspected": THE_NINE})
-            tab.click(f"[aria-label='{sheet}']")
+        for button in DIALOG_BUTTONS:
+            open_search(tab, 77, {"inspected": THE_NINE})
+            press(tab, button)
             tab.wait_for("dialog[open]")
-            sweep(tab, f"by {pointer}, in “{sheet}”", [320, 390, 760, 1100])
+            sweep(tab, f"by {pointer}, in “{button}”", [320, 390, 760, 1100])
 
-        tab.open_search(961, {"inspected": TEN, "misses": MISSES})
+        open_search(tab, 961, {"inspected": TEN, "misses": MISSES})
         tab.wait_for(".outcome")
         sweep(tab, f"by {pointer}, after the search", range(320, 1441, 20))
 

@@ -3,8 +3,9 @@
 be about as plain to see and read as it is in ordinary colors."""
 
 from support.chromium import open_tab
+from support.game import DIALOG_BUTTONS, THE_NINE, open_search, press
 from support.looks import legibility, plainness, set_theme
-from support.photos import finish
+from support.report import finish
 
 # This is the contrast that WCAG asks of text.
 LEGIBLE = 4.5
@@ -14,8 +15,7 @@ PLAIN = 0.5
 
 # On voyage 77, tick 130 is 16:50, when he's in the cargo hold.
 MISSES = [{"room": "library", "tick": 130}, {"room": "galley", "tick": 130}]
-THE_NINE = "promenade fore_catwalk rudder_room pantry engine_room tail_winch galley mooring_room wireless_room"
-LAST_KEY = {"misses": MISSES, "inspected": THE_NINE.split()}
+LAST_KEY = {"misses": MISSES, "inspected": THE_NINE}
 CAUGHT = {**LAST_KEY, "capture": {"room": "cargo_hold", "tick": 130}}
 
 faults = []
@@ -45,9 +45,9 @@ def compare(tab, signs=(), words="body"):
 
 with open_tab() as tab:
     tab.resize(1440, 900)
-    tab.open_search(77, LAST_KEY)
+    open_search(tab, 77, LAST_KEY)
     tab.click(".weight[data-room=library]")
-    tab.click("[aria-label='Ring: here']")
+    press(tab, "Ring: here")
     tab.wait_for(".chalk-ring")
     signs = [
         (".keys .spent", "spent", 2),
@@ -60,13 +60,13 @@ with open_tab() as tab:
     ]
     compare(tab, signs)
 
-    for sheet in ["Notebook", "Manifest", "How to play", "Ask the cat"]:
-        tab.click(f"[aria-label='{sheet}']")
+    for button in DIALOG_BUTTONS:
+        press(tab, button)
         tab.wait_for("dialog[open]")
         compare(tab, words="dialog")
-        tab.open_search(77, LAST_KEY)
+        open_search(tab, 77, LAST_KEY)
 
-    tab.open_search(77, CAUGHT)
+    open_search(tab, 77, CAUGHT)
     compare(tab, [("#diary [aria-current]", "aria-current", 1), (".earned", "earned", 2)])
 
 finish(faults)

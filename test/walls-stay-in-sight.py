@@ -1,7 +1,10 @@
 #!/usr/bin/env python3
 """The player has to tell a bulkhead from a doorway without zooming in, wherever the outline is."""
 
-from support.photos import ROOM_WIDTH, brightness, finish, take_photos, usual
+from support.game import THE_NINE, press, tick_at
+from support.pixels import brightness
+from support.report import finish
+from support.ship import ROOM_WIDTH, Photo, facts, open_ship, usual
 
 # These are from the middle of a room, in the ship's units.
 FORWARD_WALL = 80
@@ -54,18 +57,27 @@ def is_outlined(photo, frame):
     return all(are_alike(photo.color("Rudder room", middle + x, y), RED) for x, y in points)
 
 
-photos = take_photos("outlines")
-steps = [(photo.time, photo.allowed_frames) for photo in photos[:2]]
-assert steps == [("16:40", [4]), ("16:45", [5])], steps
+his_frames, walls = facts()["his_frame_by_tick"], facts()["walls"]
+assert len(walls) == 28
+
+# He goes from frame 4 to frame 5 in the first two, and the rest have each of his other frames.
+ticks = [tick_at("16:40"), tick_at("16:45")] + [his_frames.index(frame) for frame in [2, 3, 6, 7, 8, 9]]
+assert [his_frames[tick] for tick in ticks[:2]] == [4, 5]
+
+# A chosen room has an outline too, so one is chosen on each side of each bulkhead.
+chosen = ["Wireless room"] + 2 * ["Second class", "Rose cabin", "Cargo hold", "Mail room"]
 
 faults = []
-for photo in photos:
-    if [frame for frame in range(1, 11) if is_outlined(photo, frame)] != photo.allowed_frames:
-        faults.append(f"{photo.file}: the outline isn't round just his frame")
+with open_ship({"inspected": THE_NINE}) as tab:
+    for tick, room in zip(ticks, chosen):
+        press(tab, room)
+        photo = Photo(tab, tick, f"outline-{tick}")
+        assert tab.texts(".frame-number.allowed") == [str(his_frames[tick])]
+        if [frame for frame in range(1, 11) if is_outlined(photo, frame)] != [his_frames[tick]]:
+            faults.append(f"{photo.file}: the outline isn't round just his frame")
 
-    assert len(photo.walls) == 28
-    for aft, fore, kind in photo.walls:
-        if not LOOKS[kind](photo, aft, fore):
-            faults.append(f"{photo.file}: the {kind} between {aft} and {fore} doesn't look like one")
+        for aft, fore, kind in walls:
+            if not LOOKS[kind](photo, aft, fore):
+                faults.append(f"{photo.file}: the {kind} between {aft} and {fore} doesn't look like one")
 
 finish(faults)

@@ -1,4 +1,4 @@
-"""Opens the built site in Chromium, for what a page test can't do, such as forcing colors."""
+"""Opens the built site in Chromium, and drives it. Nothing here knows the game."""
 
 import contextlib
 import functools
@@ -91,10 +91,9 @@ class Tab:
         click = "new MouseEvent('click', { bubbles: true })"
         self.run(f"selector => {{ document.querySelector(selector).dispatchEvent({click}) }}", selector)
 
-    def open_search(self, voyage, search):
-        """Opens a voyage that has this search saved, with the clock stopped."""
-        self.visit("/icon.svg")
-        self.run("(key, text) => localStorage.setItem(key, text)", f"search/{voyage}", json.dumps(search))
-        self.visit(f"/?voyage={voyage}")
-        self.click("[aria-label='Five minutes later']")
-        self.wait_for("[aria-label=Play]")
+    def boxes(self, selector):
+        measure = "selector => [...document.querySelectorAll(selector)].map(it => it.getBoundingClientRect().toJSON())"
+        return self.run(measure, selector)
+
+    def texts(self, selector):
+        return self.run("selector => [...document.querySelectorAll(selector)].map(it => it.textContent)", selector)

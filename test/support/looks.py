@@ -1,20 +1,6 @@
 """Measures how plain things are to see, from the pixels of a Tab's screenshots."""
 
-# Chromium reads the pixels, since it's far quicker at that than Python. These are the brightnesses,
-# as WCAG has them, of those in each box.
-BRIGHTNESSES = """async (png, boxes) => {
-  const picture = await createImageBitmap(new Blob([Uint8Array.from(atob(png), c => c.charCodeAt(0))]))
-  const canvas = new OffscreenCanvas(picture.width, picture.height).getContext('2d')
-  canvas.drawImage(picture, 0, 0)
-  const linear = byte => (byte <= 10 ? byte / 3294 : ((byte / 255 + 0.055) / 1.055) ** 2.4)
-  return boxes.map(box => {
-    const bytes = canvas.getImageData(box.x, box.y, box.width, box.height).data, found = []
-    for (let i = 0; i < bytes.length; i += 4) {
-      found.push(0.2126 * linear(bytes[i]) + 0.7152 * linear(bytes[i + 1]) + 0.0722 * linear(bytes[i + 2]))
-    }
-    return found
-  })
-}"""
+from .pixels import contrast, luminance, photograph
 
 # These are the pieces of text that match, or are in something that does, and that nothing covers.
 WORDS = """selector => {
@@ -29,8 +15,6 @@ WORDS = """selector => {
   }
   return found
 }"""
-
-BOXES = "selector => [...document.querySelectorAll(selector)].map(it => it.getBoundingClientRect().toJSON())"
 
 # This takes a class or an attribute from each match, and leaves a function that gives it back.
 STRIP = """(selector, name) => {
@@ -51,29 +35,19 @@ def set_theme(tab, theme):
     tab.send("Emulation.setEmulatedMedia", features=[{"name": n, "value": v} for n, v in features.items()])
 
 
-def photograph(tab, boxes):
-    # What would go on for ever is stopped, and the rest is taken to its end.
-    tab.run("() => document.getAnimations().forEach(it => it.cancel())")
-    return tab.run(BRIGHTNESSES, tab.send("Page.captureScreenshot")["data"], boxes)
-
-
-def contrast(one, other):
-    return (max(one, other) + 0.05) / (min(one, other) + 0.05)
-
-
 def legibility(tab, selector):
     """Each piece of text there, with the contrast between its darkest pixel and its lightest."""
     pieces = tab.run(WORDS, selector)
-    shots = photograph(tab, pieces)
-    return [(piece["words"], contrast(min(shot), max(shot))) for piece, shot in zip(pieces, shots)]
+    shades = [sorted(set(patch.colors()), key=luminance) for patch in photograph(tab, pieces)]
+    return [(piece["words"], contrast(own[0], own[-1])) for piece, own in zip(pieces, shades)]
 
 
 def plainness(tab, selector, name):
     """How much each match changes if it loses this class or attribute: the sum of each pixel's
     contrast with what it was, less 1."""
-    boxes = tab.run(BOXES, selector)
-    shots = photograph(tab, boxes)
+    boxes = tab.boxes(selector)
+    shots = [patch.colors() for patch in photograph(tab, boxes)]
     tab.run(STRIP, selector, name)
-    bare_shots = photograph(tab, boxes)
+    bare_shots = [patch.colors() for patch in photograph(tab, boxes)]
     tab.run("() => restore()")
     return [sum(contrast(a, b) - 1 for a, b in zip(*pair)) for pair in zip(shots, bare_shots)]
