@@ -21,6 +21,7 @@ with Copier = BrowserCopier {}
 
 // No button, key or task brings the cat unless the player has just agreed to it.
 claim before player.ask_cat() { dialog.confirm returned true }
+claim before game.make(move) { move != :ask_cat or dialog.confirm returned true }
 
 view Page() {
   var listener = shortcuts.Listener()

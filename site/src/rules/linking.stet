@@ -51,6 +51,9 @@ pub fn judge_link(
   own: Search,
   is_saved: Bool = false,
 ) -> Link {
+  // Nothing is offered but the search that the text holds, so a text that holds none is refused.
+  claim if result is :costly(linked, _) | :welcome(linked) { read_link(number, text) == linked }
+
   // No text brings in a search that couldn't have happened, or undoes a move or an ending.
   claim if result is :costly(linked, _) | :welcome(linked) {
     linked.is_possible(voyage)
