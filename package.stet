@@ -15,7 +15,7 @@ limits site
   // A made-up link would show whether he could have been caught in some room, and cost no key.
   only site/src/state/links may use site/src/state/game.judge_link
 
-  // No view can go round a question, or move the search to another voyage behind the address.
+  // A view makes a move only through player.stet, and changes voyage only through address.stet.
   only site/src/state/player, site/src/state/links may use site/src/state/game.make
   only site/src/state/address may use site/src/state/game.change_voyage
 
